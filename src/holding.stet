@@ -1,0 +1,57 @@
+// Some weight of fiber, with the money and the time that have gone into it.
+import ./tally { Tally, is_nearest }
+import ./units { Cents, Seconds, Weight }
+
+pub data Holding { weight: Tally = Tally(), cents: Tally = Tally(), seconds: Tally = Tally() }
+
+// What one step of the work took.
+pub data Effort { cents: Cents = 0, seconds: Seconds = 0 }
+
+pub fn Holding.from_source(source: Str, weight: Weight) -> Holding {
+  claim result.weight.total == weight and result.cents.total == 0
+
+  Holding { weight: Tally.of(source, weight) }
+}
+
+pub fn Holding.add(edit self, other: Holding) {
+  claim @weight.total == old @weight.total + other.weight.total
+  claim @cents.total == old @cents.total + other.cents.total
+
+  @weight.add(other.weight)
+  @cents.add(other.cents)
+  @seconds.add(other.seconds)
+}
+
+// Each source bears the effort in proportion to its weight.
+pub fn Holding.charge(edit self, effort: Effort) {
+  require @weight.total >= 1
+  claim @weight.total == old @weight.total
+  claim @cents.total == old @cents.total + effort.cents
+
+  @cents.add(@weight.apportion(effort.cents))
+  @seconds.add(@weight.apportion(effort.seconds))
+}
+
+// The weight that's left carries all of the money and the time.
+pub fn Holding.shrink_to(edit self, weight: Weight) {
+  require weight <= @weight.total
+  claim @weight.total == weight and @cents.total == old @cents.total
+
+  @weight = @weight.apportion(weight)
+}
+
+// Removes some of the weight, with its share of the money and the time.
+pub fn Holding.remove(edit self, weight: Weight) -> Holding {
+  require weight <= @weight.total
+  claim result.weight.total == weight and @weight.total == old @weight.total - weight
+  claim result.cents.total + @cents.total == old @cents.total
+  claim is_nearest(result.cents.total, old @cents.total, weight, old @weight.total)
+  claim if @weight.total == 0 { @cents.total == 0 }
+
+  whole = @weight.total
+  Holding {
+    weight: @weight.remove_share(weight, whole),
+    cents: @cents.remove_share(weight, whole),
+    seconds: @seconds.remove_share(weight, whole),
+  }
+}
