@@ -1,0 +1,98 @@
+// A share of a lot's weight, as an exact fraction. A rounded one would drift from blend to blend: a
+// yarn that's just half recycled would come out as 49%, or a trace of unknown fiber would vanish.
+import big { Nat }
+import ./units { Amount, Weight }
+
+// How many steps there are from nothing to the whole, such as 100 for whole percents.
+pub type Scale = Int where 1 <= it <= 1_000_000_000
+
+pub type Share { pub readonly part: Nat, pub readonly whole: Nat }
+  claim @whole.value() >= 1 and @part.value() <= @whole.value()
+
+pub fn Share.new(steps: Int, scale: Scale) -> Share {
+  require 0 <= steps <= scale
+  claim result.part.value() == steps and result.whole.value() == scale
+
+  Share { part: nat(steps), whole: nat(scale) }
+}
+
+pub fn Share.zero() -> Share {
+  claim result.is_zero()
+
+  Share(0, 1)
+}
+
+pub fn Share.is_zero(self) -> Bool { @part.is_zero() }
+
+// Returns the share of a mixture of two lots, given each one's share and weight.
+pub fn mix(a: Share, a_weight: Weight, b: Share, b_weight: Weight) -> Share {
+  claim is_mix(result, a, a_weight, b, b_weight)
+  claim result.is_zero() == (a.is_zero() and b.is_zero())
+
+  // Scraps go round and round. With the least common denominator, a fraction grows by a few digits
+  // each time, where the plain product would double its length.
+  (a_whole, b_whole) = lowest_terms(a.whole, b.whole)
+  (a_parts, b_parts) = lowest_terms(nat(a_weight), nat(b_weight))
+  common = a.whole.mul(b_whole)
+  from_a = a.part.mul(b_whole)
+  from_b = b.part.mul(a_whole)
+  prove from_a.value() <= common.value() and from_b.value() <= common.value()
+  Share {
+    part: from_a.mul(a_parts).add(from_b.mul(b_parts)),
+    whole: common.mul(a_parts.add(b_parts)),
+  }
+}
+
+// Whether `mixed` of the two weights together is exactly `a` of one plus `b` of the other.
+pub spec fn is_mix(mixed: Share, a: Share, a_weight: Int, b: Share, b_weight: Int) -> Bool {
+  from_a = a_weight * a.part.value() * b.whole.value()
+  from_b = b_weight * b.part.value() * a.whole.value()
+  mixed.part.value() * (a_weight + b_weight) * a.whole.value() * b.whole.value()
+    == (from_a + from_b) * mixed.whole.value()
+}
+
+pub fn Share.round_down(self, scale: Scale) -> Int {
+  claim 0 <= result <= scale
+  claim is_rounded_down(result, self, scale)
+
+  Int(@divide_into(scale).quotient.to_u64() else panic("a share is at most the whole"))
+}
+
+pub fn Share.round_up(self, scale: Scale) -> Int {
+  claim 0 <= result <= scale
+  claim is_rounded_up(result, self, scale)
+
+  @round_down(scale) + if @divide_into(scale).remainder.is_zero() { 0 } else { 1 }
+}
+
+pub spec fn is_rounded_down(steps: Int, share: Share, scale: Int) -> Bool {
+  steps * share.whole.value() <= share.part.value() * scale < (steps + 1) * share.whole.value()
+}
+
+pub spec fn is_rounded_up(steps: Int, share: Share, scale: Int) -> Bool {
+  (steps - 1) * share.whole.value() < share.part.value() * scale <= steps * share.whole.value()
+}
+
+fn Share.divide_into(self, scale: Scale) -> big.NatDivision {
+  @part.mul(nat(scale)).div_rem(@whole) else panic("the whole isn't zero")
+}
+
+// Returns the smallest two numbers that are in the same ratio as `a` and `b`.
+fn lowest_terms(a: Nat, b: Nat) -> (Nat, Nat) {
+  proved require a.value() >= 1 and b.value() >= 1
+  claim result.0.value() >= 1 and result.1.value() >= 1
+  claim a.value() * result.1.value() == b.value() * result.0.value()
+
+  divisor = a.gcd(b)
+  (divide_exactly(a, divisor), divide_exactly(b, divisor))
+}
+
+fn divide_exactly(dividend: Nat, divisor: Nat) -> Nat {
+  claim result.value() * divisor.value() == dividend.value()
+
+  division = dividend.div_rem(divisor) else panic("a common divisor isn't zero")
+  if not division.remainder.is_zero() { panic("a common divisor leaves no remainder") }
+  division.quotient
+}
+
+fn nat(number: Amount) -> Nat { Nat.from_u64(u64(number)) }
