@@ -25,6 +25,7 @@ pub data Purchase { name: Name, source: Name, weight: Weight, description: Descr
 
 // Unraveling, blending, spinning and dyeing are all batches.
 pub data Batch { draws: List<Draw>, outputs: List<Output> }
+  where draws.size >= 1 and outputs.size >= 1
 
 pub type Event = purchase(Purchase) | batch(Batch) | sale(Draw, Cents) | discard(Draw)
 

@@ -4,7 +4,7 @@ import ./units { Cents, Seconds, Weight }
 
 pub data Holding { weight: Tally = Tally(), cents: Tally = Tally(), seconds: Tally = Tally() }
 
-// What one step of the work took.
+// Money paid and time worked.
 pub data Effort { cents: Cents = 0, seconds: Seconds = 0 }
 
 pub fn Holding.from_source(source: Str, weight: Weight) -> Holding {
@@ -55,3 +55,5 @@ pub fn Holding.remove(edit self, weight: Weight) -> Holding {
     seconds: @seconds.remove_share(weight, whole),
   }
 }
+
+pub fn Holding.effort(self) -> Effort { Effort { cents: @cents.total, seconds: @seconds.total } }

@@ -12,6 +12,9 @@ pub type Reason =
   | already_in_stock(name: Text)
   | not_a_bin(name: Text)
   | skeins_too_light
+  | yarn_name_taken(name: Text)
+  | more_out_than_in(used: Milligrams)
+  | total_too_large
 
 pub fn Reason.message(self) -> Text {
   match self {
@@ -27,5 +30,9 @@ pub fn Reason.message(self) -> Text {
     :already_in_stock(name) => "there's still some \"{name}\" in stock, so this needs another name"
     :not_a_bin(name) => "\"{name}\" isn't a scrap bin, so scraps can't be added to it"
     :skeins_too_light => "each skein would weigh less than a milligram"
+    :yarn_name_taken(name) => "an earlier yarn is called \"{name}\", so this needs another name"
+    :more_out_than_in(used) =>
+      "more comes out of this batch than the {weight_text(used)} that went in"
+    :total_too_large => "the totals have grown too large to count"
   }
 }

@@ -1,0 +1,224 @@
+// Plays the entries through the stock, and keeps account of where the money and the time went.
+import time
+import ./content { Content }
+import ./entry { Batch, Draw, Entry, Name, Output, Purchase, Skeins }
+import ./holding { Effort, Holding }
+import ./label { Label }
+import ./refusal { Refusal }
+import ./stock { Lot, Material, Stock }
+import ./tally { Tally }
+import ./units { Amount, Cents, Milligrams, Seconds, Weight }
+
+// A yarn as it was when it was made, and how it has sold since.
+pub data Yarn {
+  name: Name,
+  date: time.Date,
+  skeins: Skeins,
+  weight: Weight,
+  cost: Effort,
+  label: Label,
+  sales: Sales = Sales {},
+}
+
+// `cost` includes what it took to sell them.
+pub data Sales { skeins: Amount = 0, received: Cents = 0, cost: Effort = Effort {} }
+
+pub data Source { name: Name, bought: Milligrams = 0 }
+
+// Every other sum in the books is part of one of these. So if they fit in an Int, all do.
+pub data Totals {
+  spent: Cents = 0,
+  worked: Seconds = 0,
+  bought: Milligrams = 0,
+  received: Cents = 0,
+}
+
+pub type Books {
+  pub readonly totals: Totals = Totals {},
+  pub readonly stock: Stock = Stock(),
+  pub readonly sold: Holding = Holding {},
+  pub readonly waste: Holding = Holding {},
+  pub readonly received: Tally = Tally(),
+  pub readonly yarns: Map<Text, Yarn> = Map(),
+  pub readonly sources: Map<Text, Source> = Map(),
+}
+
+pub data Refused { file: Size, refusal: Refusal }
+
+// Takes the entries by date, and those of one day in the order given. One refusal refuses them all,
+// since every later figure could depend on it.
+pub fn replay(entries: [Entry]) -> Books {
+  // Every cent spent ends up in stock, sold yarn or written-off waste.
+  claim if succeeds { result.cents() == entries.sum(each => each.effort.cents) }
+  claim if succeeds { result.totals.spent == result.cents() }
+
+  in_order = entries.sorted_by(each => each.date)
+  var books = Books {}
+  for done, next in in_order {
+    invariant books.cents() == in_order[..done].sum(each => each.effort.cents)
+    invariant books.totals.spent == books.cents()
+
+    books.record(next) catch refusal { fail Refused { file: next.file, refusal } }
+  }
+
+  books
+}
+
+pub spec fn Books.cents(self) -> Int { @stock.cents() + @sold.cents.total + @waste.cents.total }
+
+// A refusal can leave the entry half recorded, so the books mustn't be used after one.
+fn Books.record(edit self, next: Entry) {
+  claim if succeeds { @cents() == (old self).cents() + next.effort.cents }
+  claim if succeeds { @totals.spent == old @totals.spent + next.effort.cents }
+
+  @totals = @totals.after(next) else fail Refusal { line: next.line, reason: :total_too_large }
+  match next.event {
+    :purchase(purchase) => @buy(next, purchase)
+    :batch(batch) => @work(next, batch)
+    :sale(draw, price) => @sell(draw, price, next.effort)
+    :discard(draw) => @discard(draw, next.effort)
+  }
+}
+
+fn Totals.after(self, next: Entry) -> Totals? {
+  bought = if next.event is :purchase(purchase) { purchase.weight } else { 0 }
+  received = if next.event is :sale(_, price) { price } else { 0 }
+  Totals {
+    spent: try @spent.checked_add(next.effort.cents),
+    worked: try @worked.checked_add(next.effort.seconds),
+    bought: try @bought.checked_add(bought),
+    received: try @received.checked_add(received),
+  }
+}
+
+fn Books.buy(edit self, next: Entry, purchase: Purchase) {
+  claim if succeeds { @cents() == (old self).cents() + next.effort.cents }
+
+  var held = Holding.from_source(purchase.source.key, purchase.weight)
+  held.charge(next.effort)
+  material = Material { holding: held, content: Content(purchase.description) }
+  @shelve(next.line, next.date, Lot { name: purchase.name, form: :loose, material })
+  edit source = @sources.get_or_insert(purchase.source.key, Source { name: purchase.source })
+  source.bought += purchase.weight
+}
+
+fn Books.work(edit self, next: Entry, batch: Batch) {
+  claim if succeeds { @cents() == (old self).cents() + next.effort.cents }
+
+  // A batch is refused if it uses more grams of any lot than there were, over all of its lines.
+  claim if succeeds {
+    every key: Text {
+      weight_asked(batch.draws, key) <= (old @stock).available(key)
+    }
+  }
+
+  var pot = gather(edit @stock, batch.draws)
+  pot.holding.charge(next.effort)
+  pot.holding.shrink_to(weight_out(batch.outputs, pot.weight()))
+  for done, output in batch.outputs {
+    invariant @cents() + pot.cents() == (old self).cents() + next.effort.cents
+    invariant pot.weight() == batch.outputs[done..].sum(each => each.weight)
+    invariant if pot.weight() == 0 { pot.cents() == 0 }
+
+    material = pot.remove(output.weight)
+    match output.destination {
+      :stock(name, form) => @shelve(output.line, next.date, Lot { name, form, material })
+      :waste => @waste.add(material.holding)
+    }
+  }
+}
+
+spec fn weight_asked(draws: [Draw], key: Text) -> Int {
+  draws.sum(draw => if draw.name.key == key and draw.quantity is :weight(asked) {
+    asked
+  } else {
+    0
+  })
+}
+
+// Takes a batch's ingredients off the shelf, and mixes them.
+fn gather(edit shelf: Stock, draws: [Draw]) -> Material {
+  require draws.size >= 1
+  claim if succeeds { shelf.cents() + result.cents() == (old shelf).cents() }
+  claim if succeeds {
+    every key: Text { weight_asked(draws, key) <= (old shelf).available(key) }
+  }
+
+  var pot = shelf.remove(draws[0]).material
+  for done in 1..draws.size {
+    invariant shelf.cents() + pot.cents() == (old shelf).cents()
+    invariant every key: Text {
+      weight_asked(draws[..done], key) + shelf.available(key) <= (old shelf).available(key)
+    }
+
+    pot.mix_in(shelf.remove(draws[done]).material)
+  }
+
+  pot
+}
+
+fn weight_out(outputs: [Output], used: Milligrams) -> Milligrams {
+  // A batch can't make more than it used.
+  claim succeeds == (outputs.sum(each => each.weight) <= used)
+  claim if succeeds { result == outputs.sum(each => each.weight) }
+
+  var total = 0
+  for done, output in outputs {
+    invariant total == outputs[..done].sum(each => each.weight) and total <= used
+
+    if output.weight > used - total {
+      fail Refusal { line: output.line, reason: :more_out_than_in(used) }
+    }
+
+    total += output.weight
+  }
+
+  total
+}
+
+fn Books.shelve(edit self, line: Int, date: time.Date, take lot: Lot) {
+  claim if succeeds { @cents() == (old self).cents() + (old lot).material.cents() }
+
+  // A yarn keeps its name for good, so that its label and its sales are never another batch's.
+  if @yarns.has(lot.name.key) {
+    fail Refusal { line, reason: :yarn_name_taken(lot.name.text) }
+  }
+
+  if lot.form is :yarn(skeins) {
+    @yarns[lot.name.key] = Yarn {
+      name: lot.name,
+      date,
+      skeins,
+      weight: lot.material.weight(),
+      cost: lot.material.holding.effort(),
+      label: Label(lot.material.content),
+    }
+  }
+
+  @stock.add(line, lot)
+}
+
+fn Books.sell(edit self, draw: Draw, price: Cents, effort: Effort) {
+  claim if succeeds { @cents() == (old self).cents() + effort.cents }
+
+  var lot = @stock.remove(draw)
+  edit held = lot.material.holding
+  held.charge(effort)
+  @sold.add(held)
+  @received.add(held.weight.apportion(price))
+  if lot.form is :yarn(skeins) {
+    edit sales = @yarns[draw.name.key].sales
+    sales.skeins += skeins
+    sales.received += price
+    sales.cost.cents += held.cents.total
+    sales.cost.seconds += held.seconds.total
+  }
+}
+
+fn Books.discard(edit self, draw: Draw, effort: Effort) {
+  claim if succeeds { @cents() == (old self).cents() + effort.cents }
+
+  var held = @stock.remove(draw).material.holding
+  held.charge(effort)
+  @waste.add(held)
+}
