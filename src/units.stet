@@ -15,7 +15,7 @@ type Thousandths = Decimal(3)
 // Decimal.read also takes signs and exponents, which in a notebook could only be slips.
 fn is_plain_number(text: Str) -> Bool { text.bytes.all(byte => byte.is_digit() or byte == '.') }
 
-fn parse_hundredths(text: Str) -> Amount? {
+pub fn parse_hundredths(text: Str) -> Amount? {
   if not is_plain_number(text) { return none }
   Amount.of((try Hundredths.read(text)).units)
 }

@@ -1,0 +1,116 @@
+// Reads the phrases that follow a line's first word. Their words are one space apart by now.
+import unicode
+import ./content { PercentRange, Percentage, hundred_percent }
+import ./entry { Name, Quantity, Skeins }
+import ./units { Cents, Seconds, Weight, parse_hours, parse_hundredths, parse_money, parse_weight }
+
+pub table Mistake | message: Str {
+  bad_money       | "expected an amount of money, such as 6.50"
+  bad_hours       | "expected hours, such as 1.5 or 1:30"
+  bad_weight      | "expected a weight above zero, such as 520g"
+  bad_quantity    | "expected how much and of what, such as 120g NAME, 2 skeins NAME or all NAME"
+  bad_skeins      | "expected a count of skeins after the comma, such as 3 skeins"
+  no_name         | "a name is missing"
+  comma_in_name   | "a lot's name can't have a comma"
+  bad_fiber       | "expected fibers, such as 80% wool, 20% nylon"
+  fiber_total     | "the fibers must add up to 100%, so list any that you can't name as unknown"
+  recycled_fiber  | "name just the fiber here, and give the recycled share on a recycled line"
+  bad_recycled    | "expected yes, no, unknown, or a share such as 30% or 20-50%"
+}
+
+// Returns the first word, and the rest.
+pub fn first_word(text: Str) -> (Str, Str) {
+  (word, rest) = text.cut(' ')
+  (word, rest else "")
+}
+
+pub fn money(text: Str) -> Cents { parse_money(text) else fail Mistake.bad_money }
+
+pub fn hours(text: Str) -> Seconds { parse_hours(text) else fail Mistake.bad_hours }
+
+pub fn weight(text: Str) -> Weight { parse_weight(text) else fail Mistake.bad_weight }
+
+pub fn name(text: Str) -> Name {
+  if text.is_empty() { fail Mistake.no_name }
+  Name(text)
+}
+
+fn lot_name(text: Str) -> Name {
+  if text.has(',') { fail Mistake.comma_in_name }
+  name(text)
+}
+
+// Reads "520g Grey cardigan".
+pub fn weight_and_name(text: Str) -> (Weight, Name) {
+  (amount, rest) = first_word(text)
+  (weight(amount), lot_name(rest))
+}
+
+// Reads "120g Grey", "2 skeins Grey" or "all Grey".
+pub fn quantity_and_name(text: Str) -> (Quantity, Name) {
+  (amount, rest) = first_word(text)
+  if amount == "all" { return (:everything, lot_name(rest)) }
+  if parse_weight(amount) is some(grams) { return (:weight(grams), lot_name(rest)) }
+  (unit, after_unit) = first_word(rest)
+  count = parse_skeins(amount, unit) else fail Mistake.bad_quantity
+  (:skeins(count), lot_name(after_unit))
+}
+
+// Reads "3 skeins".
+pub fn skeins(text: Str) -> Skeins {
+  (amount, unit) = first_word(text)
+  parse_skeins(amount, unit) else fail Mistake.bad_skeins
+}
+
+fn parse_skeins(amount: Str, unit: Str) -> Skeins? {
+  if unit is not ("skein" | "skeins") { return none }
+  Skeins.of(try amount.parse_digits(10))
+}
+
+// Reads "60% wool, 40% unknown", and returns the fibers that are known.
+pub fn fibers(text: Str) -> Map<Text, Percentage> {
+  var known = Map<Text, Percentage>(), total = 0
+  if is_unknown(unicode.name_key(text)) { return known }
+  for part in text.split(',') {
+    (amount, words) = first_word(part.trim())
+    percentage = parse_percentage(amount) else fail Mistake.bad_fiber
+    fiber = unicode.name_key(words)
+    if fiber.is_empty() or fiber.has('%') { fail Mistake.bad_fiber }
+
+    // A fiber's name goes on the label, where it would be a claim that nothing had checked.
+    if fiber.contains("recycled") { fail Mistake.recycled_fiber }
+    total += percentage
+    if total > hundred_percent { fail Mistake.fiber_total }
+    if not is_unknown(fiber) { known.get_or_insert(fiber, 0) += percentage }
+  }
+
+  if total < hundred_percent { fail Mistake.fiber_total }
+  known
+}
+
+// Garment labels say "5% other fibers", which tells us no more than "unknown" does.
+fn is_unknown(fiber: Str) -> Bool {
+  (word, rest) = first_word(fiber)
+  (word is "unknown" | "other" | "?") and (rest is "" | "fiber" | "fibers" | "fibre" | "fibres")
+}
+
+pub fn recycled(text: Str) -> PercentRange {
+  match text {
+    "yes" => PercentRange { low: hundred_percent, high: hundred_percent }
+    "no" => PercentRange { low: 0, high: 0 }
+    "unknown" => PercentRange { low: 0, high: hundred_percent }
+    else => parse_range(text) else fail Mistake.bad_recycled
+  }
+}
+
+fn parse_range(text: Str) -> PercentRange? {
+  (first, second) = text.cut('-')
+  high = try parse_percentage(second else first)
+  low = try Percentage.of(try parse_hundredths(first.trim_suffix("%")))
+  if low > high { return none }
+  PercentRange { low, high }
+}
+
+fn parse_percentage(text: Str) -> Percentage? {
+  Percentage.of(try parse_hundredths(try text.strip_suffix("%")))
+}
