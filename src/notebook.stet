@@ -1,0 +1,178 @@
+// Reads the spinner's files into entries. An entry is a line that starts with a date, and the
+// details on the lines below it.
+import time
+import ./content { Description }
+import ./entry { Batch, Draw, Entry, Event, Form, Output, Purchase }
+import ./holding { Effort }
+import ./phrases { Mistake, first_word }
+import ./units { Amount, Cents }
+
+pub data Notebook { entries: List<Entry> = [], hourly_rate: Cents? = none }
+
+pub data Unreadable { line: Int, message: Text }
+
+// A line without its comment, and with its words one space apart.
+data Line { number: Int, keyword: Text, rest: Text }
+
+// Adds one file's entries.
+pub fn Notebook.add_file(edit self, file: Size, text: Str) {
+  lines = meaningful_lines(text)
+  var at = 0
+  while at < lines.size {
+    first = lines[at]
+    details = lines[at + 1..].find_where(starts_something) else (lines.size - at - 1)
+    if first.keyword == "rate" {
+      if @hourly_rate is not none { fail first.problem("the hourly rate has already been given") }
+      @hourly_rate = first.parse(phrases.money)
+      at += 1
+    } else {
+      @entries.push(read_entry(file, first, lines[at + 1..][..details]))
+      at += 1 + details
+    }
+  }
+}
+
+fn meaningful_lines(text: Str) -> List<Line> {
+  var lines = List<Line>()
+  for index, raw in text.trim_prefix("\u{feff}").lines() {
+    // Names are printed as they're written, so they mustn't be able to drive the terminal.
+    if raw.chars.any(char => char != '\t' and char.is_unsafe_to_print()) {
+      fail Unreadable { line: index + 1, message: "this line has a control character" }
+    }
+
+    // Only a # by itself starts a comment partway along, so that "Sweater #2" can be a name.
+    words = raw.words().list()
+    if words.is_empty() or words[0].starts_with("#") { continue }
+    end = words.find("#") else words.size
+    lines.push(Line { number: index + 1, keyword: words[0], rest: words[1..end].join(" ") })
+  }
+
+  lines
+}
+
+fn starts_something(line: Line) -> Bool { line.keyword == "rate" or line.keyword[0].is_digit() }
+
+fn Line.problem(self, message: Str) -> Unreadable { Unreadable { line: @number, message } }
+
+fn Line.parse<T>(self, parser: fn(Str) -> T fails Mistake) -> T {
+  parser(@rest) catch mistake { fail @problem(mistake.message) }
+}
+
+fn read_entry(file: Size, first: Line, details: [Line]) -> Entry {
+  date = time.Date.read(first.keyword)
+    else fail first.problem("expected an entry that starts with a date, such as 2026-03-02")
+  (verb, rest) = first_word(first.rest)
+  heading = Line { number: first.number, keyword: verb, rest }
+  event: Event = match verb {
+    "buy" => :purchase(read_purchase(heading, details))
+    "unravel" | "blend" | "spin" | "batch" => :batch(read_batch(heading, details))
+    "sell" => {
+      allow_only(["received"], details)
+      price =
+        at_most_one("received", details) else fail heading.problem("this needs a received line")
+      :sale(read_draw(heading), price.parse(phrases.money))
+    }
+    "discard" => {
+      allow_only([], details)
+      :discard(read_draw(heading))
+    }
+    else => fail heading.problem("expected buy, unravel, blend, spin, batch, sell or discard")
+  }
+
+  effort = Effort {
+    cents: add_up("paid", details, phrases.money),
+    seconds: add_up("hours", details, phrases.hours),
+  }
+
+  Entry { file, line: first.number, date, effort, event }
+}
+
+fn read_purchase(heading: Line, details: [Line]) -> Purchase {
+  (weight, name) = heading.parse(phrases.weight_and_name)
+  allow_only(["from", "fiber", "recycled"], details)
+  if not details.any(line => line.keyword == "paid") {
+    fail heading.problem("this needs a paid line, which is \"paid 0\" for a gift")
+  }
+
+  var source = name, description = Description {}
+  if at_most_one("from", details) is some(line) { source = line.parse(phrases.name) }
+  if at_most_one("fiber", details) is some(line) { description.fibers = line.parse(phrases.fibers) }
+  if at_most_one("recycled", details) is some(line) {
+    description.recycled = line.parse(phrases.recycled)
+  }
+
+  Purchase { name, source, weight, description }
+}
+
+fn read_batch(heading: Line, details: [Line]) -> Batch {
+  allow_only(["use", "make", "scrap", "waste"], details)
+  var draws = List<Draw>(), outputs = List<Output>()
+  for line in details {
+    match line.keyword {
+      "use" => draws.push(read_draw(line))
+      "make" | "scrap" | "waste" => {
+        outputs.push(read_output(line) catch mistake { fail line.problem(mistake.message) })
+      }
+      else => {}
+    }
+  }
+
+  if draws.is_empty() { fail heading.problem("this needs a use line") }
+  if outputs.is_empty() {
+    fail heading.problem("this needs a make, scrap or waste line")
+  }
+
+  Batch { draws, outputs }
+}
+
+fn read_draw(line: Line) -> Draw {
+  (quantity, name) = line.parse(phrases.quantity_and_name)
+  Draw { line: line.number, name, quantity }
+}
+
+fn read_output(line: Line) -> Output {
+  if line.keyword == "waste" {
+    return Output { line: line.number, weight: phrases.weight(line.rest), destination: :waste }
+  }
+
+  (lot, form): (Str, Form) = match line.rest.cut_last(',') {
+    _ if line.keyword == "scrap" => (line.rest, :bin)
+    (lot, some(count)) => (lot.trim(), :yarn(phrases.skeins(count.trim())))
+    (lot, none) => (lot, :loose)
+  }
+
+  (weight, name) = phrases.weight_and_name(lot)
+  Output { line: line.number, weight, destination: :stock(name, form) }
+}
+
+// Any entry may also have paid and hours lines.
+fn allow_only(keywords: [Str], details: [Line]) {
+  allowed = keywords + ["paid", "hours"]
+  for line in details {
+    if not allowed.has(line.keyword) {
+      fail line.problem(
+        "\"{line.keyword}\" doesn't belong in this entry, which takes {allowed.join(", ")}"
+      )
+    }
+  }
+}
+
+fn at_most_one(keyword: Str, details: [Line]) -> Line? {
+  found = details.filter(line => line.keyword == keyword)
+  if found.get(1) is some(second) {
+    fail second.problem("this entry already has a {keyword} line")
+  }
+
+  found.first()
+}
+
+fn add_up(keyword: Str, details: [Line], parser: fn(Str) -> Amount fails Mistake) -> Amount {
+  var total = 0
+  for line in details {
+    if line.keyword != keyword { continue }
+    total =
+      total.checked_add(line.parse(parser)) else fail line.problem("this is too much to count")
+  }
+
+  total
+}

@@ -1,0 +1,72 @@
+import ./entry { Name }
+
+fn notebook_of(text: Str) -> Notebook {
+  var notebook = Notebook {}
+  notebook.add_file(0, text)
+  notebook
+}
+
+fn complaint(text: Str) -> Text {
+  _ = notebook_of(text) catch problem { return "{problem.line}: {problem.message}" }
+  "none"
+}
+
+test "a purchase that says nothing claims nothing, and is its own source" {
+  entries = notebook_of("2026-03-02 buy 520g Sweater #2 # the blue one\n  paid 6").entries
+  name = Name("Sweater #2")
+  expect entries.map(each => each.event)
+    == [:purchase(Purchase { name, source: name, weight: 520_000, description: Description {} })]
+}
+
+test "a batch has draws and outputs, and its payments and hours add up" {
+  [spun] = notebook_of("""
+    2026-03-09 spin on the old wheel
+      use all Batt
+      make 270g Moor Heather, 3 skeins
+      make 10g Sample
+      scrap 15g Bin
+      waste 5g
+      hours 2
+      hours 0:30
+      paid 0.50
+      paid 1
+    """).entries
+    else panic("there's one entry")
+  expect spun.effort == Effort { cents: 150, seconds: 9000 }
+  expect spun.event == :batch(Batch {
+    draws: [Draw { line: 2, name: Name("Batt"), quantity: :everything }],
+    outputs: [
+      Output { line: 3, weight: 270_000, destination: :stock(Name("Moor Heather"), :yarn(3)) },
+      Output { line: 4, weight: 10_000, destination: :stock(Name("Sample"), :loose) },
+      Output { line: 5, weight: 15_000, destination: :stock(Name("Bin"), :bin) },
+      Output { line: 6, weight: 5000, destination: :waste },
+    ],
+  })
+}
+
+test "a file from another editor reads the same" {
+  plain = notebook_of("rate 15\n2026-03-02 sell 1 skein Moor Heather\n  received 28")
+  expect plain.hourly_rate == 1500
+  expect notebook_of(
+    "\u{feff}rate 15\r\n2026-03-02  sell 1 skein Moor\tHeather \r\nreceived 28\r\n"
+  ) == plain
+}
+
+test "a mistake is reported at its line" {
+  buy = "2026-03-02 buy 5g Top\n"
+  expect complaint(each("paid 1", "2026-02-30 buy 5g Top")).starts_with("1: expected an entry")
+  expect complaint("{buy}paid 1\nrate 2\npaid 1").starts_with("4: expected an entry")
+  expect complaint("rate 1\n\n#note\nrate 2") == "4: the hourly rate has already been given"
+  expect complaint("2026-03-02 knit").starts_with("1: expected buy,")
+  expect complaint(buy).starts_with("1: this needs a paid line")
+  expect complaint("{buy}paid 1 000") == "2: expected an amount of money, such as 6.50"
+  expect complaint("{buy}paid 92233720368547758\npaid 1") == "3: this is too much to count"
+  expect complaint("{buy}paid 1\nfrom A\nfrom B") == "4: this entry already has a from line"
+  expect complaint("{buy}use 5g Top").starts_with("2: \"use\" doesn't belong")
+  expect complaint("2026-03-02 sell all Top") == "1: this needs a received line"
+  expect complaint("2026-03-02 spin\nwaste 1g") == "1: this needs a use line"
+  expect complaint("2026-03-02 spin\nuse 1g Top") == "1: this needs a make, scrap or waste line"
+  expect complaint("2026-03-02 spin\nmake 1g Top, soft")
+    .starts_with("2: expected a count of skeins")
+  expect complaint(each("# old Mac\rrate 1", "\u{1b}[2J")) == "1: this line has a control character"
+}
