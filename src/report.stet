@@ -1,0 +1,84 @@
+// Lays the books out for the spinner to read.
+import unicode
+import ./books { Books, Yarn }
+import ./holding { Holding }
+import ./label { Label }
+import ./pricing { cost_per_skein, true_cost }
+import ./units { Cents, hours_text, money_text, weight_text }
+
+pub fn report(played: Books, hourly_rate: Cents?) -> Text {
+  [
+    section("YARNS", played.yarns.values().map(yarn => yarn_text(yarn, hourly_rate)).join("\n")),
+    section("STOCK", stock_text(played)),
+    section("WHERE THE MONEY WENT", money_went_text(played)),
+  ].join("\n")
+}
+
+fn section(title: Str, body: Str) -> Text {
+  "{title}\n\n{if body.is_empty() { "None.\n" } else { body }}"
+}
+
+fn yarn_text(yarn: Yarn, hourly_rate: Cents?) -> Text {
+  var rows: List<List<Text>> = [
+    ["  Cost per skein", skein_cost_text(yarn, hourly_rate)],
+    ["  Label", yarn.label.fiber_text()],
+  ]
+
+  if yarn.label.range_text() is some(ranges) { rows.push(["  Fiber ranges", ranges]) }
+  rows.push(["  Recycled", yarn.label.recycled_text()])
+  if yarn.sales.skeins > 0 { rows.push(["  Sold", sales_text(yarn, hourly_rate)]) }
+  size = "{yarn.skeins.with_noun("skein", "skeins")}, {weight_text(yarn.weight)} in all"
+  "{yarn.name.text} ({yarn.date}): {size}\n{unicode.format_table(rows, [])}"
+}
+
+fn skein_cost_text(yarn: Yarn, hourly_rate: Cents?) -> Text {
+  cost = cost_per_skein(yarn.cost, yarn.skeins, hourly_rate else 0)
+  paid = money_text(cost.paid)
+  hours = hours_text(cost.seconds)
+  if hourly_rate is none { return "{paid} paid, and {hours} hours that have no rate" }
+  "{money_text(cost.paid + cost.labor)} ({paid} paid, and {money_text(cost.labor)} for {hours} hours)"
+}
+
+fn sales_text(yarn: Yarn, hourly_rate: Cents?) -> Text {
+  sales = yarn.sales
+  gain = sales.received - true_cost(sales.cost, hourly_rate else 0)
+  outcome = if gain < 0 { "{money_text(-gain)} below" } else { "{money_text(gain)} above" }
+  "{sales.skeins.with_noun("skein", "skeins")} for {money_text(sales.received)}, {outcome} cost"
+}
+
+fn stock_text(played: Books) -> Text {
+  if played.stock.lots.is_empty() { return "" }
+  var rows: List<List<Text>> = [["Lot", "Skeins", "Weight", "Paid", "Hours", "Recycled", "Fiber"]]
+  for lot in played.stock.lots.values().sorted_by(lot => lot.name.key) {
+    held = lot.material.holding
+    figures = Label(lot.material.content)
+    rows.push([
+      lot.name.text,
+      if lot.form is :yarn(skeins) { "{skeins}" } else { "" },
+      weight_text(held.weight.total),
+      money_text(held.cents.total),
+      hours_text(held.seconds.total),
+      "{figures.recycled}%",
+      figures.fiber_text(),
+    ])
+  }
+
+  unicode.format_table(rows, [:left, :right, :right, :right, :right, :right])
+}
+
+fn money_went_text(played: Books) -> Text {
+  totals = played.totals
+  rows: List<List<Text>> = [
+    ["", "Paid", "Hours"],
+    account_row("In stock", played.stock.holding()),
+    account_row("Sold", played.sold),
+    account_row("Written off", played.waste),
+    ["Total", money_text(totals.spent), hours_text(totals.worked)],
+  ]
+
+  "{unicode.format_table(rows, [:left, :right, :right])}\nSales brought in {money_text(totals.received)}.\n"
+}
+
+fn account_row(title: Str, held: Holding) -> List<Text> {
+  [title, money_text(held.cents.total), hours_text(held.seconds.total)]
+}
