@@ -13,6 +13,18 @@ Ember (2026-03-21): 3 skeins, 300g in all
   Recycled        at least 80% (at most 81%)
   Sold            2 skeins for 56.00, 6.24 below cost
 
+SOURCES
+
+Source        Bought  Sold  Received  Cost  Hours  Per hour  Verdict
+Valley Mill     500g  111g     39.19  4.96   1.69     20.24  repays the effort
+Hill Farm       250g   74g     23.56  4.51   1.06     17.91  repays the effort
+Church sale     520g  222g     78.37  6.43   4.43     16.23  repays the effort
+Flea market     400g  153g     42.88  6.59   4.97      7.30  pays less than your rate
+Charity shop    300g    0g      0.00  5.00   0.00         -  all written off
+
+Cost and hours are for what was sold or written off.
+Your rate is 12.00 an hour.
+
 STOCK
 
 Lot           Skeins  Weight  Paid  Hours  Recycled  Fiber

@@ -3,12 +3,14 @@ import unicode
 import ./books { Books, Yarn }
 import ./holding { Holding }
 import ./label { Label }
+import ./payback { paybacks }
 import ./pricing { cost_per_skein, true_cost }
-import ./units { Cents, hours_text, money_text, weight_text }
+import ./units { Cents, Milligrams, divide_rounded, hours_text, money_text, weight_text }
 
 pub fn report(played: Books, hourly_rate: Cents?) -> Text {
   [
     section("YARNS", played.yarns.values().map(yarn => yarn_text(yarn, hourly_rate)).join("\n")),
+    section("SOURCES", sources_text(played, hourly_rate)),
     section("STOCK", stock_text(played)),
     section("WHERE THE MONEY WENT", money_went_text(played)),
   ].join("\n")
@@ -45,6 +47,38 @@ fn sales_text(yarn: Yarn, hourly_rate: Cents?) -> Text {
   outcome = if gain < 0 { "{money_text(-gain)} below" } else { "{money_text(gain)} above" }
   "{sales.skeins.with_noun("skein", "skeins")} for {money_text(sales.received)}, {outcome} cost"
 }
+
+fn sources_text(played: Books, hourly_rate: Cents?) -> Text {
+  if played.sources.is_empty() { return "" }
+  var rows: List<List<Text>> = [
+    ["Source", "Bought", "Sold", "Received", "Cost", "Hours", "Per hour", "Verdict"],
+  ]
+
+  for each in paybacks(played, hourly_rate) {
+    rows.push([
+      each.source.name.text,
+      grams_text(each.source.bought),
+      grams_text(each.sold),
+      money_text(each.received),
+      money_text(each.cost.cents),
+      hours_text(each.cost.seconds),
+      each.per_hour().map(earned => money_text(earned)) else "-",
+      each.verdict(hourly_rate).text,
+    ])
+  }
+
+  columns = unicode.format_table(rows, [:left, :right, :right, :right, :right, :right, :right])
+  rate = if hourly_rate is some(cents) {
+    "Your rate is {money_text(cents)} an hour."
+  } else {
+    "Add a line such as \"rate 15.00\" to see which sources repay your time."
+  }
+
+  "{columns}\nCost and hours are for what was sold or written off.\n{rate}\n"
+}
+
+// A source's part of a blend is worked out and not weighed, so whole grams are enough.
+fn grams_text(weight: Milligrams) -> Text { "{divide_rounded(weight, 1000)}g" }
 
 fn stock_text(played: Books) -> Text {
   if played.stock.lots.is_empty() { return "" }

@@ -1,0 +1,62 @@
+// Works out which sources repay the effort. A source is judged on what has left the shelf: what its
+// fiber sold for, against the money and the time in all of it that was sold or written off.
+import ./books { Books, Source }
+import ./holding { Effort }
+import ./pricing { seconds_per_hour }
+import ./units { Cents, Milligrams }
+
+pub data Payback {
+  source: Source,
+  sold: Milligrams,
+  in_stock: Milligrams,
+  received: Cents,
+  cost: Effort,
+}
+
+// The cases are in the order that the report lists them.
+pub table Verdict | text: Str {
+  repays          | "repays the effort"
+  covers_cost     | "covers its cost"
+  underpays       | "pays less than your rate"
+  loses_money     | "loses money"
+  all_wasted      | "all written off"
+  unsold          | "nothing sold yet"
+}
+
+// Returns the best first.
+pub fn paybacks(played: Books, hourly_rate: Cents?) -> List<Payback> {
+  on_shelf = played.stock.holding()
+  var found = played.sources.map((key, source) => Payback {
+    source,
+    sold: played.sold.weight.from(key),
+    in_stock: on_shelf.weight.from(key),
+    received: played.received.from(key),
+    cost: Effort {
+      cents: played.sold.cents.from(key) + played.waste.cents.from(key),
+      seconds: played.sold.seconds.from(key) + played.waste.seconds.from(key),
+    },
+  })
+
+  found.sort_by(each => (Int(each.verdict(hourly_rate)), -(each.per_hour() else each.margin())))
+  found
+}
+
+pub fn Payback.margin(self) -> Int { @received - @cost.cents }
+
+// What an hour of work earned, in cents. It's rounded down, so that it reaches the hourly rate only
+// if the source repays the effort.
+pub fn Payback.per_hour(self) -> i128? {
+  if @cost.seconds == 0 { return none }
+  earned = i128(@margin()) * seconds_per_hour
+  earned / @cost.seconds - if earned % @cost.seconds < 0 { 1 } else { 0 }
+}
+
+pub fn Payback.verdict(self, hourly_rate: Cents?) -> Verdict {
+  if @sold == 0 {
+    return if @in_stock > 0 { :unsold } else { :all_wasted }
+  }
+
+  if @margin() < 0 { return :loses_money }
+  rate = hourly_rate else return :covers_cost
+  if @per_hour() is some(earned) and earned < rate { :underpays } else { :repays }
+}
