@@ -74,3 +74,17 @@ test "a reader that goes away ends the tool with 141" with scenarios {
     expect process.wait_for_exit(1m) == 141
   })
 }
+
+test "a refusal says what's wrong" with scenarios {
+  (entry, message) = each(
+    ("discard all Top", `"Top" is used up, or hasn't been bought or made yet`),
+    ("discard 2 skeins Slate", `this takes 2 skeins of "Slate", but there's only 1`),
+    ("discard 5g Slate", `"Slate" is in skeins, so take it by the skein`),
+    ("buy 5g slate\npaid 1", `an earlier yarn is called "slate", so this needs another name`),
+  )
+
+  with_tool(() => {
+    write_file("more", "2026-03-04 {entry}")
+    expect run_command("small more") == refusal(1, "more:1: refused: {message}")
+  })
+}

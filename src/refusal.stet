@@ -18,7 +18,7 @@ pub type Reason =
 
 pub fn Reason.message(self) -> Text {
   match self {
-    :not_in_stock(name) => "there's no \"{name}\" in stock on this date"
+    :not_in_stock(name) => "\"{name}\" is used up, or hasn't been bought or made yet"
     :too_much(name, wanted, available) => {
       "this takes {weight_text(wanted)} of \"{name}\", but there's only {weight_text(available)}"
     }
