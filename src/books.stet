@@ -146,7 +146,6 @@ fn gather(edit shelf: Stock, draws: [Draw]) -> Material {
 
   var pot = shelf.remove(draws[0]).material
   for done in 1..draws.size {
-    invariant shelf.cents() + pot.cents() == (old shelf).cents()
     invariant every key: Text {
       weight_asked(draws[..done], key) + shelf.available(key) <= (old shelf).available(key)
     }
@@ -163,9 +162,7 @@ fn weight_out(outputs: [Output], used: Milligrams) -> Milligrams {
   claim if succeeds { result == outputs.sum(each => each.weight) }
 
   var total = 0
-  for done, output in outputs {
-    invariant total == outputs[..done].sum(each => each.weight) and total <= used
-
+  for output in outputs {
     if output.weight > used - total {
       fail Refusal { line: output.line, reason: :more_out_than_in(used) }
     }

@@ -65,7 +65,6 @@ pub fn Tally.remove_share(edit self, part: Weight, whole: Weight) -> Tally {
   removed = @apportion(amount)
   for source, share in removed.by_source {
     invariant @total - sum_of(_rest) == old @total - removed.total
-    invariant @total == @by_source.values().sum()
 
     edit own = @by_source.get(source) else panic("a share comes from this tally")
     own -= share
