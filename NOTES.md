@@ -18,3 +18,24 @@
    to the whole percent.
 4. A batch that uses more grams than I had is refused, and so is one that makes more than it used.
 5. A label's percentages add up to 100, and each is within a point of the true share.
+
+## Other rules
+- Money has two decimal places and one currency. Weights are in grams, down to 0.001g.
+- There's one hourly rate for all of the notes. Without one, time is shown but isn't priced.
+- A comment is a line that starts with #, or whatever follows a # that stands by itself.
+- Names of lots, sources and fibers ignore case. A lot's name can't have a comma.
+- A purchase needs a `paid` line, even for a gift. With no `from` line, it's its own source.
+- A lot's name is free again once it's used up. A yarn's never is, so each batch has its own label.
+- Only `scrap` adds to a lot that's already there, and only to one that `scrap` began.
+- Yarn is taken in whole skeins, which weigh the same. To use part of one, put the skein in a batch.
+- Scraps and waste take the same cost and time per gram as the rest of their batch.
+- Her own scraps keep their content: new wool doesn't become recycled by going through the bin.
+- A fiber written as unknown, other or ? is unknown. A fiber's name can't contain "recycled".
+- A fiber's range runs from its known share to that plus all that's unknown, rounded outward.
+- The cost per skein is the cost of making it. A sale's own fees and hours count only toward whether
+  it sold above cost, and toward its sources.
+- A sale's price, and any shared cost or time, is divided among the sources by weight.
+- A source repays the effort if what it brought in, less the money in what was sold or written off,
+  pays the hourly rate for the time in that. What's still in stock counts neither way.
+- Notes whose totals pass 2^63 cents, milligrams or seconds are refused, and so is a file that's
+  named twice or has control characters.
