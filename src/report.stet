@@ -38,7 +38,8 @@ fn skein_cost_text(yarn: Yarn, hourly_rate: Cents?) -> Text {
   paid = money_text(cost.paid)
   hours = hours_text(cost.seconds)
   if hourly_rate is none { return "{paid} paid, and {hours} hours that have no rate" }
-  "{money_text(cost.paid + cost.labor)} ({paid} paid, and {money_text(cost.labor)} for {hours} hours)"
+  labor = money_text(cost.labor)
+  "{money_text(cost.paid + cost.labor)} ({paid} paid, and {labor} for {hours} hours)"
 }
 
 fn sales_text(yarn: Yarn, hourly_rate: Cents?) -> Text {
@@ -110,7 +111,8 @@ fn money_went_text(played: Books) -> Text {
     ["Total", money_text(totals.spent), hours_text(totals.worked)],
   ]
 
-  "{unicode.format_table(rows, [:left, :right, :right])}\nSales brought in {money_text(totals.received)}.\n"
+  columns = unicode.format_table(rows, [:left, :right, :right])
+  "{columns}\nSales brought in {money_text(totals.received)}.\n"
 }
 
 fn account_row(title: Str, held: Holding) -> List<Text> {
