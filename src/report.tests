@@ -12,44 +12,57 @@ table Garment | details: Str                           | unknown: Int       | re
   mystery     | ""                                     | 100                | 0
 }
 
-data Pick { lot: u8, grams: u8 }
+// A lot, counted back from the newest, and how many grams or skeins of it. None means all of it.
+data Pick { lot: u8, amount: u8? }
+
+data Work { cents: u16, minutes: u8 }
+
+// What comes out of a batch. With no skeins, what it makes is loose.
+data Yield { lost: u8, scrap: u8, waste: u8, skeins: u8 }
 
 type Step =
-  | buy(Garment, grams: u8, cents: u16)
-  | spin(Pick, Pick, lost: u8, scrap: u8, waste: u8, cents: u16)
-  | sell(Pick, cents: u16)
-  | discard(Pick)
+  | buy(Garment, grams: u8, Work)
+  | spin(Pick, Pick, Yield, Work)
+  | sell(Pick, price: u16, Work)
+  | discard(Pick, Work)
 
 // Fractions are never reduced here, so their length can double with each step.
 type Steps = List<Step> where it.size <= 12
 
-// The unknown and the recycled percentage are over `whole`.
+// The weight is in milligrams. The unknown and the recycled percentage are over `whole`.
 data Pile {
-  name: Text,
-  grams: Int,
-  cents: Int,
-  unknown: Integer,
-  recycled: Integer,
-  whole: Integer,
+  name: Text = "",
+  skeins: Int = 0,
+  weight: Int = 0,
+  cents: Int = 0,
+  seconds: Int = 0,
+  unknown: Integer = Integer.from_int(0),
+  recycled: Integer = Integer.from_int(0),
+  whole: Integer = Integer.from_int(1),
 }
 
-fn Pile.cut(edit self, grams: Int) -> Pile {
-  cents = (2 * @cents * grams + @grams) / (2 * @grams)
-  @grams -= grams
+fn nearest(dividend: Int, divisor: Int) -> Int { (2 * dividend + divisor) / (2 * divisor) }
+
+fn Pile.cut(edit self, weight: Int) -> Pile {
+  cents = nearest(@cents * weight, @weight)
+  seconds = nearest(@seconds * weight, @weight)
+  @weight -= weight
   @cents -= cents
-  Pile { ..self, grams, cents }
+  @seconds -= seconds
+  Pile { ..self, skeins: 0, weight, cents, seconds }
 }
 
 fn Pile.plus(self, other: Pile) -> Pile {
-  mine = other.whole.mul_int(@grams)
-  theirs = @whole.mul_int(other.grams)
+  mine = other.whole.mul_int(@weight)
+  theirs = @whole.mul_int(other.weight)
   Pile {
     name: @name,
-    grams: @grams + other.grams,
+    weight: @weight + other.weight,
     cents: @cents + other.cents,
+    seconds: @seconds + other.seconds,
     unknown: @unknown.mul(mine).add(other.unknown.mul(theirs)),
     recycled: @recycled.mul(mine).add(other.recycled.mul(theirs)),
-    whole: @whole.mul(other.whole).mul_int(@grams + other.grams),
+    whole: @whole.mul(other.whole).mul_int(@weight + other.weight),
   }
 }
 
@@ -57,48 +70,73 @@ fn Pile.percent(self, part: Integer, rounding: Round) -> Int {
   part.div_rounded(@whole, rounding)?.to_int() else panic("it's a percentage")
 }
 
+data Sale { piece: Pile, price: Int }
+
+// `yarns` has each yarn as it was made, and `piles` has what's on the shelf now.
 data Model {
   text: Text = "",
+  rate: Int? = none,
   piles: List<Pile> = [],
   yarns: List<Pile> = [],
+  sales: List<Sale> = [],
+  wasted: List<Pile> = [],
   spent: Int = 0,
-  sold: Int = 0,
-  wasted: Int = 0,
+  worked: Int = 0,
 }
 
-fn Model.pay(edit self, cents: Int) {
-  @text.add("paid {cents / 100}.{(cents % 100).zero_pad(2)}\n")
-  @spent += cents
+fn Model.charge(edit self, take pile: Pile, work: Work) -> Pile {
+  minutes = Int(work.minutes)
+  @text.add("paid {dollars(work.cents)}\nhours {minutes / 60}:{(minutes % 60).zero_pad(2)}\n")
+  @spent += work.cents
+  @worked += minutes * 60
+  pile.cents += work.cents
+  pile.seconds += minutes * 60
+  pile
 }
 
-fn Model.buy(edit self, garment: Garment, grams: Int, cents: Int) {
+fn Model.buy(edit self, garment: Garment, weight: Int, work: Work) {
   name = "lot {@text.size}"
-  @text.add("2026-01-01 buy {grams}g {name}\n{garment.details}\n")
-  @pay(cents)
+  @text.add("2026-01-01 buy {grams(weight)} {name}\n{garment.details}\n")
   unknown = Integer.from_int(garment.unknown)
   recycled = Integer.from_int(garment.recycled)
-  @piles.push(Pile { name, grams, cents, unknown, recycled, whole: Integer.from_int(1) })
+  pile = @charge(Pile { name, weight, unknown, recycled }, work)
+  @piles.push(pile)
 }
 
 // Takes from one of the piles, and writes the line that says so.
 fn Model.draw(edit self, verb: Str, pick: Pick) -> Pile {
-  index = Int(pick.lot) % @piles.size
-  piece = @piles[index].cut(1 + Int(pick.grams) % @piles[index].grams)
-  @piles.retain(pile => pile.grams > 0)
-  @text.add("{verb} {piece.grams}g {piece.name}\n")
+  edit pile = @piles[@piles.size - 1 - Int(pick.lot) % @piles.size]
+  var weight = pile.weight, skeins = pile.skeins, quantity = "all"
+  if pick.amount is some(amount) {
+    if pile.skeins > 0 {
+      skeins = 1 + Int(amount) % pile.skeins
+      weight = pile.weight * skeins / pile.skeins
+      quantity = skeins.with_noun("skein", "skeins")
+    } else {
+      weight = min(1000 * (1 + Int(amount) % pile.weight.ceil_div(1000)), pile.weight)
+      quantity = grams(weight)
+    }
+  }
+
+  piece = Pile { ..pile.cut(weight), skeins }
+  pile.skeins -= skeins
+  @piles.retain(left => left.weight > 0)
+  @text.add("{verb} {quantity} {piece.name}\n")
   piece
 }
 
-fn Model.spin(edit self, picks: [Pick], lost: Int, scrap: Int, waste: Int, cents: Int) {
+// Whole grams, which leave some of the pile behind.
+fn Pile.some_grams(self, amount: u8) -> Int { 1000 * (Int(amount) % @weight.ceil_div(1000)) }
+
+fn Model.spin(edit self, picks: [Pick], yield: Yield, work: Work) {
   @text.add("2026-01-01 spin\n")
   var pot = @draw("use", picks[0])
   pot = pot.plus(@draw("use", picks[1]))
-  @pay(cents)
-  pot.cents += cents
-  pot.grams -= lost % pot.grams
-  if scrap % pot.grams > 0 {
-    piece = Pile { ..pot.cut(scrap % pot.grams), name: "bin" }
-    @text.add("scrap {piece.grams}g bin\n")
+  pot = @charge(pot, work)
+  pot.weight -= pot.some_grams(yield.lost)
+  if pot.some_grams(yield.scrap) > 0 {
+    piece = Pile { ..pot.cut(pot.some_grams(yield.scrap)), name: "bin" }
+    @text.add("scrap {grams(piece.weight)} bin\n")
     if @piles.find_where(pile => pile.name == "bin") is some(at) {
       @piles[at] = @piles[at].plus(piece)
     } else {
@@ -106,34 +144,82 @@ fn Model.spin(edit self, picks: [Pick], lost: Int, scrap: Int, waste: Int, cents
     }
   }
 
-  if waste % pot.grams > 0 {
-    piece = pot.cut(waste % pot.grams)
-    @text.add("waste {piece.grams}g\n")
-    @wasted += piece.cents
+  if pot.some_grams(yield.waste) > 0 {
+    piece = pot.cut(pot.some_grams(yield.waste))
+    @text.add("waste {grams(piece.weight)}\n")
+    @wasted.push(piece)
   }
 
-  pot.name = "yarn {@yarns.size}"
-  @text.add("make {pot.grams}g {pot.name}, 1 skein\n")
-  @yarns.push(pot)
+  pot.name = "made {@text.size}"
+  pot.skeins = min((Int(yield.skeins) + 3) % 8, pot.weight)
+  count = if pot.skeins > 0 { ", {pot.skeins.with_noun("skein", "skeins")}" } else { "" }
+  @text.add("make {grams(pot.weight)} {pot.name}{count}\n")
+  if pot.skeins > 0 { @yarns.push(pot) }
+  @piles.push(pot)
 }
 
-fn model_of(steps: [Step]) -> Model {
-  var model = Model {}
+fn model_of(steps: [Step], rate: u16?) -> Model {
+  var model = Model { rate: rate.map(cents => Int(cents)) }
+  if rate is some(cents) { model.text.add("rate {dollars(cents)}\n") }
   for step in steps {
-    while model.piles.size < 2 { model.buy(Garment.all[model.text.size % 5], 300, 700) }
+    while model.piles.size < 2 {
+      garment = Garment.all[model.text.size % Garment.all.size]
+      model.buy(garment, 300_000, Work { cents: 700, minutes: 25 })
+    }
+
     match step {
-      :buy(garment, grams, cents) => model.buy(garment, Int(grams) + 1, cents)
-      :spin(a, b, lost, scrap, waste, cents) => model.spin([a, b], lost, scrap, waste, cents)
-      :sell(pick, fee) => {
-        model.sold += model.draw("2026-01-01 sell", pick).cents + fee
-        model.pay(fee)
-        model.text.add("received 9.99\n")
+      :buy(garment, amount, work) => model.buy(garment, 1000 * (Int(amount) + 1), work)
+      :spin(a, b, yield, work) => model.spin([a, b], yield, work)
+      :sell(pick, price, work) => {
+        drawn = model.draw("2026-01-01 sell", pick)
+        piece = model.charge(drawn, work)
+        model.sales.push(Sale { piece, price })
+        model.text.add("received {dollars(price)}\n")
       }
-      :discard(pick) => model.wasted += model.draw("2026-01-01 discard", pick).cents
+      :discard(pick, work) => {
+        drawn = model.draw("2026-01-01 discard", pick)
+        piece = model.charge(drawn, work)
+        model.wasted.push(piece)
+      }
     }
   }
 
   model
+}
+
+fn Model.cost_line(self, yarn: Pile) -> Text {
+  paid = nearest(yarn.cents, yarn.skeins)
+  time = dollars(nearest(yarn.seconds, 36 * yarn.skeins))
+  rate = @rate else return "Cost per skein {dollars(paid)} paid, and {time} hours that have no rate"
+  labor = nearest(yarn.seconds * rate, 3600 * yarn.skeins)
+  parts = "{dollars(paid)} paid, and {dollars(labor)} for {time} hours"
+  "Cost per skein {dollars(paid + labor)} ({parts})"
+}
+
+fn Model.sold_line(self, yarn: Pile) -> Text? {
+  sales = @sales.filter(sale => sale.piece.name == yarn.name)
+  if sales.is_empty() { return none }
+  skeins = sales.sum(sale => sale.piece.skeins).with_noun("skein", "skeins")
+  received = sales.sum(sale => sale.price)
+  labor = nearest(sales.sum(sale => sale.piece.seconds) * (@rate else 0), 3600)
+  gain = received - sales.sum(sale => sale.piece.cents) - labor
+  side = if gain < 0 { "below" } else { "above" }
+  "Sold {skeins} for {dollars(received)}, {dollars(gain.abs())} {side} cost"
+}
+
+fn Model.money_lines(self) -> List<Text> {
+  [
+    "Paid Hours",
+    "In stock {effort_cells(@piles)}",
+    "Sold {effort_cells(@sales.map(sale => sale.piece))}",
+    "Written off {effort_cells(@wasted)}",
+    "Total {dollars(@spent)} {hours(@worked)}",
+    "Sales brought in {dollars(@sales.sum(sale => sale.price))}.",
+  ]
+}
+
+fn effort_cells(piles: [Pile]) -> Text {
+  "{dollars(piles.sum(pile => pile.cents))} {hours(piles.sum(pile => pile.seconds))}"
 }
 
 fn report_of(text: Str) -> Text {
@@ -149,45 +235,62 @@ fn lines_of(text: Str) -> List<Text> {
 
 fn dollars(cents: Int) -> Text { "{cents / 100}.{(cents % 100).zero_pad(2)}" }
 
-test "the report agrees with the model" (steps: Steps) {
-  model = model_of(steps)
+fn hours(seconds: Int) -> Text { dollars(nearest(seconds, 36)) }
+
+fn grams(weight: Int) -> Text {
+  var digits = "{weight / 1000}.{(weight % 1000).zero_pad(3)}"
+  while digits.ends_with("0") { _ = digits.pop() }
+  "{digits.trim_suffix(".")}g"
+}
+
+test "the report agrees with the model" (steps: Steps, rate: u16?) {
+  model = model_of(steps, rate)
   lines = lines_of(model.text)
   for yarn in model.yarns {
-    at = lines.find("{yarn.name} (2026-01-01): 1 skein, {yarn.grams}g in all")
-      else panic("{yarn.name} is missing")
-    expect lines[at + 1].starts_with("Cost per skein {dollars(yarn.cents)} paid")
+    size = "{yarn.skeins.with_noun("skein", "skeins")}, {grams(yarn.weight)} in all"
+    at = lines.find("{yarn.name} (2026-01-01): {size}") else panic("{yarn.name} is missing")
+    expect lines[at + 1] == model.cost_line(yarn)
 
     unknown = yarn.percent(yarn.unknown, :ceiling)
     expect lines[at + 2].ends_with(" {unknown}% unknown fiber") == (unknown > 0)
     expect lines[at + 2].contains("unknown") == (unknown > 0)
 
-    recycled = lines[at..].first_where(line => line.starts_with("Recycled")) else panic("no share")
-    expect recycled.replace("at least ", "")
+    recycled =
+      at + (lines[at..].find_where(line => line.starts_with("Recycled")) else panic("none"))
+    expect lines[recycled].replace("at least ", "")
       .starts_with("Recycled {yarn.percent(yarn.recycled, :floor)}%")
+    expect lines[recycled + 1] == (model.sold_line(yarn) else "")
   }
 
   for pile in model.piles {
     recycled = pile.percent(pile.recycled, :floor)
-    row = "{pile.name} {pile.grams}g {dollars(pile.cents)} 0.00 {recycled}% "
+    skeins = if pile.skeins > 0 { " {pile.skeins}" } else { "" }
+    row = "{pile.name}{skeins} {grams(pile.weight)} {effort_cells([pile])} {recycled}% "
     expect lines.any(line => line.starts_with(row))
   }
 
-  expect lines.has("In stock {dollars((model.piles + model.yarns).sum(pile => pile.cents))} 0.00")
-  expect lines.has("Sold {dollars(model.sold)} 0.00")
-  expect lines.has("Written off {dollars(model.wasted)} 0.00")
-  expect lines.has("Total {dollars(model.spent)} 0.00")
+  expect lines.filter(line => not line.is_empty()).last_items(6) == model.money_lines()
 }
 
 test "whatever came before, a batch can use all of a lot and no more" (steps: Steps) {
-  model = model_of(steps)
+  model = model_of(steps, none)
+  batch = "{model.text}2026-01-02 blend\nwaste 0.001g\nuse"
   for pile in model.piles {
-    batch = "{model.text}2026-01-02 blend\nwaste 1g\nuse {pile.grams}"
-    expect not report_of("{batch}g {pile.name}").is_empty()
-    expect report_of("{batch}.001g {pile.name}") fails books.Refused {
-      refusal: refusal.Refusal { reason: :too_much(_, _, _), .. },
-      ..,
+    if pile.skeins > 0 {
+      expect not report_of("{batch} {pile.skeins} skeins {pile.name}").is_empty()
+      expect reason_for("{batch} {pile.skeins + 1} skeins {pile.name}") is :too_many_skeins(_, _, _)
+    } else {
+      expect not report_of("{batch} {grams(pile.weight)} {pile.name}").is_empty()
+      expect reason_for("{batch} {grams(pile.weight + 1)} {pile.name}") is :too_much(_, _, _)
     }
+
+    expect reason_for("{batch} all {pile.name}\nuse all {pile.name}") is :not_in_stock(_)
   }
+}
+
+fn reason_for(text: Str) -> refusal.Reason? {
+  _ = report_of(text) catch books.Refused(refused) { return refused.refusal.reason }
+  none
 }
 
 const purchases: [u8] = embed "../example/purchases.txt"
