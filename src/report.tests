@@ -1,16 +1,34 @@
 // Compares the report with a plain model of the spinner's shelf, on generated notebooks.
-import big { Integer }
+import big { Nat }
 import tasks
 import ./notebook { Notebook }
 import ./refusal
 
-table Garment | details: Str                           | unknown: Int       | recycled: Int {
-  labeled     | "from A\nfiber 80% wool, 20% nylon\nrecycled yes" | 0       | 100
-  unlabeled   | "from A\nrecycled yes"                 | 100                | 100
-  mill_end    | "from B\nfiber 75% silk, 25% unknown\nrecycled 30-60%" | 25 | 30
-  new_wool    | "from C\nfiber 100% wool\nrecycled no" | 0                  | 0
-  mystery     | ""                                     | 100                | 0
+type Garment = labeled | unlabeled | mill_end | new_wool | mystery | tweed
+
+// Returns what the spinner writes of a purchase, and the percentages that it stands for. "surely"
+// and "possibly" are the ends of its recycled share.
+fn Garment.details(self) -> (Text, List<(Text, Int)>) {
+  match self {
+    :labeled => (
+      "from A\nfiber 80% wool, 20% nylon\nrecycled yes",
+      [("wool", 80), ("nylon", 20), ("surely", 100), ("possibly", 100)],
+    )
+    :unlabeled => ("from A\nrecycled yes", [("unknown", 100), ("surely", 100), ("possibly", 100)])
+    :mill_end => (
+      "from B\nfiber 75% silk, 25% unknown\nrecycled 30-60%",
+      [("silk", 75), ("unknown", 25), ("surely", 30), ("possibly", 60)],
+    )
+    :new_wool => ("from C\nfiber 100% wool\nrecycled no", [("wool", 100)])
+    :mystery => ("", [("unknown", 100), ("possibly", 100)])
+    :tweed => (
+      "from B\nfiber 33% wool, 33% alpaca, 33% silk, 1% nylon\nrecycled 7%",
+      [("wool", 33), ("alpaca", 33), ("silk", 33), ("nylon", 1), ("surely", 7), ("possibly", 7)],
+    )
+  }
 }
+
+const fiber_names: List<Text> = ["alpaca", "nylon", "silk", "wool"]
 
 // A lot, counted back from the newest, and how many grams or skeins of it. None means all of it.
 data Pick { lot: u8, amount: u8? }
@@ -26,20 +44,22 @@ type Step =
   | sell(Pick, price: u16, Work)
   | discard(Pick, Work)
 
-// Fractions are never reduced here, so their length can double with each step.
-type Steps = List<Step> where it.size <= 12
+type Steps = List<Step> where it.size <= 16
 
-// The weight is in milligrams. The unknown and the recycled percentage are over `whole`.
+// The weight is in milligrams. Each of the `parts` is over `whole`.
 data Pile {
   name: Text = "",
   skeins: Int = 0,
   weight: Int = 0,
   cents: Int = 0,
   seconds: Int = 0,
-  unknown: Integer = Integer.from_int(0),
-  recycled: Integer = Integer.from_int(0),
-  whole: Integer = Integer.from_int(1),
+  parts: Map<Text, Nat>,
+  whole: Nat,
 }
+
+fn nat(number: Int) -> Nat { Nat.from_u64(u64(number)) }
+
+fn divide(a: Nat, b: Nat) -> big.NatDivision { a.div_rem(b) else panic("b isn't zero") }
 
 fn nearest(dividend: Int, divisor: Int) -> Int { (2 * dividend + divisor) / (2 * divisor) }
 
@@ -52,22 +72,76 @@ fn Pile.cut(edit self, weight: Int) -> Pile {
   Pile { ..self, skeins: 0, weight, cents, seconds }
 }
 
+fn Pile.part(self, name: Str) -> Nat { @parts.get(name) else nat(0) }
+
 fn Pile.plus(self, other: Pile) -> Pile {
-  mine = other.whole.mul_int(@weight)
-  theirs = @whole.mul_int(other.weight)
+  var parts = Map<Text, Nat>()
+  var whole = @whole.mul(other.whole).mul(nat(@weight + other.weight)), divisor = copy whole
+  for name in @parts.keys() + other.parts.keys() {
+    mine = @part(name).mul(other.whole).mul(nat(@weight))
+    parts[name] = mine.add(other.part(name).mul(@whole).mul(nat(other.weight)))
+    divisor = divisor.gcd(parts[name])
+  }
+
   Pile {
     name: @name,
     weight: @weight + other.weight,
     cents: @cents + other.cents,
     seconds: @seconds + other.seconds,
-    unknown: @unknown.mul(mine).add(other.unknown.mul(theirs)),
-    recycled: @recycled.mul(mine).add(other.recycled.mul(theirs)),
-    whole: @whole.mul(other.whole).mul_int(@weight + other.weight),
+    parts: Map.of_pairs(parts.map((name, part) => (name, divide(part, divisor).quotient))),
+    whole: divide(whole, divisor).quotient,
   }
 }
 
-fn Pile.percent(self, part: Integer, rounding: Round) -> Int {
-  part.div_rounded(@whole, rounding)?.to_int() else panic("it's a percentage")
+// Returns the share of some parts together, in steps of `1 / scale`, rounded down and rounded up.
+fn Pile.bounds(self, names: [Str], scale: Int) -> (Int, Int) {
+  var part = nat(0)
+  for name in names { part = part.add(@part(name)) }
+  division = divide(part.mul(nat(scale)), @whole)
+  down = Int(division.quotient.to_u64() else panic("it's a share"))
+  (down, if division.remainder.is_zero() { down } else { down + 1 })
+}
+
+fn Pile.billionths(self, fiber: Str) -> Int { @bounds([fiber], 1_000_000_000).0 }
+
+fn Pile.fibers(self) -> List<Text> {
+  fiber_names.filter(name => @parts.has(name)).sorted_by(name => -@billionths(name))
+}
+
+// Hands out one point at a time, to the fiber that's the furthest below its share.
+fn Pile.label(self) -> Text {
+  unknown = @bounds(["unknown"], 100).1
+  names = @fibers()
+  var percents = names.map(name => @bounds([name], 100).0)
+  while percents.sum() + unknown < 100 {
+    var best = -1, most = -1
+    for at, name in names {
+      short = @billionths(name) - percents[at] * 10_000_000
+      if percents[at] < @bounds([name], 100).1 and short > most { (best, most) = (at, short) }
+    }
+
+    percents[best] += 1
+  }
+
+  var words = List<Text>()
+  for at, name in names {
+    words.push(if percents[at] == 0 { "<1% {name}" } else { "{percents[at]}% {name}" })
+  }
+
+  if unknown > 0 { words.push("{unknown}% unknown fiber") }
+  words.join(", ")
+}
+
+fn Pile.content_lines(self) -> List<Text> {
+  var lines: List<Text> = ["Label {@label()}"]
+  ranges = @fibers().map(name => {
+    "{name} {tenths(@bounds([name], 1000).0)}-{tenths(@bounds([name, "unknown"], 1000).1)}%"
+  })
+
+  if @parts.has("unknown") and ranges.size > 0 { lines.push("Fiber ranges {ranges.join(", ")}") }
+  (least, most) = (@bounds(["surely"], 100).0, @bounds(["possibly"], 100).1)
+  share = if least == most { "{least}%" } else { "at least {least}% (at most {most}%)" }
+  lines + ["Recycled {share}"]
 }
 
 data Sale { piece: Pile, price: Int }
@@ -96,10 +170,10 @@ fn Model.charge(edit self, take pile: Pile, work: Work) -> Pile {
 
 fn Model.buy(edit self, garment: Garment, weight: Int, work: Work) {
   name = "lot {@text.size}"
-  @text.add("2026-01-01 buy {grams(weight)} {name}\n{garment.details}\n")
-  unknown = Integer.from_int(garment.unknown)
-  recycled = Integer.from_int(garment.recycled)
-  pile = @charge(Pile { name, weight, unknown, recycled }, work)
+  (details, percentages) = garment.details()
+  @text.add("2026-01-01 buy {grams(weight)} {name}\n{details}\n")
+  parts = Map.of(percentages, ((part, percent)) => (part, nat(percent)))
+  pile = @charge(Pile { name, weight, parts, whole: nat(100) }, work)
   @piles.push(pile)
 }
 
@@ -207,6 +281,30 @@ fn Model.sold_line(self, yarn: Pile) -> Text? {
   "Sold {skeins} for {dollars(received)}, {dollars(gain.abs())} {side} cost"
 }
 
+fn Model.yarn_lines(self) -> List<Text> {
+  var lines = List<Text>()
+  for yarn in @yarns {
+    size = "{yarn.skeins.with_noun("skein", "skeins")}, {grams(yarn.weight)} in all"
+    lines += ["{yarn.name} (2026-01-01): {size}", @cost_line(yarn)]
+    lines += yarn.content_lines()
+    if @sold_line(yarn) is some(line) { lines.push(line) }
+  }
+
+  if lines.is_empty() { ["None."] } else { lines }
+}
+
+fn Model.stock_lines(self) -> List<Text> {
+  if @piles.is_empty() { return ["None."] }
+  var lines: List<Text> = ["Lot Skeins Weight Paid Hours Recycled Fiber"]
+  for pile in @piles.sorted_by(pile => pile.name) {
+    skeins = if pile.skeins > 0 { " {pile.skeins}" } else { "" }
+    content = "{pile.bounds(["surely"], 100).0}% {pile.label()}"
+    lines.push("{pile.name}{skeins} {grams(pile.weight)} {effort_cells([pile])} {content}")
+  }
+
+  lines
+}
+
 fn Model.money_lines(self) -> List<Text> {
   [
     "Paid Hours",
@@ -235,6 +333,8 @@ fn lines_of(text: Str) -> List<Text> {
 
 fn dollars(cents: Int) -> Text { "{cents / 100}.{(cents % 100).zero_pad(2)}" }
 
+fn tenths(count: Int) -> Text { "{count / 10}.{count % 10}".trim_suffix(".0") }
+
 fn hours(seconds: Int) -> Text { dollars(nearest(seconds, 36)) }
 
 fn grams(weight: Int) -> Text {
@@ -245,31 +345,13 @@ fn grams(weight: Int) -> Text {
 
 test "the report agrees with the model" (steps: Steps, rate: u16?) {
   model = model_of(steps, rate)
-  lines = lines_of(model.text)
-  for yarn in model.yarns {
-    size = "{yarn.skeins.with_noun("skein", "skeins")}, {grams(yarn.weight)} in all"
-    at = lines.find("{yarn.name} (2026-01-01): {size}") else panic("{yarn.name} is missing")
-    expect lines[at + 1] == model.cost_line(yarn)
-
-    unknown = yarn.percent(yarn.unknown, :ceiling)
-    expect lines[at + 2].ends_with(" {unknown}% unknown fiber") == (unknown > 0)
-    expect lines[at + 2].contains("unknown") == (unknown > 0)
-
-    recycled =
-      at + (lines[at..].find_where(line => line.starts_with("Recycled")) else panic("none"))
-    expect lines[recycled].replace("at least ", "")
-      .starts_with("Recycled {yarn.percent(yarn.recycled, :floor)}%")
-    expect lines[recycled + 1] == (model.sold_line(yarn) else "")
-  }
-
-  for pile in model.piles {
-    recycled = pile.percent(pile.recycled, :floor)
-    skeins = if pile.skeins > 0 { " {pile.skeins}" } else { "" }
-    row = "{pile.name}{skeins} {grams(pile.weight)} {effort_cells([pile])} {recycled}% "
-    expect lines.any(line => line.starts_with(row))
-  }
-
-  expect lines.filter(line => not line.is_empty()).last_items(6) == model.money_lines()
+  [_, yarns, _, stock, money] = lines_of(model.text)
+      .filter(line => not line.is_empty())
+      .split_where(line => line is "YARNS" | "SOURCES" | "STOCK" | "WHERE THE MONEY WENT")
+    else panic("a report has four sections")
+  expect yarns == model.yarn_lines()
+  expect stock == model.stock_lines()
+  expect money == model.money_lines()
 }
 
 test "whatever came before, a batch can use all of a lot and no more" (steps: Steps) {
