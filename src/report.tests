@@ -55,6 +55,38 @@ data Pile {
   seconds: Int = 0,
   parts: Map<Text, Nat>,
   whole: Nat,
+  from: Origins,
+}
+
+// How much of a pile's weight, money and time each source accounts for.
+type BySource = Map<Text, Int>
+data Origins { weight: BySource, cents: BySource = Map(), seconds: BySource = Map() }
+
+// Divides an amount in the proportions of `like`. It's the running total that's rounded.
+fn divided(amount: Int, like: BySource) -> BySource {
+  var shares = Map<Text, Int>(), counted = 0
+  if amount == 0 { return shares }
+  for source, own in like {
+    counted += own
+    share = nearest(amount * counted, like.values().sum()) - shares.values().sum()
+    if share > 0 { shares[source] = share }
+  }
+
+  shares
+}
+
+fn taken_from(edit all: BySource, amount: Int) -> BySource {
+  shares = divided(amount, all)
+  for source, share in shares { all[source] -= share }
+  shares
+}
+
+fn joined(take all: BySource, more: BySource) -> BySource {
+  for source, share in more {
+    if share > 0 { all.get_or_insert(source, 0) += share }
+  }
+
+  all
 }
 
 fn nat(number: Int) -> Nat { Nat.from_u64(u64(number)) }
@@ -69,7 +101,13 @@ fn Pile.cut(edit self, weight: Int) -> Pile {
   @weight -= weight
   @cents -= cents
   @seconds -= seconds
-  Pile { ..self, skeins: 0, weight, cents, seconds }
+  from = Origins {
+    weight: taken_from(edit @from.weight, weight),
+    cents: taken_from(edit @from.cents, cents),
+    seconds: taken_from(edit @from.seconds, seconds),
+  }
+
+  Pile { ..self, skeins: 0, weight, cents, seconds, from }
 }
 
 fn Pile.part(self, name: Str) -> Nat { @parts.get(name) else nat(0) }
@@ -90,6 +128,11 @@ fn Pile.plus(self, other: Pile) -> Pile {
     seconds: @seconds + other.seconds,
     parts: Map.of_pairs(parts.map((name, part) => (name, divide(part, divisor).quotient))),
     whole: divide(whole, divisor).quotient,
+    from: Origins {
+      weight: joined(@from.weight, other.from.weight),
+      cents: joined(@from.cents, other.from.cents),
+      seconds: joined(@from.seconds, other.from.seconds),
+    },
   }
 }
 
@@ -154,6 +197,7 @@ data Model {
   yarns: List<Pile> = [],
   sales: List<Sale> = [],
   wasted: List<Pile> = [],
+  bought: BySource = Map(),
   spent: Int = 0,
   worked: Int = 0,
 }
@@ -165,6 +209,8 @@ fn Model.charge(edit self, take pile: Pile, work: Work) -> Pile {
   @worked += minutes * 60
   pile.cents += work.cents
   pile.seconds += minutes * 60
+  pile.from.cents = joined(pile.from.cents, divided(work.cents, pile.from.weight))
+  pile.from.seconds = joined(pile.from.seconds, divided(minutes * 60, pile.from.weight))
   pile
 }
 
@@ -173,7 +219,10 @@ fn Model.buy(edit self, garment: Garment, weight: Int, work: Work) {
   (details, percentages) = garment.details()
   @text.add("2026-01-01 buy {grams(weight)} {name}\n{details}\n")
   parts = Map.of(percentages, ((part, percent)) => (part, nat(percent)))
-  pile = @charge(Pile { name, weight, parts, whole: nat(100) }, work)
+  source = if details.starts_with("from ") { details[5..6] } else { name[..] }
+  @bought.get_or_insert(source, 0) += weight
+  from = Origins { weight: Map.of_pairs([(source, weight)]) }
+  pile = @charge(Pile { name, weight, parts, whole: nat(100), from }, work)
   @piles.push(pile)
 }
 
@@ -208,6 +257,7 @@ fn Model.spin(edit self, picks: [Pick], yield: Yield, work: Work) {
   pot = pot.plus(@draw("use", picks[1]))
   pot = @charge(pot, work)
   pot.weight -= pot.some_grams(yield.lost)
+  pot.from.weight = divided(pot.weight, pot.from.weight)
   if pot.some_grams(yield.scrap) > 0 {
     piece = Pile { ..pot.cut(pot.some_grams(yield.scrap)), name: "bin" }
     @text.add("scrap {grams(piece.weight)} bin\n")
@@ -293,6 +343,46 @@ fn Model.yarn_lines(self) -> List<Text> {
   if lines.is_empty() { ["None."] } else { lines }
 }
 
+// Returns the source's place in the table, and its row.
+fn Model.source_row(self, source: Str) -> ((Int, Int), Text) {
+  gone = @sales.map(sale => sale.piece) + @wasted
+  sold = @sales.sum(sale => sale.piece.from.weight.get(source) else 0)
+  received = @sales.sum(sale => divided(sale.price, sale.piece.from.weight).get(source) else 0)
+  cents = gone.sum(pile => pile.from.cents.get(source) else 0)
+  seconds = gone.sum(pile => pile.from.seconds.get(source) else 0)
+  is_left = @piles.any(pile => (pile.from.weight.get(source) else 0) > 0)
+  margin = received - cents
+  (rank, verdict) = match @rate {
+    _ if sold == 0 and is_left => (5, "nothing sold yet")
+    _ if sold == 0 => (4, "all written off")
+    _ if margin < 0 => (3, "loses money")
+    some(rate) if margin * 3600 < rate * seconds => (2, "pays less than your rate")
+    none => (1, "covers its cost")
+    else => (0, "repays the effort")
+  }
+
+  earned = if seconds == 0 { margin } else { (margin * 3600).floor_div(seconds) }
+  sign = if earned < 0 { "-" } else { "" }
+  per_hour = if seconds == 0 { "-" } else { "{sign}{dollars(earned.abs())}" }
+  weights = "{nearest(@bought[source], 1000)}g {nearest(sold, 1000)}g"
+  figures = "{dollars(received)} {dollars(cents)} {hours(seconds)} {per_hour}"
+  ((rank, -earned), "{source} {weights} {figures} {verdict}")
+}
+
+fn Model.source_lines(self) -> List<Text> {
+  if @bought.is_empty() { return ["None."] }
+  var lines: List<Text> = ["Source Bought Sold Received Cost Hours Per hour Verdict"]
+  rows = @bought.keys().map(source => @source_row(source))
+  lines += rows.sorted_by(row => row.0).map(row => row.1)
+  lines.push("Cost and hours are for what was sold or written off.")
+  lines.push(match @rate {
+    some(rate) => "Your rate is {dollars(rate)} an hour."
+    none => `Add a line such as "rate 15.00" to see which sources repay your time.`
+  })
+
+  lines
+}
+
 fn Model.stock_lines(self) -> List<Text> {
   if @piles.is_empty() { return ["None."] }
   var lines: List<Text> = ["Lot Skeins Weight Paid Hours Recycled Fiber"]
@@ -345,11 +435,12 @@ fn grams(weight: Int) -> Text {
 
 test "the report agrees with the model" (steps: Steps, rate: u16?) {
   model = model_of(steps, rate)
-  [_, yarns, _, stock, money] = lines_of(model.text)
+  [_, yarns, sources, stock, money] = lines_of(model.text)
       .filter(line => not line.is_empty())
       .split_where(line => line is "YARNS" | "SOURCES" | "STOCK" | "WHERE THE MONEY WENT")
     else panic("a report has four sections")
   expect yarns == model.yarn_lines()
+  expect sources == model.source_lines()
   expect stock == model.stock_lines()
   expect money == model.money_lines()
 }
