@@ -52,11 +52,16 @@ pub fn replay(entries: [Entry]) -> Books {
   claim if succeeds { result.cents() == entries.sum(each => each.effort.cents) }
   claim if succeeds { result.totals.spent == result.cents() }
 
+  // So does every second worked.
+  claim if succeeds { result.seconds() == entries.sum(each => each.effort.seconds) }
+  claim if succeeds { result.totals.worked == result.seconds() }
+
   in_order = entries.sorted_by(each => each.date)
   var books = Books {}
   for done, next in in_order {
     invariant books.cents() == in_order[..done].sum(each => each.effort.cents)
-    invariant books.totals.spent == books.cents()
+    invariant books.seconds() == in_order[..done].sum(each => each.effort.seconds)
+    invariant books.totals.spent == books.cents() and books.totals.worked == books.seconds()
 
     books.record(next) catch refusal { fail Refused { file: next.file, refusal } }
   }
@@ -66,10 +71,27 @@ pub fn replay(entries: [Entry]) -> Books {
 
 pub spec fn Books.cents(self) -> Int { @stock.cents() + @sold.cents.total + @waste.cents.total }
 
+pub spec fn Books.seconds(self) -> Int {
+  @stock.seconds() + @sold.seconds.total + @waste.seconds.total
+}
+
+// Whether the accounts together have grown by just this much money and time.
+spec fn Books.has_gained(self, before: Books, cents: Int, seconds: Int) -> Bool {
+  @cents() == before.cents() + cents and @seconds() == before.seconds() + seconds
+}
+
 // A refusal can leave the entry half recorded, so the books mustn't be used after one.
 fn Books.record(edit self, next: Entry) {
-  claim if succeeds { @cents() == (old self).cents() + next.effort.cents }
+  claim if succeeds {
+    @has_gained(old self, next.effort.cents, next.effort.seconds)
+  }
+
   claim if succeeds { @totals.spent == old @totals.spent + next.effort.cents }
+  claim if succeeds { @totals.worked == old @totals.worked + next.effort.seconds }
+
+  // Only a sale adds to what was sold, and a purchase or a sale writes nothing off.
+  claim if succeeds and next.event is not :sale(_, _) { identical(@sold, old @sold) }
+  claim if succeeds and next.event is :purchase(_) | :sale(_, _) { identical(@waste, old @waste) }
 
   @totals = @totals.after(next) else fail Refusal { line: next.line, reason: :total_too_large }
   match next.event {
@@ -92,7 +114,9 @@ fn Totals.after(self, next: Entry) -> Totals? {
 }
 
 fn Books.buy(edit self, next: Entry, purchase: Purchase) {
-  claim if succeeds { @cents() == (old self).cents() + next.effort.cents }
+  claim if succeeds {
+    @has_gained(old self, next.effort.cents, next.effort.seconds)
+  }
 
   var held = Holding.from_source(purchase.source.key, purchase.weight)
   held.charge(next.effort)
@@ -103,7 +127,9 @@ fn Books.buy(edit self, next: Entry, purchase: Purchase) {
 }
 
 fn Books.work(edit self, next: Entry, batch: Batch) {
-  claim if succeeds { @cents() == (old self).cents() + next.effort.cents }
+  claim if succeeds {
+    @has_gained(old self, next.effort.cents, next.effort.seconds)
+  }
 
   // A batch is refused if it uses more grams of any lot than there were, over all of its lines.
   claim if succeeds {
@@ -117,8 +143,9 @@ fn Books.work(edit self, next: Entry, batch: Batch) {
   pot.holding.shrink_to(weight_out(batch.outputs, pot.weight()))
   for done, output in batch.outputs {
     invariant @cents() + pot.cents() == (old self).cents() + next.effort.cents
+    invariant @seconds() + pot.seconds() == (old self).seconds() + next.effort.seconds
     invariant pot.weight() == batch.outputs[done..].sum(each => each.weight)
-    invariant if pot.weight() == 0 { pot.cents() == 0 }
+    invariant if pot.weight() == 0 { pot.cents() == 0 and pot.seconds() == 0 }
 
     material = pot.remove(output.weight)
     match output.destination {
@@ -140,6 +167,7 @@ spec fn weight_asked(draws: [Draw], key: Text) -> Int {
 fn gather(edit shelf: Stock, draws: [Draw]) -> Material {
   require draws.size >= 1
   claim if succeeds { shelf.cents() + result.cents() == (old shelf).cents() }
+  claim if succeeds { shelf.seconds() + result.seconds() == (old shelf).seconds() }
   claim if succeeds {
     every key: Text { weight_asked(draws, key) <= (old shelf).available(key) }
   }
@@ -174,7 +202,9 @@ fn weight_out(outputs: [Output], used: Milligrams) -> Milligrams {
 }
 
 fn Books.shelve(edit self, line: Int, date: time.Date, take lot: Lot) {
-  claim if succeeds { @cents() == (old self).cents() + (old lot).material.cents() }
+  claim if succeeds {
+    @has_gained(old self, (old lot).material.cents(), (old lot).material.seconds())
+  }
 
   // A yarn keeps its name for good, so that its label and its sales are never another batch's.
   if @yarns.has(lot.name.key) {
@@ -196,7 +226,7 @@ fn Books.shelve(edit self, line: Int, date: time.Date, take lot: Lot) {
 }
 
 fn Books.sell(edit self, draw: Draw, price: Cents, effort: Effort) {
-  claim if succeeds { @cents() == (old self).cents() + effort.cents }
+  claim if succeeds { @has_gained(old self, effort.cents, effort.seconds) }
 
   var lot = @stock.remove(draw)
   edit held = lot.material.holding
@@ -213,7 +243,7 @@ fn Books.sell(edit self, draw: Draw, price: Cents, effort: Effort) {
 }
 
 fn Books.discard(edit self, draw: Draw, effort: Effort) {
-  claim if succeeds { @cents() == (old self).cents() + effort.cents }
+  claim if succeeds { @has_gained(old self, effort.cents, effort.seconds) }
 
   var held = @stock.remove(draw).material.holding
   held.charge(effort)

@@ -8,7 +8,7 @@ pub data Holding { weight: Tally = Tally(), cents: Tally = Tally(), seconds: Tal
 pub data Effort { cents: Cents = 0, seconds: Seconds = 0 }
 
 pub fn Holding.from_source(source: Str, weight: Weight) -> Holding {
-  claim result.weight.total == weight and result.cents.total == 0
+  claim result.weight.total == weight and result.cents.total == 0 and result.seconds.total == 0
 
   Holding { weight: Tally.of(source, weight) }
 }
@@ -16,6 +16,7 @@ pub fn Holding.from_source(source: Str, weight: Weight) -> Holding {
 pub fn Holding.add(edit self, other: Holding) {
   claim @weight.total == old @weight.total + other.weight.total
   claim @cents.total == old @cents.total + other.cents.total
+  claim @seconds.total == old @seconds.total + other.seconds.total
 
   @weight.add(other.weight)
   @cents.add(other.cents)
@@ -27,6 +28,7 @@ pub fn Holding.charge(edit self, effort: Effort) {
   require @weight.total >= 1
   claim @weight.total == old @weight.total
   claim @cents.total == old @cents.total + effort.cents
+  claim @seconds.total == old @seconds.total + effort.seconds
 
   @cents.add(@weight.apportion(effort.cents))
   @seconds.add(@weight.apportion(effort.seconds))
@@ -35,7 +37,8 @@ pub fn Holding.charge(edit self, effort: Effort) {
 // The weight that's left carries all of the money and the time.
 pub fn Holding.shrink_to(edit self, weight: Weight) {
   require weight <= @weight.total
-  claim @weight.total == weight and @cents.total == old @cents.total
+  claim @weight.total == weight
+  claim @cents.total == old @cents.total and @seconds.total == old @seconds.total
 
   @weight = @weight.apportion(weight)
 }
@@ -46,7 +49,9 @@ pub fn Holding.remove(edit self, weight: Weight) -> Holding {
   claim result.weight.total == weight and @weight.total == old @weight.total - weight
   claim result.cents.total + @cents.total == old @cents.total
   claim is_nearest(result.cents.total, old @cents.total, weight, old @weight.total)
-  claim if @weight.total == 0 { @cents.total == 0 }
+  claim result.seconds.total + @seconds.total == old @seconds.total
+  claim is_nearest(result.seconds.total, old @seconds.total, weight, old @weight.total)
+  claim if @weight.total == 0 { @cents.total == 0 and @seconds.total == 0 }
 
   whole = @weight.total
   Holding {

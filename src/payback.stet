@@ -46,12 +46,24 @@ pub fn Payback.margin(self) -> Int { @received - @cost.cents }
 // What an hour of work earned, in cents. It's rounded down, so that it reaches the hourly rate only
 // if the source repays the effort.
 pub fn Payback.per_hour(self) -> i128? {
+  claim (result is none) == (@cost.seconds == 0)
+  claim if result is some(cents) {
+    cents * @cost.seconds <= (@received - @cost.cents) * 3600 < (cents + 1) * @cost.seconds
+  }
+
   if @cost.seconds == 0 { return none }
   earned = i128(@margin()) * seconds_per_hour
   earned / @cost.seconds - if earned % @cost.seconds < 0 { 1 } else { 0 }
 }
 
 pub fn Payback.verdict(self, hourly_rate: Cents?) -> Verdict {
+  // A source repays the effort just when its sales cover its money, and its time at the rate.
+  claim (result is :repays)
+    == (@sold > 0
+      and hourly_rate is some(cents)
+      and @received * 3600 >= @cost.cents * 3600 + @cost.seconds * cents)
+  claim (result is :loses_money) == (@sold > 0 and @received < @cost.cents)
+
   if @sold == 0 {
     return if @in_stock > 0 { :unsold } else { :all_wasted }
   }

@@ -1,6 +1,7 @@
 // Puts a price on the spinner's time, to get a true cost.
 import ./holding { Effort }
 import ./entry { Skeins }
+import ./tally { is_nearest }
 import ./units { Cents, Seconds, divide_rounded }
 
 pub const seconds_per_hour = 3600
@@ -10,6 +11,8 @@ pub data SkeinCost { paid: i128, labor: i128, seconds: Seconds }
 
 pub fn cost_per_skein(cost: Effort, skeins: Skeins, hourly_rate: Cents) -> SkeinCost {
   claim -skeins <= 2 * (result.paid * skeins - cost.cents) <= skeins
+  claim is_nearest(result.labor, cost.seconds, hourly_rate, skeins * 3600)
+  claim result.seconds * skeins <= cost.seconds < (result.seconds + 1) * skeins
 
   SkeinCost {
     paid: divide_rounded(cost.cents, skeins),
@@ -19,6 +22,8 @@ pub fn cost_per_skein(cost: Effort, skeins: Skeins, hourly_rate: Cents) -> Skein
 }
 
 pub fn true_cost(cost: Effort, hourly_rate: Cents) -> i128 {
+  claim is_nearest(result - cost.cents, cost.seconds, hourly_rate, 3600)
+
   cost.cents + divide_rounded(i128(cost.seconds) * hourly_rate, seconds_per_hour)
 }
 

@@ -11,10 +11,12 @@ pub data Material { holding: Holding, content: Content }
 
 pub fn Material.weight(self) -> Int { @holding.weight.total }
 pub fn Material.cents(self) -> Int { @holding.cents.total }
+pub fn Material.seconds(self) -> Int { @holding.seconds.total }
 
 pub fn Material.mix_in(edit self, other: Material) {
   claim @weight() == (old self).weight() + other.weight()
   claim @cents() == (old self).cents() + other.cents()
+  claim @seconds() == (old self).seconds() + other.seconds()
   claim is_blend(@content, old self, other)
 
   @content = blend(@content, @weight(), other.content, other.weight())
@@ -47,12 +49,19 @@ pub fn Stock.new() -> Stock { Stock {} }
 
 pub spec fn Stock.cents(self) -> Int { @lots.values().sum(lot => lot.material.holding.cents.total) }
 
+pub spec fn Stock.seconds(self) -> Int {
+  @lots.values().sum(lot => lot.material.holding.seconds.total)
+}
+
 pub spec fn Stock.available(self, key: Text) -> Int {
   if @lots.get(key) is some(lot) { lot.material.weight() } else { 0 }
 }
 
 pub fn Stock.add(edit self, line: Int, take lot: Lot) {
   claim if succeeds { @cents() == (old self).cents() + (old lot).material.cents() }
+  claim if succeeds {
+    @seconds() == (old self).seconds() + (old lot).material.seconds()
+  }
 
   if lot.form is :yarn(skeins) and skeins > lot.material.weight() {
     fail Refusal { line, reason: :skeins_too_light }
@@ -73,6 +82,10 @@ pub fn Stock.add(edit self, line: Int, take lot: Lot) {
 // Returns what was taken, as a lot of its own.
 pub fn Stock.remove(edit self, draw: Draw) -> Lot {
   claim if succeeds { @cents() + result.material.cents() == (old self).cents() }
+  claim if succeeds {
+    @seconds() + result.material.seconds() == (old self).seconds()
+  }
+
   claim if succeeds {
     @available(draw.name.key) + result.material.weight() == (old self).available(draw.name.key)
   }
@@ -127,7 +140,7 @@ fn Lot.measure(self, draw: Draw) -> (Weight, Form) {
 
 // Everything on the shelf, added together.
 pub fn Stock.holding(self) -> Holding {
-  claim result.cents.total == @cents()
+  claim result.cents.total == @cents() and result.seconds.total == @seconds()
 
   var total = Holding {}
   for lot in @lots.values() { total.add(lot.material.holding) }
