@@ -56,11 +56,15 @@ pub fn replay(entries: [Entry]) -> Books {
   claim if succeeds { result.seconds() == entries.sum(each => each.effort.seconds) }
   claim if succeeds { result.totals.worked == result.seconds() }
 
+  // No weight comes from nowhere.
+  claim if succeeds { result.weight() <= entries.sum(each => weight_bought(each)) }
+
   in_order = entries.sorted_by(each => each.date)
   var books = Books {}
   for done, next in in_order {
     invariant books.cents() == in_order[..done].sum(each => each.effort.cents)
     invariant books.seconds() == in_order[..done].sum(each => each.effort.seconds)
+    invariant books.weight() <= in_order[..done].sum(each => weight_bought(each))
     invariant books.totals.spent == books.cents() and books.totals.worked == books.seconds()
 
     books.record(next) catch refusal { fail Refused { file: next.file, refusal } }
@@ -73,6 +77,12 @@ pub spec fn Books.cents(self) -> Int { @stock.cents() + @sold.cents.total + @was
 
 pub spec fn Books.seconds(self) -> Int {
   @stock.seconds() + @sold.seconds.total + @waste.seconds.total
+}
+
+pub spec fn Books.weight(self) -> Int { @stock.weight() + @sold.weight.total + @waste.weight.total }
+
+pub spec fn weight_bought(next: Entry) -> Int {
+  if next.event is :purchase(purchase) { purchase.weight } else { 0 }
 }
 
 // Whether the accounts together have grown by just this much money and time.
@@ -88,6 +98,7 @@ fn Books.record(edit self, next: Entry) {
 
   claim if succeeds { @totals.spent == old @totals.spent + next.effort.cents }
   claim if succeeds { @totals.worked == old @totals.worked + next.effort.seconds }
+  claim if succeeds { @weight() <= (old self).weight() + weight_bought(next) }
 
   // Only a sale adds to what was sold, and a purchase or a sale writes nothing off.
   claim if succeeds and next.event is not :sale(_, _) { identical(@sold, old @sold) }
@@ -131,12 +142,20 @@ fn Books.work(edit self, next: Entry, batch: Batch) {
     @has_gained(old self, next.effort.cents, next.effort.seconds)
   }
 
-  // A batch is refused if it uses more grams of any lot than there were, over all of its lines.
+  // A batch is refused if it uses more of any lot than there was, over all of its lines, or if it
+  // makes more than it used.
+  claim if succeeds { (old @stock).can_supply(batch.draws) }
   claim if succeeds {
     every key: Text {
-      weight_asked(batch.draws, key) <= (old @stock).available(key)
+      (old @stock).weight_asked(batch.draws, key) <= (old @stock).supply(key).weight
     }
   }
+
+  claim if succeeds {
+    batch.outputs.sum(each => each.weight) <= (old @stock).weight_used(batch.draws)
+  }
+
+  claim if succeeds { @weight() <= (old self).weight() }
 
   var pot = gather(edit @stock, batch.draws)
   pot.holding.charge(next.effort)
@@ -144,6 +163,7 @@ fn Books.work(edit self, next: Entry, batch: Batch) {
   for done, output in batch.outputs {
     invariant @cents() + pot.cents() == (old self).cents() + next.effort.cents
     invariant @seconds() + pot.seconds() == (old self).seconds() + next.effort.seconds
+    invariant @weight() + pot.weight() <= (old self).weight()
     invariant pot.weight() == batch.outputs[done..].sum(each => each.weight)
     invariant if pot.weight() == 0 { pot.cents() == 0 and pot.seconds() == 0 }
 
@@ -155,28 +175,40 @@ fn Books.work(edit self, next: Entry, batch: Batch) {
   }
 }
 
-spec fn weight_asked(draws: [Draw], key: Text) -> Int {
-  draws.sum(draw => if draw.name.key == key and draw.quantity is :weight(asked) {
-    asked
-  } else {
-    0
-  })
-}
-
 // Takes a batch's ingredients off the shelf, and mixes them.
 fn gather(edit shelf: Stock, draws: [Draw]) -> Material {
   require draws.size >= 1
   claim if succeeds { shelf.cents() + result.cents() == (old shelf).cents() }
   claim if succeeds { shelf.seconds() + result.seconds() == (old shelf).seconds() }
+  claim if succeeds { shelf.weight() + result.weight() == (old shelf).weight() }
+  claim succeeds == (old shelf).can_supply(draws)
   claim if succeeds {
-    every key: Text { weight_asked(draws, key) <= (old shelf).available(key) }
+    result.weight() == (old shelf).weight_used(draws) and result.weight() >= 1
+  }
+
+  claim if succeeds {
+    every key: Text { shelf.supply(key) == (old shelf).left_after(draws, key) }
+  }
+
+  claim if succeeds {
+    every key: Text {
+      (old shelf).weight_asked(draws, key) <= (old shelf).supply(key).weight
+    }
   }
 
   var pot = shelf.remove(draws[0]).material
   for done in 1..draws.size {
     invariant every key: Text {
-      weight_asked(draws[..done], key) + shelf.available(key) <= (old shelf).available(key)
+      shelf.supply(key) == (old shelf).left_after(draws[..done], key)
     }
+
+    invariant every key: Text {
+      (old shelf).weight_asked(draws[..done], key) + shelf.supply(key).weight
+        == (old shelf).supply(key).weight
+    }
+
+    invariant (old shelf).can_supply(draws[..done])
+    invariant pot.weight() == (old shelf).weight_used(draws[..done]) and pot.weight() >= 1
 
     pot.mix_in(shelf.remove(draws[done]).material)
   }
@@ -202,6 +234,11 @@ fn weight_out(outputs: [Output], used: Milligrams) -> Milligrams {
 }
 
 fn Books.shelve(edit self, line: Int, date: time.Date, take lot: Lot) {
+  proved require lot.material.weight() >= 1
+  claim if succeeds {
+    @weight() == (old self).weight() + (old lot).material.weight()
+  }
+
   claim if succeeds {
     @has_gained(old self, (old lot).material.cents(), (old lot).material.seconds())
   }

@@ -4,6 +4,7 @@ import ./entry { Draw, Form, Name }
 import ./holding { Holding }
 import ./refusal { Reason, Refusal }
 import ./share { is_mix }
+import ./supply { Supply, skeins_in }
 import ./units { Weight }
 
 // Fiber that's taken to be evenly mixed, so any piece of it has the content of the whole.
@@ -42,8 +43,16 @@ pub fn Material.remove(edit self, weight: Weight) -> Material {
 
 pub data Lot { name: Name, form: Form, material: Material }
 
+pub spec fn Lot.supply(self) -> Supply {
+  Supply { weight: @material.holding.weight.total, skeins: skeins_in(@form) }
+}
+
+// A lot weighs something, and so does each of its skeins.
+spec fn Lot.is_real(self) -> Bool { @supply().weight >= max(@supply().skeins, 1) }
+
 // A lot is dropped when it's used up, which frees its name.
 pub type Stock { pub readonly lots: Map<Text, Lot> = Map() }
+  claim every key, lot in @lots { lot.name.key == key and lot.is_real() }
 
 pub fn Stock.new() -> Stock { Stock {} }
 
@@ -53,11 +62,52 @@ pub spec fn Stock.seconds(self) -> Int {
   @lots.values().sum(lot => lot.material.holding.seconds.total)
 }
 
-pub spec fn Stock.available(self, key: Text) -> Int {
-  if @lots.get(key) is some(lot) { lot.material.weight() } else { 0 }
+pub spec fn Stock.supply(self, key: Text) -> Supply {
+  if @lots.get(key) is some(lot) { lot.supply() } else { Supply { weight: 0, skeins: 0 } }
+}
+
+// What's left of a lot after some lines have taken what they ask for.
+pub spec fn Stock.left_after(self, draws: [Draw], key: Text) -> Supply {
+  last = draws.last() else return @supply(key)
+  before = @left_after(draws[..draws.size - 1], key)
+  if last.name.key == key { before.minus(before.asked(last.quantity)) } else { before }
+}
+
+// Whether each line finds what it asks for, in what the lines above it have left.
+pub spec fn Stock.can_supply(self, draws: [Draw]) -> Bool {
+  every at in 0..draws.size {
+    @left_after(draws[..at], draws[at].name.key).has(draws[at].quantity)
+  }
+}
+
+// What a line takes, whether it asks for grams, for skeins or for all that's left.
+pub spec fn Stock.asked_by(self, draws: [Draw], at: Int) -> Supply {
+  line = draws.get(at) else return Supply { weight: 0, skeins: 0 }
+  @left_after(draws[..at], line.name.key).asked(line.quantity)
+}
+
+// The weight that some lines take altogether, and from one lot.
+pub spec fn Stock.weight_used(self, draws: [Draw]) -> Int {
+  if draws.size == 0 { return 0 }
+  @weight_used(draws[..draws.size - 1]) + @asked_by(draws, draws.size - 1).weight
+}
+
+pub spec fn Stock.weight_asked(self, draws: [Draw], key: Text) -> Int {
+  last = draws.last() else return 0
+  asked = if last.name.key == key { @asked_by(draws, draws.size - 1).weight } else { 0 }
+  @weight_asked(draws[..draws.size - 1], key) + asked
+}
+
+pub spec fn Stock.weight(self) -> Int {
+  @lots.values().sum(lot => lot.material.holding.weight.total)
 }
 
 pub fn Stock.add(edit self, line: Int, take lot: Lot) {
+  proved require lot.material.weight() >= 1
+  claim if succeeds {
+    @weight() == (old self).weight() + (old lot).material.weight()
+  }
+
   claim if succeeds { @cents() == (old self).cents() + (old lot).material.cents() }
   claim if succeeds {
     @seconds() == (old self).seconds() + (old lot).material.seconds()
@@ -86,19 +136,21 @@ pub fn Stock.remove(edit self, draw: Draw) -> Lot {
     @seconds() + result.material.seconds() == (old self).seconds()
   }
 
+  claim if succeeds { @weight() + result.material.weight() == (old self).weight() }
+
+  // A line is refused just when its lot doesn't have what it asks for. Otherwise it gets that much.
+  claim succeeds == (old self).supply(draw.name.key).has(draw.quantity)
   claim if succeeds {
-    @available(draw.name.key) + result.material.weight() == (old self).available(draw.name.key)
+    result.supply() == (old self).supply(draw.name.key).asked(draw.quantity)
+  }
+
+  claim if succeeds { result.is_real() }
+  claim if succeeds {
+    @supply(draw.name.key) == (old self).supply(draw.name.key).minus(result.supply())
   }
 
   claim every other: Text {
-    other == draw.name.key or @available(other) == (old self).available(other)
-  }
-
-  // Grams are given exactly when there are enough, unless they'd have to come out of a skein.
-  claim if draw.quantity is :weight(wanted) {
-    succeeds
-        == (wanted <= (old self).available(draw.name.key) and not (old self).is_yarn(draw.name))
-      and if succeeds { result.material.weight() == wanted }
+    other == draw.name.key or @supply(other) == (old self).supply(other)
   }
 
   edit lot = @lots.get(draw.name.key)
@@ -114,12 +166,26 @@ pub fn Stock.remove(edit self, draw: Draw) -> Lot {
   removed
 }
 
-spec fn Stock.is_yarn(self, name: Name) -> Bool {
-  @lots.get(name.key) is some(lot) and lot.form is :yarn(_)
-}
-
 // Returns the weight and the form of what `draw` would take from this lot.
 fn Lot.measure(self, draw: Draw) -> (Weight, Form) {
+  proved require @is_real()
+  claim succeeds == @supply().has(draw.quantity)
+  claim if succeeds {
+    @supply().asked(draw.quantity) == Supply { weight: result.0, skeins: skeins_in(result.1) }
+  }
+
+  claim if succeeds { (result.1 is :yarn(_)) == (@form is :yarn(_)) }
+
+  // The last skein goes with the last of the weight, and no skein is left weighing nothing.
+  claim if succeeds { skeins_in(result.1) <= result.0 <= @supply().weight }
+  claim if succeeds {
+    skeins_in(@form) - skeins_in(result.1) <= @supply().weight - result.0
+  }
+
+  claim if succeeds and skeins_in(@form) > 0 {
+    (skeins_in(result.1) < skeins_in(@form)) == (result.0 < @supply().weight)
+  }
+
   name = draw.name.text
   available = @material.weight()
   match (draw.quantity, @form) {
