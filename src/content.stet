@@ -1,5 +1,5 @@
 // What a lot is made of, as far as the records show.
-import ./share { Share, is_mix, mix }
+import ./share { Mixer, Share, is_mix }
 import ./units { Weight }
 
 // Hundredths of a percent, which is as finely as a purchase can be described.
@@ -20,14 +20,43 @@ pub type Content {
   pub readonly surely_recycled: Share,
   pub readonly possibly_recycled: Share,
 }
+  // The shares all have one whole, which the named fibers and the unknown make up between them.
+  claim every _, known in @fibers { known.whole == @unknown.whole }
+  claim @surely_recycled.whole == @unknown.whole and @possibly_recycled.whole == @unknown.whole
+  claim parts_in(SpecMap.of(@fibers)) + @unknown.part.value() == @unknown.whole.value()
+  // A fiber is named only if there's some of it.
+  claim every _, known in @fibers { known.part.value() >= 1 }
+  claim @surely_recycled.part.value() <= @possibly_recycled.part.value()
+
+pub spec fn parts_in(fibers: SpecMap<Text, Share>) -> Int {
+  fibers.entry_list().sum(entry => entry.value.part.value())
+}
 
 pub fn Content.new(description: Description) -> Content {
   require description.fibers.values().sum() <= hundred_percent
   claim is_percentage(result.unknown, hundred_percent - description.fibers.values().sum())
   claim is_percentage(result.surely_recycled, description.recycled.low)
+  claim is_percentage(result.possibly_recycled, description.recycled.high)
+  claim result.unknown.whole.value() == hundred_percent
+  claim every fiber: Text {
+    result.part_of(fiber) == (description.fibers.get(fiber) else 0)
+  }
 
   var fibers = Map<Text, Share>()
   for fiber, percentage in description.fibers {
+    invariant parts_in(SpecMap.of(fibers)) + _rest.entry_list().sum(entry => entry.value)
+      == description.fibers.values().sum()
+    invariant every name, known in fibers {
+      not _rest.has(name)
+        and known.whole.value() == hundred_percent
+        and known.part.value() >= 1
+        and description.fibers.get(name) == known.part.value()
+    }
+
+    invariant every name: Text {
+      _rest.has(name) or part_in(SpecMap.of(fibers), name) == (description.fibers.get(name) else 0)
+    }
+
     if percentage > 0 { fibers[fiber] = Share(percentage, hundred_percent) }
   }
 
@@ -52,17 +81,95 @@ pub fn blend(a: Content, a_weight: Weight, b: Content, b_weight: Weight) -> Cont
   claim result.surely_recycled.is_zero()
     == (a.surely_recycled.is_zero() and b.surely_recycled.is_zero())
 
-  var fibers = Map<Text, Share>()
-  for fiber in Set.of(a.fibers.keys() + b.fibers.keys()) {
-    fibers[fiber] = mix(a.share_of(fiber), a_weight, b.share_of(fiber), b_weight)
-  }
-
+  mixer = Mixer(a.unknown.whole, a_weight, b.unknown.whole, b_weight)
   Content {
-    fibers,
-    unknown: mix(a.unknown, a_weight, b.unknown, b_weight),
-    surely_recycled: mix(a.surely_recycled, a_weight, b.surely_recycled, b_weight),
-    possibly_recycled: mix(a.possibly_recycled, a_weight, b.possibly_recycled, b_weight),
+    fibers: blend_fibers(a, b, mixer),
+    unknown: mixer.mix(a.unknown, b.unknown),
+    surely_recycled: mixer.mix(a.surely_recycled, b.surely_recycled),
+    possibly_recycled: mixer.mix(a.possibly_recycled, b.possibly_recycled),
   }
 }
 
-fn Content.share_of(self, fiber: Str) -> Share { @fibers.get(fiber) else Share.zero() }
+fn blend_fibers(a: Content, b: Content, mixer: Mixer) -> Map<Text, Share> {
+  proved require a.unknown.whole == mixer.a.whole and b.unknown.whole == mixer.b.whole
+  claim every name: Text {
+    result.has(name) == (a.fibers.has(name) or b.fibers.has(name))
+  }
+
+  claim every name, known in result { is_mixed(known, name, a, b, mixer) }
+  claim parts_in(SpecMap.of(result))
+    == mixer.mixed_part(parts_in(SpecMap.of(a.fibers)), parts_in(SpecMap.of(b.fibers)))
+
+  names = Set.of(a.fibers.keys() + b.fibers.keys()).keys()
+  var fibers = Map<Text, Share>()
+  for done, fiber in names {
+    invariant every name: Text { fibers.has(name) == names[..done].has(name) }
+    invariant every name, known in fibers { is_mixed(known, name, a, b, mixer) }
+    invariant parts_in(SpecMap.of(fibers))
+      == mixer.mixed_part(a.parts_named(names[..done]), b.parts_named(names[..done]))
+
+    prove not fibers.has(fiber)
+    prove a.parts_named(names[..done + 1]) == a.parts_named(names[..done]) + a.part_of(fiber)
+    prove b.parts_named(names[..done + 1]) == b.parts_named(names[..done]) + b.part_of(fiber)
+    spec before = parts_in(SpecMap.of(fibers))
+    mixed = mixer.mix(a.share_of(fiber), b.share_of(fiber))
+    prove is_mixed(mixed, fiber, a, b, mixer)
+    fibers[fiber] = mixed
+    prove parts_in(SpecMap.of(fibers))
+      == before + mixer.mixed_part(a.part_of(fiber), b.part_of(fiber))
+  }
+
+  proof names_cover_fibers(SpecMap.of(a.fibers), names)
+  proof names_cover_fibers(SpecMap.of(b.fibers), names)
+  fibers
+}
+
+spec fn is_mixed(known: Share, name: Text, a: Content, b: Content, mixer: Mixer) -> Bool {
+  known.whole == mixer.whole
+    and known.part.value() >= 1
+    and known.part.value() == mixer.mixed_part(a.part_of(name), b.part_of(name))
+}
+
+pub spec fn Content.part_of(self, name: Text) -> Int { part_in(SpecMap.of(@fibers), name) }
+
+pub spec fn Content.parts_named(self, names: [Text]) -> Int {
+  names.sum(name => part_in(SpecMap.of(@fibers), name))
+}
+
+pub spec fn part_in(fibers: SpecMap<Text, Share>, name: Text) -> Int {
+  if fibers.get(name) is some(known) { known.part.value() } else { 0 }
+}
+
+pub spec fn is_distinct(names: [Text]) -> Bool {
+  every j in 0..names.size {
+    every i in 0..j { names[i] != names[j] }
+  }
+}
+
+// Looking up each fiber once, in any order, finds all of their parts.
+pub proof fn names_cover_fibers(fibers: SpecMap<Text, Share>, names: [Text]) {
+  require is_distinct(names),
+    every name: Text {
+      if fibers.has(name) { names.has(name) }
+    }
+
+  claim names.sum(name => part_in(fibers, name)) == parts_in(fibers)
+  decreases names.size
+
+  if names.last() is some(last) {
+    others = names[..names.size - 1]
+    names_cover_fibers(fibers.without(last), others)
+    sum_same(others, name => part_in(fibers, name), name => part_in(fibers.without(last), name))
+  } else {
+    prove fibers.entry_list().size == 0 by {
+      if fibers.entry_list().size > 0 { prove fibers.has(fibers.entry_list()[0].key) }
+    }
+  }
+}
+
+fn Content.share_of(self, fiber: Str) -> Share {
+  claim result.whole == @unknown.whole and result.part.value() == @part_of(fiber)
+  claim result.is_zero() == not @fibers.has(fiber)
+
+  @fibers.get(fiber) else @unknown.emptied()
+}

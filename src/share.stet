@@ -22,6 +22,13 @@ pub fn Share.zero() -> Share {
   Share(0, 1)
 }
 
+// Returns none of this share's whole.
+pub fn Share.emptied(self) -> Share {
+  claim result.part.value() == 0 and result.whole == @whole
+
+  Share { part: nat(0), whole: @whole }
+}
+
 pub fn Share.is_zero(self) -> Bool { @part.is_zero() }
 
 // Returns the share of a mixture of two lots, given each one's share and weight.
@@ -29,18 +36,46 @@ pub fn mix(a: Share, a_weight: Weight, b: Share, b_weight: Weight) -> Share {
   claim is_mix(result, a, a_weight, b, b_weight)
   claim result.is_zero() == (a.is_zero() and b.is_zero())
 
+  Mixer(a.whole, a_weight, b.whole, b_weight).mix(a, b)
+}
+
+// Mixes the shares of two lots so that they all come out over one whole. Each lot's parts are
+// multiplied by its factor.
+pub type Mixer { pub readonly a: Side, pub readonly b: Side, pub readonly whole: Nat }
+  claim @a.scaled_whole() >= 1 and @b.scaled_whole() >= 1
+  claim @whole.value() == @a.scaled_whole() + @b.scaled_whole()
+  claim @a.scaled_whole() * @b.weight == @b.scaled_whole() * @a.weight
+
+pub data Side { whole: Nat, weight: Weight, factor: Nat }
+
+pub spec fn Side.scaled_whole(self) -> Int { @whole.value() * @factor.value() }
+
+pub fn Mixer.new(a_whole: Nat, a_weight: Weight, b_whole: Nat, b_weight: Weight) -> Mixer {
+  proved require a_whole.value() >= 1 and b_whole.value() >= 1
+  claim result.a.whole == a_whole and result.a.weight == a_weight
+  claim result.b.whole == b_whole and result.b.weight == b_weight
+
   // Scraps go round and round. With the least common denominator, a fraction grows by a few digits
   // each time, where the plain product would double its length.
-  (a_whole, b_whole) = lowest_terms(a.whole, b.whole)
+  (a_reduced, b_reduced) = lowest_terms(a_whole, b_whole)
   (a_parts, b_parts) = lowest_terms(nat(a_weight), nat(b_weight))
-  common = a.whole.mul(b_whole)
-  from_a = a.part.mul(b_whole)
-  from_b = b.part.mul(a_whole)
-  prove from_a.value() <= common.value() and from_b.value() <= common.value()
-  Share {
-    part: from_a.mul(a_parts).add(from_b.mul(b_parts)),
-    whole: common.mul(a_parts.add(b_parts)),
-  }
+  a = Side { whole: a_whole, weight: a_weight, factor: b_reduced.mul(a_parts) }
+  b = Side { whole: b_whole, weight: b_weight, factor: a_reduced.mul(b_parts) }
+  Mixer { a, b, whole: a_whole.mul(a.factor).add(b_whole.mul(b.factor)) }
+}
+
+pub fn Mixer.mix(self, a: Share, b: Share) -> Share {
+  proved require a.whole == @a.whole and b.whole == @b.whole
+  claim result.whole == @whole
+  claim result.part.value() == @mixed_part(a.part.value(), b.part.value())
+  claim is_mix(result, a, @a.weight, b, @b.weight)
+  claim result.is_zero() == (a.is_zero() and b.is_zero())
+
+  Share { part: a.part.mul(@a.factor).add(b.part.mul(@b.factor)), whole: @whole }
+}
+
+pub spec fn Mixer.mixed_part(self, a_part: Int, b_part: Int) -> Int {
+  a_part * @a.factor.value() + b_part * @b.factor.value()
 }
 
 // Whether `mixed` of the two weights together is exactly `a` of one plus `b` of the other.
