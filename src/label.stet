@@ -1,6 +1,6 @@
 // Rounds a lot's exact content to the figures that go on a ball band.
-import ./content { Content }
-import ./share { Share, is_rounded_down, is_rounded_up, mix }
+import ./content { Content, is_distinct, names_cover_fibers }
+import ./share { is_rounded_down, is_rounded_up }
 
 // `low` and `high` are in tenths of a percent. They're rounded outward, so the truth is between
 // them.
@@ -17,6 +17,8 @@ pub fn Label.new(lot: Content) -> Label {
   claim is_rounded_down(result.recycled, lot.surely_recycled, 100)
   claim is_rounded_up(result.unknown, lot.unknown, 100)
   claim (result.unknown == 0) == lot.unknown.is_zero()
+  claim result.fibers.sum(fiber => fiber.percent) + result.unknown == 100
+  claim result.describes(lot)
 
   unknown = lot.unknown.round_up(100)
   Label {
@@ -27,10 +29,53 @@ pub fn Label.new(lot: Content) -> Label {
   }
 }
 
+// Whether this is a true label for the lot. It names each of the lot's fibers once.
+pub spec fn Label.describes(self, lot: Content) -> Bool {
+  is_rounded_down(@recycled, lot.surely_recycled, 100)
+    and is_rounded_up(@recycled_at_most, lot.possibly_recycled, 100)
+    and is_rounded_up(@unknown, lot.unknown, 100)
+    and @fibers.sum(fiber => fiber.percent) + @unknown == 100
+    and lists_each_fiber(@fibers.map(fiber => fiber.name), lot)
+    and every fiber in @fibers { fiber.is_within_a_point(lot) and fiber.has_true_range(lot) }
+}
+
+pub spec fn lists_each_fiber(names: [Text], lot: Content) -> Bool {
+  is_distinct(names) and every name: Text { names.has(name) == lot.fibers.has(name) }
+}
+
+pub spec fn Fiber.is_within_a_point(self, lot: Content) -> Bool {
+  whole = lot.unknown.whole.value()
+  (@percent - 1) * whole < 100 * lot.part_of(@name) < (@percent + 1) * whole
+}
+
+// The range runs from the known share to that plus all that's unknown, and no more than the
+// rounding further.
+pub spec fn Fiber.has_true_range(self, lot: Content) -> Bool {
+  whole = lot.unknown.whole.value()
+  known = lot.part_of(@name)
+  @low * whole <= 1000 * known < (@low + 1) * whole
+    and (@high - 1) * whole < 1000 * (known + lot.unknown.part.value()) <= @high * whole
+}
+
 // Rounds each fiber down, and then rounds up the nearest ones until they reach `total`.
 fn round_fibers(lot: Content, total: Int) -> List<Fiber> {
+  proved require is_rounded_up(100 - total, lot.unknown, 100)
+  claim result.sum(fiber => fiber.percent) == total
+  claim lists_each_fiber(result.map(fiber => fiber.name), lot)
+  claim every fiber in result { fiber.is_within_a_point(lot) and fiber.has_true_range(lot) }
+
+  spec whole = lot.unknown.whole.value()
+  names = names_by_share(lot)
   var fibers = List<Fiber>(), between_percents = List<(Int, Size)>()
-  for name in names_by_share(lot) {
+  for done, name in names {
+    invariant fibers.size == done and every at in 0..done { fibers[at].name == names[at] }
+    invariant every fiber in fibers { fiber.is_within_a_point(lot) and fiber.has_true_range(lot) }
+    invariant every each in between_percents { each.1 < done and fibers[each.1].is_short(lot) }
+    invariant has_distinct_indexes(between_percents)
+    invariant fibers.sum(fiber => fiber.percent) * whole <= 100 * lot.parts_named(names[..done])
+    invariant 100 * lot.parts_named(names[..done])
+      <= (fibers.sum(fiber => fiber.percent) + between_percents.size) * whole
+
     known = lot.fibers[name]
     percent = known.round_down(100)
     if known.round_up(100) > percent {
@@ -38,25 +83,53 @@ fn round_fibers(lot: Content, total: Int) -> List<Fiber> {
       between_percents.push((excess, fibers.size))
     }
 
-    high = sum_in_tenths(known, lot.unknown)
+    high = known.plus(lot.unknown).round_up(1000)
     fibers.push(Fiber { name, percent, low: known.round_down(1000), high })
   }
 
   missing = total - fibers.sum(fiber => fiber.percent)
+
+  // The fibers and the unknown make up the whole, so there are always enough to round up.
+  proof names_cover_fibers(SpecMap.of(lot.fibers), names)
+  prove 0 <= missing <= between_percents.size
+
   between_percents.sort_by(((excess, _)) => -excess)
-  for (_, index) in between_percents[..missing] { fibers[index].percent += 1 }
+  prove has_distinct_indexes(between_percents)
+  for done, (_, index) in between_percents[..missing] {
+    invariant fibers.size == names.size
+      and every at in 0..names.size { fibers[at].name == names[at] }
+    invariant every fiber in fibers { fiber.is_within_a_point(lot) and fiber.has_true_range(lot) }
+    invariant every at in done..between_percents.size {
+      between_percents[at].1 < fibers.size and fibers[between_percents[at].1].is_short(lot)
+    }
+
+    invariant fibers.sum(fiber => fiber.percent) == total - missing + done
+
+    fibers[index].percent += 1
+  }
+
+  prove fibers.map(fiber => fiber.name) == names
   fibers
 }
 
+spec fn Fiber.is_short(self, lot: Content) -> Bool {
+  @percent * lot.unknown.whole.value() < 100 * lot.part_of(@name)
+}
+
+spec fn has_distinct_indexes(items: [(Int, Size)]) -> Bool {
+  every j in 0..items.size {
+    every i in 0..j { items[i].1 != items[j].1 }
+  }
+}
+
 fn names_by_share(lot: Content) -> List<Text> {
+  claim lists_each_fiber(result, lot)
+
   lot.fibers
     .map((name, known) => (-known.round_down(ranking_scale), name))
     .sorted()
     .map(((_, name)) => name)
 }
-
-// Rounds up. An even mix is half of the sum, so it's measured in steps that are half the size.
-fn sum_in_tenths(a: Share, b: Share) -> Int { mix(a, 1, b, 1).round_up(2000) }
 
 pub fn Label.fiber_text(self) -> Text {
   var parts = @fibers.map(fiber => {

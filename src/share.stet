@@ -16,12 +16,6 @@ pub fn Share.new(steps: Int, scale: Scale) -> Share {
   Share { part: nat(steps), whole: nat(scale) }
 }
 
-pub fn Share.zero() -> Share {
-  claim result.is_zero()
-
-  Share(0, 1)
-}
-
 // Returns none of this share's whole.
 pub fn Share.emptied(self) -> Share {
   claim result.part.value() == 0 and result.whole == @whole
@@ -31,12 +25,11 @@ pub fn Share.emptied(self) -> Share {
 
 pub fn Share.is_zero(self) -> Bool { @part.is_zero() }
 
-// Returns the share of a mixture of two lots, given each one's share and weight.
-pub fn mix(a: Share, a_weight: Weight, b: Share, b_weight: Weight) -> Share {
-  claim is_mix(result, a, a_weight, b, b_weight)
-  claim result.is_zero() == (a.is_zero() and b.is_zero())
+pub fn Share.plus(self, other: Share) -> Share {
+  proved require other.whole == @whole and @part.value() + other.part.value() <= @whole.value()
+  claim result.whole == @whole and result.part.value() == @part.value() + other.part.value()
 
-  Mixer(a.whole, a_weight, b.whole, b_weight).mix(a, b)
+  Share { part: @part.add(other.part), whole: @whole }
 }
 
 // Mixes the shares of two lots so that they all come out over one whole. Each lot's parts are

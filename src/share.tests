@@ -1,5 +1,9 @@
+fn mix(a: Share, a_weight: Weight, b: Share, b_weight: Weight) -> Share {
+  Mixer(a.whole, a_weight, b.whole, b_weight).mix(a, b)
+}
+
 test "thirds that come back to a half are exactly a half" {
-  third = mix(Share(1, 1), 100, Share.zero(), 200)
+  third = mix(Share(1, 1), 100, Share(0, 1), 200)
   expect (third.round_down(100), third.round_up(100)) == (33, 34)
   half = mix(third, 300, Share(1, 1), 100)
   expect (half.round_down(100), half.round_up(100)) == (50, 50)
@@ -7,7 +11,7 @@ test "thirds that come back to a half are exactly a half" {
 
 test "a trace outlasts any dilution" {
   var share = Share(1, 1)
-  for _ in 0..200 { share = mix(share, 1, Share.zero(), Int.max_value()) }
+  for _ in 0..200 { share = mix(share, 1, Share(0, 1), Int.max_value()) }
   expect (share.round_down(100), share.round_up(100)) == (0, 1)
 }
 
