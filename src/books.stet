@@ -1,7 +1,8 @@
 // Plays the entries through the stock, and keeps account of where the money and the time went.
 import time
-import ./content { Content }
+import ./content { Content, Kind }
 import ./entry { Batch, Draw, Entry, Name, Output, Purchase, Skeins }
+import ./fraction { substitute }
 import ./holding { Effort, Holding }
 import ./label { Label }
 import ./refusal { Refusal }
@@ -196,6 +197,10 @@ fn gather(edit shelf: Stock, draws: [Draw]) -> Material {
     }
   }
 
+  // The pot has the content of all that went into it.
+  claim if succeeds { (old shelf).blends_to(draws, result.content) }
+  claim shelf.is_left_of(old shelf)
+
   var pot = shelf.remove(draws[0]).material
   for done in 1..draws.size {
     invariant every key: Text {
@@ -209,8 +214,22 @@ fn gather(edit shelf: Stock, draws: [Draw]) -> Material {
 
     invariant (old shelf).can_supply(draws[..done])
     invariant pot.weight() == (old shelf).weight_used(draws[..done]) and pot.weight() >= 1
+    invariant (old shelf).blends_to(draws[..done], pot.content)
+    invariant shelf.is_left_of(old shelf)
 
-    pot.mix_in(shelf.remove(draws[done]).material)
+    spec before = pot
+    piece = shelf.remove(draws[done]).material
+    pot.mix_in(piece)
+    prove piece.weight() == (old shelf).asked_by(draws[..done + 1], done).weight
+    prove every kind: Kind {
+      pot.weight_of(kind).equals((old shelf).weight_used_of(draws[..done + 1], kind))
+    } by {
+      so_far = (old shelf).weight_used_of(draws[..done], kind)
+      prove (old shelf).share(draws[done].name.key, kind) == piece.content.share(kind)
+      prove (old shelf).weight_used_of(draws[..done + 1], kind)
+        == so_far.plus(piece.weight_of(kind))
+      substitute(pot.weight_of(kind), before.weight_of(kind), so_far, piece.weight_of(kind))
+    }
   }
 
   pot

@@ -1,5 +1,6 @@
 // What a lot is made of, as far as the records show.
-import ./share { Mixer, Share, is_mix }
+import ./fraction { Fraction }
+import ./share { Mixer, Share, is_mix, mixing_keeps_order, mixing_keeps_weight }
 import ./units { Weight }
 
 // Hundredths of a percent, which is as finely as a purchase can be described.
@@ -30,6 +31,22 @@ pub type Content {
 
 pub spec fn parts_in(fibers: SpecMap<Text, Share>) -> Int {
   fibers.entry_list().sum(entry => entry.value.part.value())
+}
+
+// Each thing that a lot has some share of.
+pub type Kind = fiber(Text) | unknown | surely_recycled | possibly_recycled
+
+pub spec fn Content.share(self, kind: Kind) -> Fraction {
+  claim result.top >= 0 and result.bottom >= 1
+
+  top = match kind {
+    :fiber(name) => @part_of(name)
+    :unknown => @unknown.part.value()
+    :surely_recycled => @surely_recycled.part.value()
+    :possibly_recycled => @possibly_recycled.part.value()
+  }
+
+  Fraction { top, bottom: max(@unknown.whole.value(), 1) }
 }
 
 pub fn Content.new(description: Description) -> Content {
@@ -76,17 +93,57 @@ pub fn blend(a: Content, a_weight: Weight, b: Content, b_weight: Weight) -> Cont
   claim is_mix(result.unknown, a.unknown, a_weight, b.unknown, b_weight)
   claim is_mix(result.surely_recycled, a.surely_recycled, a_weight, b.surely_recycled, b_weight)
 
+  claim every kind: Kind { result.is_blend(kind, a, a_weight, b, b_weight) }
+
   // No amount of known fiber hides the unknown, and new fiber never becomes recycled.
   claim result.unknown.is_zero() == (a.unknown.is_zero() and b.unknown.is_zero())
   claim result.surely_recycled.is_zero()
     == (a.surely_recycled.is_zero() and b.surely_recycled.is_zero())
 
   mixer = Mixer(a.unknown.whole, a_weight, b.unknown.whole, b_weight)
-  Content {
+  proof mixing_keeps_order(
+    mixer, a.surely_recycled, b.surely_recycled, a.possibly_recycled, b.possibly_recycled,
+  )
+  blended = Content {
     fibers: blend_fibers(a, b, mixer),
     unknown: mixer.mix(a.unknown, b.unknown),
     surely_recycled: mixer.mix(a.surely_recycled, b.surely_recycled),
     possibly_recycled: mixer.mix(a.possibly_recycled, b.possibly_recycled),
+  }
+
+  proof mixed_parts_blend(mixer, blended, a, b)
+  blended
+}
+
+// Whether this has as much weight of one kind as the two lots had together.
+pub spec fn Content.is_blend(
+  self,
+  kind: Kind,
+  a: Content,
+  a_weight: Int,
+  b: Content,
+  b_weight: Int,
+) -> Bool {
+  both = a.share(kind).times(a_weight).plus(b.share(kind).times(b_weight))
+  @share(kind).times(a_weight + b_weight).equals(both)
+}
+
+proof fn mixed_parts_blend(mixer: Mixer, blended: Content, a: Content, b: Content) {
+  require mixer.a.whole == a.unknown.whole, mixer.b.whole == b.unknown.whole
+  require blended.unknown.whole == mixer.whole
+  require every name: Text {
+    blended.part_of(name) == mixer.mixed_part(a.part_of(name), b.part_of(name))
+  }
+
+  require mixer.gives(blended.unknown, a.unknown, b.unknown)
+  require mixer.gives(blended.surely_recycled, a.surely_recycled, b.surely_recycled)
+  require mixer.gives(blended.possibly_recycled, a.possibly_recycled, b.possibly_recycled)
+  claim every kind: Kind { blended.is_blend(kind, a, mixer.a.weight, b, mixer.b.weight) } by {
+    prove blended.share(kind).top == mixer.mixed_part(a.share(kind).top, b.share(kind).top) by {
+      cases kind
+    }
+
+    mixing_keeps_weight(mixer, a.share(kind), b.share(kind), blended.share(kind))
   }
 }
 
@@ -97,6 +154,10 @@ fn blend_fibers(a: Content, b: Content, mixer: Mixer) -> Map<Text, Share> {
   }
 
   claim every name, known in result { is_mixed(known, name, a, b, mixer) }
+  claim every name: Text {
+    part_in(SpecMap.of(result), name) == mixer.mixed_part(a.part_of(name), b.part_of(name))
+  }
+
   claim parts_in(SpecMap.of(result))
     == mixer.mixed_part(parts_in(SpecMap.of(a.fibers)), parts_in(SpecMap.of(b.fibers)))
 

@@ -1,6 +1,7 @@
 // A share of a lot's weight, as an exact fraction. A rounded one would drift from blend to blend: a
 // yarn that's just half recycled would come out as 49%, or a trace of unknown fiber would vanish.
 import big { Nat }
+import ./fraction { Fraction }
 import ./units { Amount, Weight }
 
 // How many steps there are from nothing to the whole, such as 100 for whole percents.
@@ -60,15 +61,32 @@ pub fn Mixer.new(a_whole: Nat, a_weight: Weight, b_whole: Nat, b_weight: Weight)
 pub fn Mixer.mix(self, a: Share, b: Share) -> Share {
   proved require a.whole == @a.whole and b.whole == @b.whole
   claim result.whole == @whole
-  claim result.part.value() == @mixed_part(a.part.value(), b.part.value())
+  claim @gives(result, a, b)
   claim is_mix(result, a, @a.weight, b, @b.weight)
   claim result.is_zero() == (a.is_zero() and b.is_zero())
 
   Share { part: a.part.mul(@a.factor).add(b.part.mul(@b.factor)), whole: @whole }
 }
 
+pub spec fn Mixer.gives(self, mixed: Share, a: Share, b: Share) -> Bool {
+  mixed.part.value() == @mixed_part(a.part.value(), b.part.value())
+}
+
 pub spec fn Mixer.mixed_part(self, a_part: Int, b_part: Int) -> Int {
   a_part * @a.factor.value() + b_part * @b.factor.value()
+}
+
+pub proof fn mixing_keeps_order(mixer: Mixer, a: Share, b: Share, more_a: Share, more_b: Share) {
+  require a.part.value() <= more_a.part.value(), b.part.value() <= more_b.part.value()
+  claim mixer.mixed_part(a.part.value(), b.part.value())
+    <= mixer.mixed_part(more_a.part.value(), more_b.part.value())
+}
+
+pub proof fn mixing_keeps_weight(mixer: Mixer, a: Fraction, b: Fraction, mixed: Fraction) {
+  require a.bottom == mixer.a.whole.value(), b.bottom == mixer.b.whole.value()
+  require mixed.top == mixer.mixed_part(a.top, b.top), mixed.bottom == mixer.whole.value()
+  claim mixed.times(mixer.a.weight + mixer.b.weight)
+    .equals(a.times(mixer.a.weight).plus(b.times(mixer.b.weight)))
 }
 
 // Whether `mixed` of the two weights together is exactly `a` of one plus `b` of the other.

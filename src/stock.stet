@@ -1,9 +1,9 @@
 // The lots that are on the shelf.
-import ./content { Content, blend }
+import ./content { Content, Kind, blend }
 import ./entry { Draw, Form, Name }
+import ./fraction { Fraction }
 import ./holding { Holding }
 import ./refusal { Reason, Refusal }
-import ./share { is_mix }
 import ./supply { Supply, skeins_in }
 import ./units { Weight }
 
@@ -14,25 +14,21 @@ pub fn Material.weight(self) -> Int { @holding.weight.total }
 pub fn Material.cents(self) -> Int { @holding.cents.total }
 pub fn Material.seconds(self) -> Int { @holding.seconds.total }
 
+// How much of the weight is of one kind.
+pub spec fn Material.weight_of(self, kind: Kind) -> Fraction {
+  @content.share(kind).times(@holding.weight.total)
+}
+
 pub fn Material.mix_in(edit self, other: Material) {
   claim @weight() == (old self).weight() + other.weight()
   claim @cents() == (old self).cents() + other.cents()
   claim @seconds() == (old self).seconds() + other.seconds()
-  claim is_blend(@content, old self, other)
+  claim every kind: Kind {
+    @weight_of(kind).equals((old self).weight_of(kind).plus(other.weight_of(kind)))
+  }
 
   @content = blend(@content, @weight(), other.content, other.weight())
   @holding.add(other.holding)
-}
-
-spec fn is_blend(blended: Content, a: Material, b: Material) -> Bool {
-  is_mix(blended.unknown, a.content.unknown, a.weight(), b.content.unknown, b.weight())
-    and is_mix(
-      blended.surely_recycled,
-      a.content.surely_recycled,
-      a.weight(),
-      b.content.surely_recycled,
-      b.weight(),
-    )
 }
 
 pub fn Material.remove(edit self, weight: Weight) -> Material {
@@ -98,6 +94,36 @@ pub spec fn Stock.weight_asked(self, draws: [Draw], key: Text) -> Int {
   @weight_asked(draws[..draws.size - 1], key) + asked
 }
 
+pub spec fn Stock.share(self, key: Text, kind: Kind) -> Fraction {
+  claim result.top >= 0 and result.bottom >= 1
+
+  lot = @lots.get(key) else return Fraction { top: 0, bottom: 1 }
+  lot.material.content.share(kind)
+}
+
+// How much of one kind some lines take: each line's weight times its lot's share, added up.
+pub spec fn Stock.weight_used_of(self, draws: [Draw], kind: Kind) -> Fraction {
+  last = draws.last() else return Fraction { top: 0, bottom: 1 }
+  taken = @share(last.name.key, kind).times(@asked_by(draws, draws.size - 1).weight)
+  @weight_used_of(draws[..draws.size - 1], kind).plus(taken)
+}
+
+// Whether `mixture` has the content of all that some lines take.
+pub spec fn Stock.blends_to(self, draws: [Draw], mixture: Content) -> Bool {
+  every kind: Kind {
+    mixture.share(kind).times(@weight_used(draws)).equals(@weight_used_of(draws, kind))
+  }
+}
+
+// Whether each lot was there before, with the same content, and no fewer skeins.
+pub spec fn Stock.is_left_of(self, before: Stock) -> Bool {
+  every key, lot in @lots { before.lots.get(key) is some(was) and lot.is_piece_of(was) }
+}
+
+pub spec fn Lot.is_piece_of(self, whole: Lot) -> Bool {
+  identical(@material.content, whole.material.content) and skeins_in(@form) <= skeins_in(whole.form)
+}
+
 pub spec fn Stock.weight(self) -> Int {
   @lots.values().sum(lot => lot.material.holding.weight.total)
 }
@@ -152,6 +178,13 @@ pub fn Stock.remove(edit self, draw: Draw) -> Lot {
   claim every other: Text {
     other == draw.name.key or @supply(other) == (old self).supply(other)
   }
+
+  // What's taken has its lot's content, and no lot's content changes.
+  claim if succeeds {
+    (old @lots).get(draw.name.key) is some(was) and result.is_piece_of(was)
+  }
+
+  claim @is_left_of(old self)
 
   edit lot = @lots.get(draw.name.key)
     else fail Refusal { line: draw.line, reason: :not_in_stock(draw.name.text) }
