@@ -1,8 +1,10 @@
 // Plays the entries through the stock, and keeps account of where the money and the time went.
+part outcomes
+
 import time
 import ./content { Content, Kind }
 import ./entry { Batch, Draw, Entry, Name, Output, Purchase, Skeins }
-import ./fraction { substitute }
+import ./fraction { Fraction, collect, substitute }
 import ./holding { Effort, Holding }
 import ./label { Label }
 import ./refusal { Refusal }
@@ -43,6 +45,12 @@ pub type Books {
   pub readonly yarns: Map<Text, Yarn> = Map(),
   pub readonly sources: Map<Text, Source> = Map(),
 }
+  // Yarn on the shelf has a label under its name, which is true of it.
+  claim every key, lot in @stock.lots {
+    if lot.form is :yarn(_) {
+      @yarns.get(key) is some(yarn) and yarn.label.describes(lot.material.content)
+    }
+  }
 
 pub data Refused { file: Size, refusal: Refusal }
 
@@ -105,6 +113,18 @@ fn Books.record(edit self, next: Entry) {
   claim if succeeds and next.event is not :sale(_, _) { identical(@sold, old @sold) }
   claim if succeeds and next.event is :purchase(_) | :sale(_, _) { identical(@waste, old @waste) }
 
+  // Only a batch changes what a lot is made of, and nothing changes a yarn's label or its cost.
+  claim if succeeds { @keeps_yarns(old self) }
+  claim if succeeds and next.event is :purchase(purchase) {
+    has_bought(@stock, old @stock, purchase, next.effort)
+  }
+
+  claim if succeeds and next.event is :batch(batch) {
+    any mixture: Content { @has_worked(old @stock, batch, mixture) }
+  }
+
+  claim if next.event is :sale(_, _) | :discard(_) { @stock.is_left_of(old @stock) }
+
   @totals = @totals.after(next) else fail Refusal { line: next.line, reason: :total_too_large }
   match next.event {
     :purchase(purchase) => @buy(next, purchase)
@@ -129,6 +149,8 @@ fn Books.buy(edit self, next: Entry, purchase: Purchase) {
   claim if succeeds {
     @has_gained(old self, next.effort.cents, next.effort.seconds)
   }
+
+  claim if succeeds { has_bought(@stock, old @stock, purchase, next.effort) }
 
   var held = Holding.from_source(purchase.source.key, purchase.weight)
   held.charge(next.effort)
@@ -158,21 +180,76 @@ fn Books.work(edit self, next: Entry, batch: Batch) {
 
   claim if succeeds { @weight() <= (old self).weight() }
 
+  claim if succeeds { @keeps_yarns(old self) }
+  claim if succeeds {
+    any mixture: Content { @has_worked(old @stock, batch, mixture) }
+  }
+
   var pot = gather(edit @stock, batch.draws)
   pot.holding.charge(next.effort)
   pot.holding.shrink_to(weight_out(batch.outputs, pot.weight()))
-  for done, output in batch.outputs {
-    invariant @cents() + pot.cents() == (old self).cents() + next.effort.cents
-    invariant @seconds() + pot.seconds() == (old self).seconds() + next.effort.seconds
-    invariant @weight() + pot.weight() <= (old self).weight()
-    invariant pot.weight() == batch.outputs[done..].sum(each => each.weight)
-    invariant if pot.weight() == 0 { pot.cents() == 0 and pot.seconds() == 0 }
+  spec left = @stock
+  spec mixture = pot.content
+  @share_out(next.date, pot, batch.outputs)
+  prove every key: Text {
+    every kind: Kind {
+      has_added(
+        @stock,
+        key,
+        kind,
+        (old @stock).share(key, kind).times(left.supply(key).weight),
+        mixture,
+        weight_made(batch.outputs, key),
+      )
+    }
+  } by {
+    was = (old @stock).share(key, kind).times(left.supply(key).weight)
+    prove left.weight_of(key, kind).equals(was)
+    substitute(
+      @stock.weight_of(key, kind),
+      left.weight_of(key, kind),
+      was,
+      mixture.share(kind).times(weight_made(batch.outputs, key)),
+    )
+  }
 
+  prove @has_worked(old @stock, batch, mixture)
+}
+
+// Divides the pot among a batch's outputs.
+fn Books.share_out(edit self, date: time.Date, take pot: Material, outputs: [Output]) {
+  proved require pot.weight() == outputs.sum(each => each.weight) and pot.weight() >= 1
+  claim if succeeds {
+    @has_gained(old self, (old pot).cents(), (old pot).seconds())
+  }
+
+  claim if succeeds { @weight() == (old self).weight() + (old pot).weight() }
+  claim if succeeds { @keeps_yarns(old self) }
+  claim if succeeds {
+    every output in outputs { @has_labeled(output, (old pot).content) }
+  }
+
+  claim if succeeds { has_stocked(@stock, old @stock, outputs, (old pot).content) }
+
+  for done, output in outputs {
+    invariant @cents() + pot.cents() == (old self).cents() + (old pot).cents()
+    invariant @seconds() + pot.seconds() == (old self).seconds() + (old pot).seconds()
+    invariant @weight() + pot.weight() == (old self).weight() + (old pot).weight()
+    invariant pot.weight() == outputs[done..].sum(each => each.weight)
+    invariant if pot.weight() == 0 { pot.cents() == 0 and pot.seconds() == 0 }
+    invariant identical(pot.content, (old pot).content) and @keeps_yarns(old self)
+    invariant every each in outputs[..done] { @has_labeled(each, pot.content) }
+    invariant has_stocked(@stock, old @stock, outputs[..done], pot.content)
+
+    spec before = @stock
     material = pot.remove(output.weight)
     match output.destination {
-      :stock(name, form) => @shelve(output.line, next.date, Lot { name, form, material })
+      :stock(name, form) => @shelve(output.line, date, Lot { name, form, material })
       :waste => @waste.add(material.holding)
     }
+
+    proof stocking_adds_up(old @stock, before, @stock, outputs[..done], output, pot.content)
+    prove outputs[..done + 1] == outputs[..done] + [output]
   }
 }
 
@@ -260,6 +337,12 @@ fn Books.shelve(edit self, line: Int, date: time.Date, take lot: Lot) {
 
   claim if succeeds {
     @has_gained(old self, (old lot).material.cents(), (old lot).material.seconds())
+  }
+
+  claim if succeeds { @keeps_yarns(old self) }
+  claim if succeeds { @has_labeled(as_output(old lot), (old lot).material.content) }
+  claim if succeeds {
+    has_stocked(@stock, old @stock, [as_output(old lot)], (old lot).material.content)
   }
 
   // A yarn keeps its name for good, so that its label and its sales are never another batch's.

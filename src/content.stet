@@ -51,13 +51,7 @@ pub spec fn Content.share(self, kind: Kind) -> Fraction {
 
 pub fn Content.new(description: Description) -> Content {
   require description.fibers.values().sum() <= hundred_percent
-  claim is_percentage(result.unknown, hundred_percent - description.fibers.values().sum())
-  claim is_percentage(result.surely_recycled, description.recycled.low)
-  claim is_percentage(result.possibly_recycled, description.recycled.high)
-  claim result.unknown.whole.value() == hundred_percent
-  claim every fiber: Text {
-    result.part_of(fiber) == (description.fibers.get(fiber) else 0)
-  }
+  claim result.is_as_described(description)
 
   var fibers = Map<Text, Share>()
   for fiber, percentage in description.fibers {
@@ -83,6 +77,14 @@ pub fn Content.new(description: Description) -> Content {
     surely_recycled: Share(description.recycled.low, hundred_percent),
     possibly_recycled: Share(description.recycled.high, hundred_percent),
   }
+}
+
+pub spec fn Content.is_as_described(self, description: Description) -> Bool {
+  @unknown.whole.value() == hundred_percent
+    and is_percentage(@unknown, hundred_percent - description.fibers.values().sum())
+    and is_percentage(@surely_recycled, description.recycled.low)
+    and is_percentage(@possibly_recycled, description.recycled.high)
+    and every fiber: Text { @part_of(fiber) == (description.fibers.get(fiber) else 0) }
 }
 
 spec fn is_percentage(actual: Share, percentage: Int) -> Bool {

@@ -101,6 +101,10 @@ pub spec fn Stock.share(self, key: Text, kind: Kind) -> Fraction {
   lot.material.content.share(kind)
 }
 
+pub spec fn Stock.weight_of(self, key: Text, kind: Kind) -> Fraction {
+  @share(key, kind).times(@supply(key).weight)
+}
+
 // How much of one kind some lines take: each line's weight times its lot's share, added up.
 pub spec fn Stock.weight_used_of(self, draws: [Draw], kind: Kind) -> Fraction {
   last = draws.last() else return Fraction { top: 0, bottom: 1 }
@@ -138,6 +142,29 @@ pub fn Stock.add(edit self, line: Int, take lot: Lot) {
   claim if succeeds {
     @seconds() == (old self).seconds() + (old lot).material.seconds()
   }
+
+  // The lot goes under its own name, and is mixed with nothing but the bin of that name.
+  spec added = old lot
+  claim if succeeds and added.form is not :bin { identical(@lots.get(added.name.key), some(added)) }
+  claim if succeeds and added.form is not :bin { not (old @lots).has(added.name.key) }
+  claim if succeeds and added.form is :bin { @supply(added.name.key).skeins == 0 }
+  claim if succeeds {
+    @supply(added.name.key).weight
+      == (old self).supply(added.name.key).weight + added.material.weight()
+  }
+
+  claim if succeeds {
+    every kind: Kind {
+      @weight_of(added.name.key, kind)
+        .equals((old self).weight_of(added.name.key, kind).plus(added.material.weight_of(kind)))
+    }
+  }
+
+  claim every other: Text {
+    other == added.name.key or identical(@lots.get(other), (old @lots).get(other))
+  }
+
+  claim if fails { identical(self, old self) }
 
   if lot.form is :yarn(skeins) and skeins > lot.material.weight() {
     fail Refusal { line, reason: :skeins_too_light }
