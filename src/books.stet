@@ -9,6 +9,7 @@ import ./holding { Effort, Holding }
 import ./label { Label }
 import ./refusal { Refusal }
 import ./stock { Lot, Material, Stock }
+import ./supply { Supply, cutting_is_fair }
 import ./tally { Tally }
 import ./units { Amount, Cents, Milligrams, Seconds, Weight }
 
@@ -113,6 +114,14 @@ fn Books.record(edit self, next: Entry) {
   claim if succeeds and next.event is not :sale(_, _) { identical(@sold, old @sold) }
   claim if succeeds and next.event is :purchase(_) | :sale(_, _) { identical(@waste, old @waste) }
 
+  claim if succeeds and next.event is :sale(draw, _) {
+    has_received(@sold, old @sold, old @stock, draw, next.effort)
+  }
+
+  claim if succeeds and next.event is :discard(draw) {
+    has_received(@waste, old @waste, old @stock, draw, next.effort)
+  }
+
   // Only a batch changes what a lot is made of, and nothing changes a yarn's label or its cost.
   claim if succeeds { @keeps_yarns(old self) }
   claim if succeeds and next.event is :purchase(purchase) {
@@ -175,7 +184,7 @@ fn Books.work(edit self, next: Entry, batch: Batch) {
   }
 
   claim if succeeds {
-    batch.outputs.sum(each => each.weight) <= (old @stock).weight_used(batch.draws)
+    batch.outputs.sum(each => each.weight) <= (old @stock).used(batch.draws).weight
   }
 
   claim if succeeds { @weight() <= (old self).weight() }
@@ -183,6 +192,13 @@ fn Books.work(edit self, next: Entry, batch: Batch) {
   claim if succeeds { @keeps_yarns(old self) }
   claim if succeeds {
     any mixture: Content { @has_worked(old @stock, batch, mixture) }
+  }
+
+  // What it makes costs its weight's share of all that went in, to half a unit for each output.
+  claim if succeeds {
+    every output in batch.outputs {
+      @has_costed(output, pot_for(old @stock, batch, next.effort), batch.outputs.size)
+    }
   }
 
   var pot = gather(edit @stock, batch.draws)
@@ -231,7 +247,13 @@ fn Books.share_out(edit self, date: time.Date, take pot: Material, outputs: [Out
 
   claim if succeeds { has_stocked(@stock, old @stock, outputs, (old pot).content) }
 
+  claim if succeeds {
+    every output in outputs { @has_costed(output, (old pot).supply(), outputs.size) }
+  }
+
   for done, output in outputs {
+    invariant pot.supply().is_fair_part((old pot).supply(), done)
+    invariant every each in outputs[..done] { @has_costed(each, (old pot).supply(), outputs.size) }
     invariant @cents() + pot.cents() == (old self).cents() + (old pot).cents()
     invariant @seconds() + pot.seconds() == (old self).seconds() + (old pot).seconds()
     invariant @weight() + pot.weight() == (old self).weight() + (old pot).weight()
@@ -242,7 +264,10 @@ fn Books.share_out(edit self, date: time.Date, take pot: Material, outputs: [Out
     invariant has_stocked(@stock, old @stock, outputs[..done], pot.content)
 
     spec before = @stock
+    spec left = pot.supply()
     material = pot.remove(output.weight)
+    proof cutting_is_fair((old pot).supply(), left, material.supply(), done)
+    prove material.supply().is_fair_part((old pot).supply(), outputs.size)
     match output.destination {
       :stock(name, form) => @shelve(output.line, date, Lot { name, form, material })
       :waste => @waste.add(material.holding)
@@ -261,7 +286,7 @@ fn gather(edit shelf: Stock, draws: [Draw]) -> Material {
   claim if succeeds { shelf.weight() + result.weight() == (old shelf).weight() }
   claim succeeds == (old shelf).can_supply(draws)
   claim if succeeds {
-    result.weight() == (old shelf).weight_used(draws) and result.weight() >= 1
+    result.supply() == Supply { ..(old shelf).used(draws), skeins: 0 } and result.weight() >= 1
   }
 
   claim if succeeds {
@@ -290,7 +315,8 @@ fn gather(edit shelf: Stock, draws: [Draw]) -> Material {
     }
 
     invariant (old shelf).can_supply(draws[..done])
-    invariant pot.weight() == (old shelf).weight_used(draws[..done]) and pot.weight() >= 1
+    invariant pot.supply() == Supply { ..(old shelf).used(draws[..done]), skeins: 0 }
+      and pot.weight() >= 1
     invariant (old shelf).blends_to(draws[..done], pot.content)
     invariant shelf.is_left_of(old shelf)
 

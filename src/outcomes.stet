@@ -28,6 +28,42 @@ spec fn Books.has_labeled(self, output: Output, mixture: Content) -> Bool {
   yarn.skeins == skeins and yarn.weight == output.weight and yarn.label.describes(mixture)
 }
 
+// Whether a lot or a yarn that a batch made has its weight's share of the pot's money and time.
+spec fn Books.has_costed(self, output: Output, pot: Supply, roundings: Int) -> Bool {
+  :stock(name, form) = output.destination else return true
+  if form is :bin { return true }
+  lot = @stock.lots.get(name.key) else return false
+  lot.form == form
+    and lot.supply().weight == output.weight
+    and lot.supply().is_fair_part(pot, roundings)
+    and (form is :loose
+      or (@yarns.get(name.key) is some(yarn) and yarn.cost == lot.material.holding.effort()))
+}
+
+// What comes out of a batch bears the money and the time in all that it used, and its own.
+spec fn pot_for(before: Stock, batch: Batch, effort: Effort) -> Supply {
+  Supply {
+    weight: batch.outputs.sum(each => each.weight),
+    cents: before.used(batch.draws).cents + effort.cents,
+    seconds: before.used(batch.draws).seconds + effort.seconds,
+  }
+}
+
+// Whether an account has grown by just what a line takes from the shelf, and the entry's own
+// effort.
+spec fn has_received(
+  account: Holding,
+  was: Holding,
+  shelf: Stock,
+  draw: Draw,
+  effort: Effort,
+) -> Bool {
+  taken = shelf.supply(draw.name.key).asked(draw.quantity)
+  account.weight.total == was.weight.total + taken.weight
+    and account.cents.total == was.cents.total + taken.cents + effort.cents
+    and account.seconds.total == was.seconds.total + taken.seconds + effort.seconds
+}
+
 spec fn weight_made(outputs: [Output], key: Text) -> Int {
   outputs.sum(output => if output.destination is :stock(name, _) and name.key == key {
     output.weight

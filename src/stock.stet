@@ -14,6 +14,14 @@ pub fn Material.weight(self) -> Int { @holding.weight.total }
 pub fn Material.cents(self) -> Int { @holding.cents.total }
 pub fn Material.seconds(self) -> Int { @holding.seconds.total }
 
+pub spec fn Material.supply(self) -> Supply {
+  Supply {
+    weight: @holding.weight.total,
+    cents: @holding.cents.total,
+    seconds: @holding.seconds.total,
+  }
+}
+
 // How much of the weight is of one kind.
 pub spec fn Material.weight_of(self, kind: Kind) -> Fraction {
   @content.share(kind).times(@holding.weight.total)
@@ -39,9 +47,7 @@ pub fn Material.remove(edit self, weight: Weight) -> Material {
 
 pub data Lot { name: Name, form: Form, material: Material }
 
-pub spec fn Lot.supply(self) -> Supply {
-  Supply { weight: @material.holding.weight.total, skeins: skeins_in(@form) }
-}
+pub spec fn Lot.supply(self) -> Supply { Supply { ..@material.supply(), skeins: skeins_in(@form) } }
 
 // A lot weighs something, and so does each of its skeins.
 spec fn Lot.is_real(self) -> Bool { @supply().weight >= max(@supply().skeins, 1) }
@@ -59,7 +65,7 @@ pub spec fn Stock.seconds(self) -> Int {
 }
 
 pub spec fn Stock.supply(self, key: Text) -> Supply {
-  if @lots.get(key) is some(lot) { lot.supply() } else { Supply { weight: 0, skeins: 0 } }
+  if @lots.get(key) is some(lot) { lot.supply() } else { Supply {} }
 }
 
 // What's left of a lot after some lines have taken what they ask for.
@@ -78,16 +84,17 @@ pub spec fn Stock.can_supply(self, draws: [Draw]) -> Bool {
 
 // What a line takes, whether it asks for grams, for skeins or for all that's left.
 pub spec fn Stock.asked_by(self, draws: [Draw], at: Int) -> Supply {
-  line = draws.get(at) else return Supply { weight: 0, skeins: 0 }
+  line = draws.get(at) else return Supply {}
   @left_after(draws[..at], line.name.key).asked(line.quantity)
 }
 
-// The weight that some lines take altogether, and from one lot.
-pub spec fn Stock.weight_used(self, draws: [Draw]) -> Int {
-  if draws.size == 0 { return 0 }
-  @weight_used(draws[..draws.size - 1]) + @asked_by(draws, draws.size - 1).weight
+// What some lines take altogether.
+pub spec fn Stock.used(self, draws: [Draw]) -> Supply {
+  if draws.size == 0 { return Supply {} }
+  @used(draws[..draws.size - 1]).plus(@asked_by(draws, draws.size - 1))
 }
 
+// The weight that some lines take from one lot.
 pub spec fn Stock.weight_asked(self, draws: [Draw], key: Text) -> Int {
   last = draws.last() else return 0
   asked = if last.name.key == key { @asked_by(draws, draws.size - 1).weight } else { 0 }
@@ -115,7 +122,7 @@ pub spec fn Stock.weight_used_of(self, draws: [Draw], kind: Kind) -> Fraction {
 // Whether `mixture` has the content of all that some lines take.
 pub spec fn Stock.blends_to(self, draws: [Draw], mixture: Content) -> Bool {
   every kind: Kind {
-    mixture.share(kind).times(@weight_used(draws)).equals(@weight_used_of(draws, kind))
+    mixture.share(kind).times(@used(draws).weight).equals(@weight_used_of(draws, kind))
   }
 }
 
@@ -230,10 +237,8 @@ pub fn Stock.remove(edit self, draw: Draw) -> Lot {
 fn Lot.measure(self, draw: Draw) -> (Weight, Form) {
   proved require @is_real()
   claim succeeds == @supply().has(draw.quantity)
-  claim if succeeds {
-    @supply().asked(draw.quantity) == Supply { weight: result.0, skeins: skeins_in(result.1) }
-  }
-
+  claim if succeeds { result.0 == @supply().weight_for(draw.quantity) }
+  claim if succeeds { skeins_in(result.1) == @supply().skeins_for(draw.quantity) }
   claim if succeeds { (result.1 is :yarn(_)) == (@form is :yarn(_)) }
 
   // The last skein goes with the last of the weight, and no skein is left weighing nothing.

@@ -59,6 +59,7 @@ pub fn Tally.remove_share(edit self, part: Weight, whole: Weight) -> Tally {
   require part <= whole
   claim result.total + @total == old @total
   claim is_nearest(result.total, old @total, part, whole)
+  claim result.total == nearest(old @total, part, whole)
 
   if @total == 0 { return Tally() }
   amount = @total.mul_div(part, whole, :half_up) else panic("a part is at most the whole")
@@ -77,6 +78,11 @@ pub fn Tally.remove_share(edit self, part: Weight, whole: Weight) -> Tally {
 // Whether `share` is within half a unit of `amount * part / whole`.
 pub spec fn is_nearest(share: Int, amount: Int, part: Int, whole: Int) -> Bool {
   -whole <= 2 * (share * whole - amount * part) <= whole
+}
+
+// `amount * part / whole`, to the nearest unit, and a half up.
+pub spec fn nearest(amount: Int, part: Int, whole: Int) -> Int {
+  (2 * amount * part + whole) / max(2 * whole, 1)
 }
 
 spec fn sum_of(amounts: SpecMap<Text, Amount>) -> Int {
