@@ -2,7 +2,7 @@
 part outcomes
 
 import time
-import ./content { Content, Kind }
+import ./content { Content, Kind, Percentage }
 import ./entry { Batch, Draw, Entry, Name, Output, Purchase, Skeins }
 import ./fraction { Fraction, collect, substitute }
 import ./holding { Effort, Holding }
@@ -69,12 +69,23 @@ pub fn replay(entries: [Entry]) -> Books {
   // No weight comes from nowhere.
   claim if succeeds { result.weight() <= entries.sum(each => weight_bought(each)) }
 
+  // No run of batches makes a label claim more recycled fiber than the best purchase had.
+  claim if succeeds {
+    every limit: Percentage {
+      if entries.all(each => supports_at_most(each, limit)) { result.claims_at_most(limit) }
+    }
+  }
+
   in_order = entries.sorted_by(each => each.date)
   var books = Books {}
   for done, next in in_order {
     invariant books.cents() == in_order[..done].sum(each => each.effort.cents)
     invariant books.seconds() == in_order[..done].sum(each => each.effort.seconds)
     invariant books.weight() <= in_order[..done].sum(each => weight_bought(each))
+    invariant every limit: Percentage {
+      if entries.all(each => supports_at_most(each, limit)) { books.claims_at_most(limit) }
+    }
+
     invariant books.totals.spent == books.cents() and books.totals.worked == books.seconds()
 
     books.record(next) catch refusal { fail Refused { file: next.file, refusal } }
@@ -133,6 +144,14 @@ fn Books.record(edit self, next: Entry) {
   }
 
   claim if next.event is :sale(_, _) | :discard(_) { @stock.is_left_of(old @stock) }
+
+  claim if succeeds {
+    every limit: Percentage {
+      if (old self).claims_at_most(limit) and supports_at_most(next, limit) {
+        @claims_at_most(limit)
+      }
+    }
+  }
 
   @totals = @totals.after(next) else fail Refusal { line: next.line, reason: :total_too_large }
   match next.event {
@@ -201,6 +220,17 @@ fn Books.work(edit self, next: Entry, batch: Batch) {
     }
   }
 
+  // If anything that it uses has unknown fiber, so does everything that it makes.
+  claim if succeeds and batch.draws.any(draw => (old @stock).has_unknown(draw.name.key)) {
+    every output in batch.outputs { @shows_unknown(output) }
+  }
+
+  claim if succeeds {
+    every limit: Percentage {
+      if (old self).claims_at_most(limit) { @claims_at_most(limit) }
+    }
+  }
+
   var pot = gather(edit @stock, batch.draws)
   pot.holding.charge(next.effort)
   pot.holding.shrink_to(weight_out(batch.outputs, pot.weight()))
@@ -251,7 +281,29 @@ fn Books.share_out(edit self, date: time.Date, take pot: Material, outputs: [Out
     every output in outputs { @has_costed(output, (old pot).supply(), outputs.size) }
   }
 
+  claim if succeeds and not (old pot).content.unknown.is_zero() {
+    every output in outputs { @shows_unknown(output) }
+  }
+
+  claim if succeeds {
+    every limit: Percentage {
+      if (old self).claims_at_most(limit) and (old pot).content.claims_at_most(limit) {
+        @claims_at_most(limit)
+      }
+    }
+  }
+
   for done, output in outputs {
+    invariant if not pot.content.unknown.is_zero() {
+      every each in outputs[..done] { @shows_unknown(each) }
+    }
+
+    invariant every limit: Percentage {
+      if (old self).claims_at_most(limit) and pot.content.claims_at_most(limit) {
+        @claims_at_most(limit)
+      }
+    }
+
     invariant pot.supply().is_fair_part((old pot).supply(), done)
     invariant every each in outputs[..done] { @has_costed(each, (old pot).supply(), outputs.size) }
     invariant @cents() + pot.cents() == (old self).cents() + (old pot).cents()
@@ -302,6 +354,15 @@ fn gather(edit shelf: Stock, draws: [Draw]) -> Material {
   // The pot has the content of all that went into it.
   claim if succeeds { (old shelf).blends_to(draws, result.content) }
   claim shelf.is_left_of(old shelf)
+  claim if succeeds and draws.any(draw => (old shelf).has_unknown(draw.name.key)) {
+    not result.content.unknown.is_zero()
+  }
+
+  claim if succeeds {
+    every limit: Percentage {
+      if (old shelf).claims_at_most(limit) { result.content.claims_at_most(limit) }
+    }
+  }
 
   var pot = shelf.remove(draws[0]).material
   for done in 1..draws.size {
@@ -319,6 +380,13 @@ fn gather(edit shelf: Stock, draws: [Draw]) -> Material {
       and pot.weight() >= 1
     invariant (old shelf).blends_to(draws[..done], pot.content)
     invariant shelf.is_left_of(old shelf)
+    invariant every at in 0..done {
+      if (old shelf).has_unknown(draws[at].name.key) { not pot.content.unknown.is_zero() }
+    }
+
+    invariant every limit: Percentage {
+      if (old shelf).claims_at_most(limit) { pot.content.claims_at_most(limit) }
+    }
 
     spec before = pot
     piece = shelf.remove(draws[done]).material
@@ -369,6 +437,14 @@ fn Books.shelve(edit self, line: Int, date: time.Date, take lot: Lot) {
   claim if succeeds { @has_labeled(as_output(old lot), (old lot).material.content) }
   claim if succeeds {
     has_stocked(@stock, old @stock, [as_output(old lot)], (old lot).material.content)
+  }
+
+  claim if succeeds {
+    every limit: Percentage {
+      if (old self).claims_at_most(limit) and (old lot).material.content.claims_at_most(limit) {
+        @claims_at_most(limit)
+      }
+    }
   }
 
   // A yarn keeps its name for good, so that its label and its sales are never another batch's.

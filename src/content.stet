@@ -1,6 +1,6 @@
 // What a lot is made of, as far as the records show.
 import ./fraction { Fraction }
-import ./share { Mixer, Share, is_mix, mixing_keeps_order, mixing_keeps_weight }
+import ./share { Mixer, Share, is_mix, mixing_keeps_limit, mixing_keeps_order, mixing_keeps_weight }
 import ./units { Weight }
 
 // Hundredths of a percent, which is as finely as a purchase can be described.
@@ -47,6 +47,11 @@ pub spec fn Content.share(self, kind: Kind) -> Fraction {
   }
 
   Fraction { top, bottom: max(@unknown.whole.value(), 1) }
+}
+
+// Whether the surely recycled share is no more than `limit`, in hundredths of a percent.
+pub spec fn Content.claims_at_most(self, limit: Int) -> Bool {
+  @surely_recycled.is_at_most(limit, hundred_percent)
 }
 
 pub fn Content.new(description: Description) -> Content {
@@ -102,6 +107,10 @@ pub fn blend(a: Content, a_weight: Weight, b: Content, b_weight: Weight) -> Cont
   claim result.surely_recycled.is_zero()
     == (a.surely_recycled.is_zero() and b.surely_recycled.is_zero())
 
+  claim every limit: Percentage {
+    if a.claims_at_most(limit) and b.claims_at_most(limit) { result.claims_at_most(limit) }
+  }
+
   mixer = Mixer(a.unknown.whole, a_weight, b.unknown.whole, b_weight)
   proof mixing_keeps_order(
     mixer, a.surely_recycled, b.surely_recycled, a.possibly_recycled, b.possibly_recycled,
@@ -114,6 +123,14 @@ pub fn blend(a: Content, a_weight: Weight, b: Content, b_weight: Weight) -> Cont
   }
 
   proof mixed_parts_blend(mixer, blended, a, b)
+  prove every limit: Percentage {
+    if a.claims_at_most(limit) and b.claims_at_most(limit) { blended.claims_at_most(limit) }
+  } by {
+    mixing_keeps_limit(
+      mixer, blended.surely_recycled, a.surely_recycled, b.surely_recycled, limit, hundred_percent,
+    )
+  }
+
   blended
 }
 

@@ -64,6 +64,22 @@ spec fn has_received(
     and account.seconds.total == was.seconds.total + taken.seconds + effort.seconds
 }
 
+// Whether no lot and no label claims more than `limit` recycled, in hundredths of a percent.
+pub spec fn Books.claims_at_most(self, limit: Int) -> Bool {
+  @stock.claims_at_most(limit) and every _, yarn in @yarns { yarn.label.recycled * 100 <= limit }
+}
+
+pub spec fn supports_at_most(next: Entry, limit: Int) -> Bool {
+  if next.event is :purchase(purchase) { purchase.description.recycled.low <= limit } else { true }
+}
+
+// Whether an output that's kept has unknown fiber, which a yarn's label shows.
+spec fn Books.shows_unknown(self, output: Output) -> Bool {
+  :stock(name, form) = output.destination else return true
+  @stock.has_unknown(name.key)
+    and (form is not :yarn(_) or (@yarns.get(name.key) is some(yarn) and yarn.label.unknown >= 1))
+}
+
 spec fn weight_made(outputs: [Output], key: Text) -> Int {
   outputs.sum(output => if output.destination is :stock(name, _) and name.key == key {
     output.weight

@@ -82,6 +82,22 @@ pub proof fn mixing_keeps_order(mixer: Mixer, a: Share, b: Share, more_a: Share,
     <= mixer.mixed_part(more_a.part.value(), more_b.part.value())
 }
 
+pub proof fn mixing_keeps_limit(
+  mixer: Mixer,
+  mixed: Share,
+  a: Share,
+  b: Share,
+  steps: Int,
+  scale: Int,
+) {
+  require a.whole == mixer.a.whole, b.whole == mixer.b.whole, mixed.whole == mixer.whole
+  require mixer.gives(mixed, a, b), a.is_at_most(steps, scale), b.is_at_most(steps, scale)
+  claim mixed.is_at_most(steps, scale)
+
+  mul_monotonic(a.part.value() * scale, steps * a.whole.value(), mixer.a.factor.value())
+  mul_monotonic(b.part.value() * scale, steps * b.whole.value(), mixer.b.factor.value())
+}
+
 pub proof fn mixing_keeps_weight(mixer: Mixer, a: Fraction, b: Fraction, mixed: Fraction) {
   require a.bottom == mixer.a.whole.value(), b.bottom == mixer.b.whole.value()
   require mixed.top == mixer.mixed_part(a.top, b.top), mixed.bottom == mixer.whole.value()
@@ -109,6 +125,10 @@ pub fn Share.round_up(self, scale: Scale) -> Int {
   claim is_rounded_up(result, self, scale)
 
   @round_down(scale) + if @divide_into(scale).remainder.is_zero() { 0 } else { 1 }
+}
+
+pub spec fn Share.is_at_most(self, steps: Int, scale: Int) -> Bool {
+  @part.value() * scale <= steps * @whole.value()
 }
 
 pub spec fn is_rounded_down(steps: Int, share: Share, scale: Int) -> Bool {

@@ -1,5 +1,5 @@
 // The lots that are on the shelf.
-import ./content { Content, Kind, blend }
+import ./content { Content, Kind, Percentage, blend }
 import ./entry { Draw, Form, Name }
 import ./fraction { Fraction }
 import ./holding { Holding }
@@ -33,6 +33,14 @@ pub fn Material.mix_in(edit self, other: Material) {
   claim @seconds() == (old self).seconds() + other.seconds()
   claim every kind: Kind {
     @weight_of(kind).equals((old self).weight_of(kind).plus(other.weight_of(kind)))
+  }
+
+  claim @content.unknown.is_zero()
+    == ((old @content).unknown.is_zero() and other.content.unknown.is_zero())
+  claim every limit: Percentage {
+    if (old @content).claims_at_most(limit) and other.content.claims_at_most(limit) {
+      @content.claims_at_most(limit)
+    }
   }
 
   @content = blend(@content, @weight(), other.content, other.weight())
@@ -126,6 +134,14 @@ pub spec fn Stock.blends_to(self, draws: [Draw], mixture: Content) -> Bool {
   }
 }
 
+pub spec fn Stock.claims_at_most(self, limit: Int) -> Bool {
+  every _, lot in @lots { lot.material.content.claims_at_most(limit) }
+}
+
+pub spec fn Stock.has_unknown(self, key: Text) -> Bool {
+  @lots.get(key) is some(lot) and lot.material.content.unknown.part.value() > 0
+}
+
 // Whether each lot was there before, with the same content, and no fewer skeins.
 pub spec fn Stock.is_left_of(self, before: Stock) -> Bool {
   every key, lot in @lots { before.lots.get(key) is some(was) and lot.is_piece_of(was) }
@@ -169,6 +185,17 @@ pub fn Stock.add(edit self, line: Int, take lot: Lot) {
 
   claim every other: Text {
     other == added.name.key or identical(@lots.get(other), (old @lots).get(other))
+  }
+
+  claim if succeeds {
+    @has_unknown(added.name.key)
+      == ((old self).has_unknown(added.name.key) or not added.material.content.unknown.is_zero())
+  }
+
+  claim every limit: Percentage {
+    if (old self).claims_at_most(limit) and added.material.content.claims_at_most(limit) {
+      @claims_at_most(limit)
+    }
   }
 
   claim if fails { identical(self, old self) }
