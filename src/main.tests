@@ -88,3 +88,32 @@ test "a refusal says what's wrong" with scenarios {
     expect run_command("small more") == refusal(1, "more:1: refused: {message}")
   })
 }
+
+test "a refusal of what's shelved, or of too much, says what's wrong" with scenarios {
+  (entry, line, message) = each(
+    ("discard 1 skein Ends", 1, `"Ends" isn't in skeins, so take it by weight`),
+    ("buy 5g ends\npaid 1", 1, `there's still some "ends" in stock, so this needs another name`),
+    (
+      "spin\nuse 1g Ends\nscrap 1g Ends",
+      3,
+      `"Ends" isn't a scrap bin, so scraps can't be added to it`,
+    ),
+    (
+      "spin\nuse 1g Ends\nmake 0.002g Fine, 3 skeins",
+      3,
+      "each skein would weigh less than a milligram",
+    ),
+    (
+      "spin\nuse 2g Ends\nmake 1g A\nwaste 1.001g",
+      4,
+      "more comes out of this batch than the 2g that went in",
+    ),
+    ("buy 5g Gold\npaid 92233720368547758.07", 1, "the totals have grown too large to count"),
+  )
+
+  with_tool(() => {
+    write_file("ends", "2026-03-02 buy 10g Ends\npaid 1")
+    write_file("more", "2026-03-04 {entry}")
+    expect run_command("ends more") == refusal(1, "more:{line}: refused: {message}")
+  })
+}

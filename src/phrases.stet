@@ -69,9 +69,14 @@ fn parse_skeins(amount: Str, unit: Str) -> Skeins? {
 
 // Reads "60% wool, 40% unknown", and returns the fibers that are known.
 pub fn fibers(text: Str) -> Map<Text, Percentage> {
+  // Content.new needs this, and would panic without it.
+  claim if succeeds { result.values().sum() <= hundred_percent }
+
   var known = Map<Text, Percentage>(), total = 0
   if is_unknown(unicode.name_key(text)) { return known }
   for part in text.split(',') {
+    invariant known.values().sum() <= total <= hundred_percent
+
     (amount, words) = first_word(part.trim())
     percentage = parse_percentage(amount) else fail Mistake.bad_fiber
     fiber = unicode.name_key(words)
