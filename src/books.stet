@@ -375,7 +375,6 @@ fn gather(edit shelf: Stock, draws: [Draw]) -> Material {
         == (old shelf).supply(key).weight
     }
 
-    invariant (old shelf).can_supply(draws[..done])
     invariant pot.supply() == Supply { ..(old shelf).used(draws[..done]), skeins: 0 }
       and pot.weight() >= 1
     invariant (old shelf).blends_to(draws[..done], pot.content)
@@ -397,8 +396,6 @@ fn gather(edit shelf: Stock, draws: [Draw]) -> Material {
     } by {
       so_far = (old shelf).weight_used_of(draws[..done], kind)
       prove (old shelf).share(draws[done].name.key, kind) == piece.content.share(kind)
-      prove (old shelf).weight_used_of(draws[..done + 1], kind)
-        == so_far.plus(piece.weight_of(kind))
       substitute(pot.weight_of(kind), before.weight_of(kind), so_far, piece.weight_of(kind))
     }
   }

@@ -158,10 +158,6 @@ proof fn mixed_parts_blend(mixer: Mixer, blended: Content, a: Content, b: Conten
   require mixer.gives(blended.surely_recycled, a.surely_recycled, b.surely_recycled)
   require mixer.gives(blended.possibly_recycled, a.possibly_recycled, b.possibly_recycled)
   claim every kind: Kind { blended.is_blend(kind, a, mixer.a.weight, b, mixer.b.weight) } by {
-    prove blended.share(kind).top == mixer.mixed_part(a.share(kind).top, b.share(kind).top) by {
-      cases kind
-    }
-
     mixing_keeps_weight(mixer, a.share(kind), b.share(kind), blended.share(kind))
   }
 }
@@ -239,11 +235,6 @@ pub proof fn names_cover_fibers(fibers: SpecMap<Text, Share>, names: [Text]) {
   if names.last() is some(last) {
     others = names[..names.size - 1]
     names_cover_fibers(fibers.without(last), others)
-    sum_same(others, name => part_in(fibers, name), name => part_in(fibers.without(last), name))
-  } else {
-    prove fibers.entry_list().size == 0 by {
-      if fibers.entry_list().size > 0 { prove fibers.has(fibers.entry_list()[0].key) }
-    }
   }
 }
 

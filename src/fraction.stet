@@ -14,21 +14,10 @@ pub spec fn Fraction.times(self, factor: Int) -> Fraction {
   Fraction { top: @top * factor, bottom: @bottom }
 }
 
-pub proof fn equals_chains(a: Fraction, b: Fraction, c: Fraction) {
-  require a.equals(b), b.equals(c)
-  claim a.equals(c)
-
-  prove a.top * c.bottom * b.bottom == c.top * a.bottom * b.bottom
-}
-
 // In a sum, a fraction can stand in for one that it equals.
 pub proof fn substitute(sum: Fraction, a: Fraction, same: Fraction, b: Fraction) {
   require sum.equals(a.plus(b)), a.equals(same), b.bottom >= 1
   claim sum.equals(same.plus(b))
-
-  prove a.plus(b).equals(same.plus(b))
-
-  equals_chains(sum, a.plus(b), same.plus(b))
 }
 
 // Adding two multiples of a fraction, one after the other, adds one multiple of it.
@@ -43,8 +32,4 @@ pub proof fn collect(
   require before.equals(start.plus(b.times(m))), sum.equals(before.plus(b.times(n)))
   require start.bottom >= 1, b.bottom >= 1
   claim sum.equals(start.plus(b.times(m + n)))
-
-  substitute(sum, before, start.plus(b.times(m)), b.times(n))
-  prove start.plus(b.times(m)).plus(b.times(n)).equals(start.plus(b.times(m + n)))
-  equals_chains(sum, start.plus(b.times(m)).plus(b.times(n)), start.plus(b.times(m + n)))
 }

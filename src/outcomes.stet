@@ -148,10 +148,6 @@ proof fn stocking_adds_up(
   claim has_stocked(third, first, earlier + [output], mixture)
 
   prove every key: Text {
-    weight_made(earlier + [output], key) == weight_made(earlier, key) + weight_made([output], key)
-  }
-
-  prove every key: Text {
     every kind: Kind {
       has_added(
         third,

@@ -80,6 +80,7 @@ pub proof fn cutting_is_fair(pot: Supply, left: Supply, piece: Supply, roundings
   claim piece.is_fair_part(pot, roundings + 1)
     and left.minus(piece).is_fair_part(pot, roundings + 1)
 
+  // The same argument covers the piece and what's left, in money and in time.
   errors_add_up(
     piece.cents, piece.weight, left.cents, left.weight, pot.cents, pot.weight, roundings,
   )
@@ -119,6 +120,7 @@ proof fn errors_add_up(
   require is_close(left, amount, rest, whole, n), is_close(share, left, part, rest, 1)
   claim is_close(share, amount, part, whole, n + 1)
 
+  // The new error is the latest rounding, plus only a part of the earlier error.
   earlier = 2 * (left * whole - amount * rest)
   latest = 2 * (share * rest - left * part)
   total = 2 * (share * whole - amount * part)
