@@ -63,4 +63,8 @@ pub fn Holding.remove(edit self, weight: Weight) -> Holding {
   }
 }
 
-pub fn Holding.effort(self) -> Effort { Effort { cents: @cents.total, seconds: @seconds.total } }
+pub fn Holding.effort(self) -> Effort {
+  claim result.cents == @cents.total and result.seconds == @seconds.total
+
+  Effort { cents: @cents.total, seconds: @seconds.total }
+}
