@@ -49,6 +49,7 @@ pub fn Material.mix_in(edit self, other: Material) {
 
 pub fn Material.remove(edit self, weight: Weight) -> Material {
   claim identical(result.content, old @content) and identical(@content, old @content)
+  claim result.weight() == weight and @weight() == (old self).weight() - weight
 
   Material { holding: @holding.remove(weight), content: @content }
 }
