@@ -18,6 +18,7 @@
    to the whole percent.
 4. A batch that uses more grams than I had is refused, and so is one that makes more than it used.
 5. A label's percentages add up to 100, and each is within a point of the true share.
+6. Every hour that I worked is in my stock, in yarn that I sold, or in waste that I wrote off.
 
 ## Other rules
 - Money has two decimal places and one currency. Weights are in grams, down to 0.001g.
@@ -32,9 +33,12 @@
 - Her own scraps keep their content: new wool doesn't become recycled by going through the bin.
 - A fiber written as unknown, other or ? is unknown. A fiber's name can't contain "recycled".
 - A fiber's range runs from its known share to that plus all that's unknown, rounded outward.
+- A label's unknown figure is rounded up. Its fibers are rounded down, and then those nearest the
+  next point go up until it adds up to 100. A tie goes to the larger fiber, and then by name.
 - The cost per skein is the cost of making it. A sale's own fees and hours count only toward whether
   it sold above cost, and toward its sources.
-- A sale's price, and any shared cost or time, is divided among the sources by weight.
+- A sale's price, and any shared cost or time, is divided among the sources by weight. Which one
+  gets an odd cent depends on the order that they were mixed in.
 - A source repays the effort if what it brought in, less the money in what was sold or written off,
   pays the hourly rate for the time in that. What's still in stock counts neither way.
 - Notes whose totals pass 2^63 cents, milligrams or seconds are refused, and so is a file that's

@@ -58,23 +58,65 @@ order that they're given, so name the file of purchases first.
 
 ## What's proved, and what's tested
 
-Proved, for every input that's accepted:
+The proofs start from the entries once they've been read, and end at the figures before they're
+printed. They cover every run that isn't refused and doesn't crash.
 
-- The cents in stock, sold and written off add up to exactly what the entries paid.
-- Part of a lot takes its share of the lot's cost, to the nearest cent, and the lot's content as it is.
-- When two lots are mixed, the unknown and the surely recycled shares are their exact averages by
-  weight. Unknown fiber never disappears in a mix.
-- A label's recycled figure is its lot's surely recycled share, rounded down to a whole percent. Its
-  unknown figure is rounded up, so any unknown fiber shows.
-- A batch never uses more grams of a lot than there were, even over several lines. A line that asks
-  for grams gets them if they're there and aren't wound into skeins.
+**Money and time.** Proved:
 
-The proof of mixing relies on a common divisor, which is checked on every call.
+- The cents in stock, sold and written off add up to exactly what the entries paid, and the seconds
+  to exactly what was worked.
+- Part of a lot takes its share of the lot's money and time, to the nearest cent and second. A sale
+  adds just that and its own fees and hours to what was sold, and a discard to what was written off.
+- A yarn or a loose lot costs its weight's share of all that its batch used, paid and worked.
+  Rounding moves that by at most half a cent, and half a second, for each line that comes out of the
+  batch.
+- A skein's money, and its time at the hourly rate, are each right to the nearest cent.
+- Given a source's figures, it repays the effort just when it has sold something, and what that
+  brought in covers its money and its time at the rate.
 
-Only tested: reading the notes and printing the report; that each batch mixes the right lots and
-each cent lands in the right account (against a plain model, on generated notebooks); the named
-fibers' percentages and ranges; counting skeins; refusing a batch that makes more than it used; the
-price of time; and how sources are credited and judged.
+**Content.** Proved:
+
+- A purchase is shelved with the content that it was described with.
+- All that a batch makes has the exact average, by weight, of all that it used: in each named fiber,
+  in the unknown, and at both ends of the recycled share. A bin gets the exact average of what it
+  held and what was added. No other lot's content changes.
+- If anything that a batch uses has unknown fiber, so does all that it shelves, and each of its
+  labels shows at least 1% unknown.
+- A lot's named fibers and its unknown share make up exactly the whole.
+
+**Labels.** Proved:
+
+- A yarn's label is true of the batch that made it, and of the skeins that are still on the shelf.
+  No later entry changes it, or the yarn's cost.
+- A label names each fiber once and adds up to 100, with each figure less than a point from the true
+  share. The unknown figure is rounded up, and a fiber's range is rounded outward.
+- Its recycled figure is the surely recycled share, rounded down to a whole percent. No run of
+  batches raises that above the best purchase's.
+
+**Weight.** Proved:
+
+- A batch never uses more of a lot than there was, over all of its lines, whether they ask for
+  grams, skeins or all of it. A line is refused just when its lot doesn't have what it asks for, in
+  that form.
+- A batch never makes more than it used. What's in stock, sold and written off never weighs more
+  than what was bought.
+
+**Checked on every call:** that the common divisor in a blend divides exactly, and that no sum
+overflows. A failure would stop the program before it printed anything. The proofs take the
+libraries' claims as given, such as those on big numbers.
+
+**Only tested:**
+
+- Reading the notes, matching names, taking entries in order of date, and printing the report.
+- That good notes are accepted as a whole, and the refusals about names, skeins that weigh nothing
+  and totals that are too large.
+- How a batch's remaining money and time are split between its scraps and its waste.
+- Which fibers are rounded up to reach 100, and the order that they're listed in.
+- What a yarn's sales add up to, how each source is credited, and the sources' other verdicts.
+
+The main test compares every line of the report with a plain model, on generated notebooks that have
+hours, a rate, skeins, scraps and sales. The model rounds by the same rules as the program, so it
+checks that they're followed, and not that they're the best ones.
 
 Shares are exact fractions, which lengthen each time scraps go round. With one bin that's never
-emptied, 2,000 batches took half a second and 100 MB, and 14,000 took 15 seconds and 4 GB.
+emptied, 2,000 batches took a third of a second and 100 MB, and 14,000 took 14 seconds and 4 GB.
