@@ -321,8 +321,15 @@ fn Books.share_out(edit self, date: time.Date, take pot: Material, outputs: [Out
     proof cutting_is_fair((old pot).supply(), left, material.supply(), done)
     prove material.supply().is_fair_part((old pot).supply(), outputs.size)
     match output.destination {
-      :stock(name, form) => @shelve(output.line, date, Lot { name, form, material })
-      :waste => @waste.add(material.holding)
+      :stock(name, form) => {
+        spec shelved = as_output(Lot { name, form, material })
+        @shelve(output.line, date, Lot { name, form, material })
+        proof line_is_ignored(@stock, before, shelved, output, pot.content)
+      }
+      :waste => {
+        @waste.add(material.holding)
+        proof waste_stocks_nothing(@stock, output, pot.content)
+      }
     }
 
     proof stocking_adds_up(old @stock, before, @stock, outputs[..done], output, pot.content)
@@ -467,6 +474,14 @@ fn Books.sell(edit self, draw: Draw, price: Cents, effort: Effort) {
   claim if succeeds { @has_gained(old self, effort.cents, effort.seconds) }
 
   var lot = @stock.remove(draw)
+
+  // What's left of a yarn is still the yarn that was labeled.
+  prove every key, left in @stock.lots {
+    if left.form is :yarn(_) {
+      @yarns.get(key) is some(yarn) and yarn.label.describes(left.material.content)
+    }
+  }
+
   edit held = lot.material.holding
   held.charge(effort)
   @sold.add(held)
