@@ -140,15 +140,11 @@ proof fn line_is_ignored(shelf: Stock, before: Stock, a: Output, b: Output, mixt
   require a.weight == b.weight, a.destination == b.destination
   require has_stocked(shelf, before, [a], mixture)
   claim has_stocked(shelf, before, [b], mixture)
-
-  prove every key: Text { weight_made([a], key) == weight_made([b], key) }
 }
 
 proof fn waste_stocks_nothing(shelf: Stock, output: Output, mixture: Content) {
   require output.destination is :waste
   claim has_stocked(shelf, shelf, [output], mixture)
-
-  prove every key: Text { weight_made([output], key) == 0 }
 }
 
 proof fn stocking_adds_up(
