@@ -70,3 +70,25 @@ test "a mistake is reported at its line" {
     .starts_with("2: expected a count of skeins")
   expect complaint(each("# old Mac\rrate 1", "\u{1b}[2J")) == "1: this line has a control character"
 }
+
+test "a no-break space, as in text pasted from a web page, is a space" {
+  typed = """
+    2026-03-02 buy 520g Grey cardigan
+      from Church sale # the spring one
+      paid 6
+      fiber 80% merino wool, 20% other fibers
+    """
+  (before, after) = each(
+    ("Church", "sale"),
+    ("sale", "#"),
+    ("Grey", "cardigan"),
+    ("merino", "wool"),
+    ("other", "fibers"),
+    ("80%", "merino"),
+    (" ", "paid"),
+  )
+
+  space = each("\u{a0}", "\u{202f}", "\u{3000}")
+  pasted = typed.replace("{before} {after}", "{before}{space}{after}")
+  expect pasted != typed and notebook_of(pasted) == notebook_of(typed)
+}
