@@ -1,6 +1,7 @@
 // Reads the spinner's files into entries. An entry is a line that starts with a date, and the
 // details on the lines below it.
 import time
+import unicode
 import ./content { Description }
 import ./entry { Batch, Draw, Entry, Event, Form, Output, Purchase }
 import ./holding { Effort }
@@ -41,7 +42,7 @@ fn meaningful_lines(text: Str) -> List<Line> {
     }
 
     // Only a # by itself starts a comment partway along, so that "Sweater #2" can be a name.
-    words = raw.words().list()
+    words = unicode.words(raw)
     if words.is_empty() or words[0].starts_with("#") { continue }
     end = words.find("#") else words.size
     lines.push(Line { number: index + 1, keyword: words[0], rest: words[1..end].join(" ") })
