@@ -117,3 +117,28 @@ test "a refusal of what's shelved, or of too much, says what's wrong" with scena
     expect run_command("ends more") == refusal(1, "more:{line}: refused: {message}")
   })
 }
+
+test "fiber that's written as unknown, with a remark, is still unknown on the label"
+    with scenarios {
+  written = each("unknown (label cut off)", "unknown.", "other fibres.", "other materials", "??")
+  with_tool(() => {
+    write_file(
+      "notes",
+      """
+        2026-03-02 buy 10g Cuffs
+          paid 1
+          fiber 60% wool, 40% {written}
+        2026-03-02 buy 990g Top
+          paid 30
+          fiber 100% wool
+        2026-03-03 spin
+          use all Cuffs
+          use all Top
+          make 1000g Slate, 10 skeins
+        """,
+    )
+    printed = run_command("notes").stdout
+    expect printed.contains("Label           99% wool, 1% unknown fiber\n")
+    expect printed.contains("Fiber ranges    wool 99.6-100%\n")
+  })
+}
