@@ -31,3 +31,52 @@ test "a recycled share may be a range" {
   expect recycled("unknown") == recycled("0-100%")
   expect recycled(each("", "30", "50-20%", "101%", "-5%", "maybe")) fails :bad_recycled
 }
+
+table Doubt | written: Str {
+  unknown   | "unknown"
+  capitals  | "UNKNOWN"
+  other     | "Other"
+  others    | "others"
+  query     | "?"
+}
+
+// What she might write next to a word. None begins or ends with a letter, which would join it.
+table Remark | written: Str {
+  space      | " "
+  stop       | "."
+  bracket    | "("
+  quote      | "”"
+  dash       | "-"
+  invisible  | "\u{200b}"
+  noun       | " fibres "
+  guess      | " maybe wool "
+  aside      | " (no label) "
+  tag        | " #faded "
+}
+
+fn remarks_text(remarks: [Remark]) -> Text { remarks.map(remark => remark.written).join("") }
+
+test "a fiber that's in doubt is unknown, whatever is written around it" (
+  before: List<Remark>,
+  doubt: Doubt,
+  after: List<Remark>,
+) {
+  fiber = "{remarks_text(before)}{doubt.written}{remarks_text(after)}"
+  expect fibers("60% wool, 40% {fiber}") == Map.of_pairs([("wool", 6000)])
+  expect fibers("40% {fiber}, 60% wool") == Map.of_pairs([("wool", 6000)])
+  expect fibers(fiber).is_empty()
+}
+
+test "a fiber with no letters has no name, so it's unknown" {
+  expect fibers("60% wool, 40% {each("-", "...", "—")}") == Map.of_pairs([("wool", 6000)])
+}
+
+test "a fiber that's in no doubt keeps its name" {
+  name = each("mother-of-pearl", "smoother silk", "otherworld wool", "nylon 6", "mérinos", "羊毛")
+  expect fibers("60% {name}, 40% unknown") == Map.of_pairs([(name, 6000)])
+}
+
+test "a doubt about one fiber doesn't excuse a slip in the rest" {
+  expect fibers("60% wool, 30% unknown") fails :fiber_total
+  expect fibers(each("60 wool 40 unknown", "60% wool 40% unknown", "wool, other")) fails :bad_fiber
+}
