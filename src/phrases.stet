@@ -73,7 +73,7 @@ pub fn fibers(text: Str) -> Map<Text, Percentage> {
   claim if succeeds { result.values().sum() <= hundred_percent }
 
   var known = Map<Text, Percentage>(), total = 0
-  if is_unknown(unicode.name_key(text)) { return known }
+  if is_lone_fiber(text) and is_unknown(unicode.name_key(text)) { return known }
   for part in text.split(',') {
     invariant known.values().sum() <= total <= hundred_percent
 
@@ -93,10 +93,18 @@ pub fn fibers(text: Str) -> Map<Text, Percentage> {
   known
 }
 
-// Garment labels say "5% other fibers", which tells us no more than "unknown" does.
+// Whether the text is one fiber with no percentage, as in "fiber unknown".
+fn is_lone_fiber(text: Str) -> Bool {
+  not text.is_empty() and not text.bytes.any(byte => byte.is_digit() or byte == ',')
+}
+
+// Any sign of doubt is enough, since a name goes on the label as a fact. Garment labels say "5%
+// other fibers", which tells us no more than "unknown" does.
 fn is_unknown(fiber: Str) -> Bool {
-  (word, rest) = first_word(fiber)
-  (word is "unknown" | "other" | "?") and (rest is "" | "fiber" | "fibers" | "fibre" | "fibres")
+  words = unicode.split_where(fiber, char => not unicode.is_letter(char))
+  fiber.has('?')
+    or words.all(word => word.is_empty())
+    or words.any(word => word is "unknown" | "other" | "others")
 }
 
 pub fn recycled(text: Str) -> PercentRange {
