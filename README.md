@@ -61,6 +61,8 @@ order that they're given, so name the file of purchases first.
 The proofs start from the entries once they've been read, and end at the figures before they're
 printed. They cover every run that isn't refused and doesn't crash.
 
+**Entries.** Proved: each entry is recorded once, and never after one with a later date.
+
 **Money and time.** Proved:
 
 - The cents in stock, sold and written off add up to exactly what the entries paid, and the seconds
@@ -107,7 +109,8 @@ libraries' claims as given, such as those on big numbers.
 
 **Only tested:**
 
-- Reading the notes, matching names, taking entries in order of date, and printing the report.
+- Reading the notes, which includes telling unknown fiber from named fiber, and matching names.
+- The order of one day's entries, and printing the report.
 - That good notes are accepted as a whole, and the refusals about names, skeins that weigh nothing
   and totals that are too large.
 - How a batch's remaining money and time are split between its scraps and its waste.

@@ -58,6 +58,17 @@ pub data Refused { file: Size, refusal: Refusal }
 // Takes the entries by date, and those of one day in the order given. One refusal refuses them all,
 // since every later figure could depend on it.
 pub fn replay(entries: [Entry]) -> Books {
+  // No entry is skipped, even one that cost nothing, and none is recorded twice.
+  claim if succeeds { Books.record.calls.size == entries.size }
+  claim if succeeds {
+    every each in entries { Books.record(next: each) returned _ }
+  }
+
+  // Nothing is recorded after something with a later date.
+  claim before Books.record(_, later) {
+    every Books.record(_, earlier) returned _ { earlier.date <= later.date }
+  }
+
   // Every cent spent ends up in stock, sold yarn or written-off waste.
   claim if succeeds { result.cents() == entries.sum(each => each.effort.cents) }
   claim if succeeds { result.totals.spent == result.cents() }
@@ -79,6 +90,12 @@ pub fn replay(entries: [Entry]) -> Books {
   in_order = entries.sorted_by(each => each.date)
   var books = Books {}
   for done, next in in_order {
+    invariant Books.record.calls.size == done
+    invariant every each in in_order[..done] { Books.record(next: each) returned _ }
+    invariant every Books.record(_, earlier) returned _ {
+      every each in in_order[done..] { earlier.date <= each.date }
+    }
+
     invariant books.cents() == in_order[..done].sum(each => each.effort.cents)
     invariant books.seconds() == in_order[..done].sum(each => each.effort.seconds)
     invariant books.weight() <= in_order[..done].sum(each => weight_bought(each))
