@@ -3,13 +3,28 @@
 ## Open questions
 - **Is a lot evenly mixed?** The spec says that proportions carry through every split, so a handful
   from a scrap bin, and the fluff lost in a batch, are taken to have the content of the whole. The
-  lowest supported recycled share rests on that. Fiber that's kept apart needs a lot of its own.
+  lowest supported recycled share rests on that. Fiber that's kept apart needs a lot and a
+  batch of its own: two sweaters that are unraveled in one entry come out as a blend.
 - **Do mill ends count as recycled?** The program doesn't guess. A purchase counts only as far as
   its `recycled` line says, and with no such line it adds nothing to the claim.
 - **Who pays for the weight that a batch loses?** What the batch made does, since that's its true
   cost. Only weight that's noted as waste, or discarded, is written off.
 - **Is her time part of the true cost?** Yes, at the hourly rate that she gives. It isn't money
   spent, so it's kept apart from the cents that have to add up.
+- **Should a blank line end an entry?** It doesn't. So if a batch's date line is forgotten or
+  commented out, its lines join the batch above with no warning, and a yarn of new wool can be
+  labeled 50% recycled. Ending an entry there would catch that, but refuse notes that space one out.
+- **Should text that looks like a misplaced figure be refused?** It isn't. `spin hours 5` records no
+  time, and `make 100g Slate 2 skeins`, with no comma, makes a loose lot and not a yarn.
+- **Should fibers come from a fixed list?** They don't. "mixed fibers", "unidentified" and "reclaimed
+  wool" go on the label as known fibers, and "nylon." isn't "nylon". A list would refuse rare fibers.
+- **How much has to sell before a source is judged?** Any at all. A trace that's sold by way of the
+  scrap bin turns "nothing sold yet" into a verdict, such as "loses money" beside 0g sold, and on so
+  little an odd cent can decide it. The alternative is to wait for a gram, or a share of the source.
+- **Are two purchases of one name, with no `from` line, one source?** They are, which suits a top
+  that's bought again, but pools two unrelated lots called "Sweater". Each could have its own row.
+- **Is the memory for very long notes acceptable?** README.md has the figures. Using much less would
+  mean rounding the shares, and a yarn that's just half recycled could then be labeled 49%.
 
 ## Rules that must always hold
 1. Every cent that I spent is in my stock, in yarn that I sold, or in waste that I wrote off.
@@ -24,8 +39,10 @@
 - Money has two decimal places and one currency. Weights are in grams, down to 0.001g.
 - There's one hourly rate for all of the notes. Without one, time is shown but isn't priced.
 - A comment is a line that starts with #, or whatever follows a # that stands by itself.
+- Whatever follows unravel, blend, spin or batch on its line is a remark, and is ignored.
+- Each figure of hours is rounded by itself, so a column of them can miss its total by 0.01.
 - Names of lots, sources and fibers ignore case. A lot's name can't have a comma.
-- A purchase needs a `paid` line, even for a gift. With no `from` line, it's its own source.
+- A purchase needs a `paid` line, even for a gift. With no `from` line, its name is its source.
 - A lot's name is free again once it's used up. A yarn's never is, so each batch has its own label.
 - Only `scrap` adds to a lot that's already there, and only to one that `scrap` began.
 - Yarn is taken in whole skeins, which weigh the same. To use part of one, put the skein in a batch.

@@ -16,7 +16,7 @@ That prints [example/report.txt](example/report.txt), which has, for each yarn:
       Sold            2 skeins for 56.00, 6.24 below cost
 
 A mistake or a refused entry prints its file and line in place of the report, and exits with 1. A
-wrong command line or an unreadable file exits with 2.
+wrong command line or an unreadable file exits with 2, and a report that can't be written with 3.
 
 ## Writing the notes
 
@@ -122,4 +122,5 @@ hours, a rate, skeins, scraps and sales. The model rounds by the same rules as t
 checks that they're followed, and not that they're the best ones.
 
 Shares are exact fractions, which lengthen each time scraps go round. With one bin that's never
-emptied, 2,000 batches took a third of a second and 100 MB, and 14,000 took 14 seconds and 4 GB.
+emptied, 2,000 batches take under a second and about 100 MB, and 14,000 about 15 seconds and 4 to
+6 GB.
