@@ -142,3 +142,56 @@ test "fiber that's written as unknown, with a remark, is still unknown on the la
     expect printed.contains("Fiber ranges    wool 99.6-100%\n")
   })
 }
+
+fn run_on(notes: Str) -> CommandResult {
+  write_file("notes.txt", notes)
+  run_command("notes.txt")
+}
+
+// What follows these starts at line 11.
+const cardigan_and_top = """
+  2026-03-02 buy 200g Cardigan
+    paid 4.00
+    fiber 100% cotton
+    recycled yes
+
+  2026-03-02 buy 200g Top
+    paid 10.00
+    fiber 100% wool
+    recycled no
+
+
+  """
+
+const after_blank =
+  "a blank line ends an entry, so put a date line above this, or take out the blank line"
+
+test "a batch whose date line is commented out doesn't join the batch above" with scenarios {
+  batches_text = """
+    2026-03-07 spin
+      use all Cardigan
+      make 200g Slate, 2 skeins
+
+    # 2026-03-08 spin
+      use all Top
+      make 200g Cream, 2 skeins
+    """
+  with_tool(() => {
+    expect run_on(cardigan_and_top + batches_text) == refusal(1, "notes.txt:16: {after_blank}")
+  })
+}
+
+test "a purchase whose date line is commented out doesn't label the one above" with scenarios {
+  notes = """
+    2026-03-02 buy 400g Red pullover
+      paid 9.00
+
+    # 2026-03-02 buy 300g Green vest
+      paid 5.00
+      fiber 100% wool
+      recycled yes
+    """
+  with_tool(() => {
+    expect run_on(notes) == refusal(1, "notes.txt:5: {after_blank}")
+  })
+}
