@@ -92,3 +92,54 @@ test "a no-break space, as in text pasted from a web page, is a space" {
   pasted = typed.replace("{before} {after}", "{before}{space}{after}")
   expect pasted != typed and notebook_of(pasted) == notebook_of(typed)
 }
+
+table Sample | heading: Str        | details: Str {
+  unlabeled  | "buy 400g Pullover" | "paid 9"
+  labeled    | "buy 300g Vest"     | "from Shop\npaid 5\nfiber 100% wool\nrecycled yes"
+  spun       | "spin"              | "use all Vest\nmake 200g Slate, 2 skeins\nhours 2"
+  unraveled  | "unravel"           | "hours 1\nuse 9g Pullover\nscrap 5g Bin\nwaste 4g"
+  sale       | "sell all Slate"    | "paid 1\nreceived 56"
+  discard    | "discard all Bin"   | "hours 1"
+}
+
+fn Sample.written(self) -> Text { "2026-03-02 {@heading}\n{@details}\n" }
+
+// A line that records nothing.
+table Filler | written: Str         | is_blank: Bool {
+  empty      | "\n"                 | true
+  windows    | "\r\n"               | true
+  spaces     | "  \t\n"             | true
+  pasted     | "\u{a0}\n"           | true
+  comment    | "  # a remark\n"     | false
+  bare_mark  | "#\n"                | false
+  old_date   | "#2026-03-08 spin\n" | false
+}
+
+fn fillers_text(fillers: [Filler]) -> Text { fillers.map(filler => filler.written).join("") }
+
+test "after a blank line, what has lost its date line never joins the entry above" (
+  above: Sample,
+  before: List<Filler>,
+  after: List<Filler>,
+  lost: Sample,
+) {
+  start = "{above.written()}{fillers_text(before)}\n{fillers_text(after)}"
+  expect notebook_of(start + lost.written()).entries.size == 2
+  expect complaint(start + lost.details).starts_with("{start.count("\n") + 1}: a blank line ends")
+}
+
+test "a blank line ends an entry wherever it is, and a comment never does" (
+  sample: Sample,
+  position: u8,
+  gap: List<Filler>,
+) {
+  lines = sample.written().lines()
+  at = 1 + Int(position) % (lines.size - 1)
+  text = "{lines[..at].join("\n")}\n{fillers_text(gap)}{lines[at..].join("\n")}"
+  if gap.any(filler => filler.is_blank) {
+    expect complaint(text).starts_with("{at + gap.size + 1}: a blank line ends")
+  } else {
+    expect notebook_of(text).entries.map(each => each.effort)
+      == notebook_of(sample.written()).entries.map(each => each.effort)
+  }
+}
