@@ -11,9 +11,6 @@
   cost. Only weight that's noted as waste, or discarded, is written off.
 - **Is her time part of the true cost?** Yes, at the hourly rate that she gives. It isn't money
   spent, so it's kept apart from the cents that have to add up.
-- **Should a blank line end an entry?** It doesn't. So if a batch's date line is forgotten or
-  commented out, its lines join the batch above with no warning, and a yarn of new wool can be
-  labeled 50% recycled. Ending an entry there would catch that, but refuse notes that space one out.
 - **Should text that looks like a misplaced figure be refused?** It isn't. `spin hours 5` records no
   time, and `make 100g Slate 2 skeins`, with no comma, makes a loose lot and not a yarn.
 - **Should fibers come from a fixed list?** They don't. "mixed fibers", "unidentified" and "reclaimed

@@ -49,6 +49,8 @@ order that they're given, so name the file of purchases first.
 
     2026-04-05 discard all Grey strands
 
+- A blank line, or one of only spaces, ends an entry, so a detail below it needs a new date line. A
+  line that's only a comment doesn't end one.
 - Any entry can have `paid` and `hours` lines, for dye, a stall fee or the trip to the shop.
 - Fibers have to add up to 100%. For a partial label, write `fiber 60% wool, 40% unknown`.
 - A purchase with no `recycled` line adds nothing to the recycled claim.

@@ -1,5 +1,5 @@
 // Reads the spinner's files into entries. An entry is a line that starts with a date, and the
-// details on the lines below it.
+// details on the lines below it, as far as a blank line.
 import time
 import unicode
 import ./content { Description }
@@ -13,7 +13,7 @@ pub data Notebook { entries: List<Entry> = [], hourly_rate: Cents? = none }
 pub data Unreadable { line: Int, message: Text }
 
 // A line without its comment, and with its words one space apart.
-data Line { number: Int, keyword: Text, rest: Text }
+data Line { number: Int, keyword: Text, rest: Text, is_after_blank: Bool }
 
 // Adds one file's entries.
 pub fn Notebook.add_file(edit self, file: Size, text: Str) {
@@ -34,7 +34,7 @@ pub fn Notebook.add_file(edit self, file: Size, text: Str) {
 }
 
 fn meaningful_lines(text: Str) -> List<Line> {
-  var lines = List<Line>()
+  var lines = List<Line>(), is_after_blank = false
   for index, raw in text.trim_prefix("\u{feff}").lines() {
     // Names are printed as they're written, so they mustn't be able to drive the terminal.
     if raw.chars.any(char => char != '\t' and char.is_unsafe_to_print()) {
@@ -43,9 +43,12 @@ fn meaningful_lines(text: Str) -> List<Line> {
 
     // Only a # by itself starts a comment partway along, so that "Sweater #2" can be a name.
     words = unicode.words(raw)
+    if words.is_empty() { is_after_blank = true }
     if words.is_empty() or words[0].starts_with("#") { continue }
     end = words.find("#") else words.size
-    lines.push(Line { number: index + 1, keyword: words[0], rest: words[1..end].join(" ") })
+    rest = words[1..end].join(" ")
+    lines.push(Line { number: index + 1, keyword: words[0], rest, is_after_blank })
+    is_after_blank = false
   }
 
   lines
@@ -62,8 +65,16 @@ fn Line.parse<T>(self, parser: fn(Str) -> T fails Mistake) -> T {
 fn read_entry(file: Size, first: Line, details: [Line]) -> Entry {
   date = time.Date.read(first.keyword)
     else fail first.problem("expected an entry that starts with a date, such as 2026-03-02")
+
+  // This comes first, or an entry that a blank line cut short would be blamed for what it lacks.
+  if details.first_where(line => line.is_after_blank) is some(stray) {
+    fail stray.problem(
+      "a blank line ends an entry, so put a date line above this, or take out the blank line"
+    )
+  }
+
   (verb, rest) = first_word(first.rest)
-  heading = Line { number: first.number, keyword: verb, rest }
+  heading = Line { ..first, keyword: verb, rest }
   event: Event = match verb {
     "buy" => :purchase(read_purchase(heading, details))
     "unravel" | "blend" | "spin" | "batch" => :batch(read_batch(heading, details))

@@ -217,7 +217,8 @@ fn Model.charge(edit self, take pile: Pile, work: Work) -> Pile {
 fn Model.buy(edit self, garment: Garment, weight: Int, work: Work) {
   name = "lot {@text.size}"
   (details, percentages) = garment.details()
-  @text.add("2026-01-01 buy {grams(weight)} {name}\n{details}\n")
+  @text.add("2026-01-01 buy {grams(weight)} {name}\n")
+  if not details.is_empty() { @text.add("{details}\n") }
   parts = Map.of(percentages, ((part, percent)) => (part, nat(percent)))
   source = if details.starts_with("from ") { details[5..6] } else { name[..] }
   @bought.get_or_insert(source, 0) += weight
