@@ -195,3 +195,18 @@ test "a purchase whose date line is commented out doesn't label the one above" w
     expect run_on(notes) == refusal(1, "notes.txt:5: {after_blank}")
   })
 }
+
+test "two garments that are unraveled in one entry aren't taken for a blend" with scenarios {
+  entry = """
+    2026-03-07 unravel
+      use all Cardigan
+      make 180g Cotton strands
+      use all Top
+      make 190g Wool strands
+    """
+  message = "all that one entry uses is mixed, so start a new entry here with a date line, or "
+    + "move this above the make, scrap and waste lines"
+  with_tool(() => {
+    expect run_on(cardigan_and_top + entry) == refusal(1, "notes.txt:14: {message}")
+  })
+}
