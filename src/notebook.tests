@@ -143,3 +143,42 @@ test "a blank line ends an entry wherever it is, and a comment never does" (
       == notebook_of(sample.written()).entries.map(each => each.effort)
   }
 }
+
+table BatchLine | written: Str     | is_output: Bool {
+  draw          | "use 9g Top\n"   | false
+  make          | "make 1g Batt\n" | true
+  scrap         | "scrap 1g Bin\n" | true
+  waste         | "waste 1g\n"     | true
+  paid          | "paid 1\n"       | false
+  hours         | "hours 1\n"      | false
+  comment       | "# next\n"       | false
+}
+
+fn batch_text(lines: [BatchLine]) -> Text { lines.map(line => line.written).join("") }
+
+test "a batch's lines may come in any order, so long as nothing goes in once something is out" (
+  lines: List<BatchLine>,
+) {
+  text = "2026-03-02 spin\n{batch_text(lines)}"
+  first_out = lines.find_where(line => line.is_output) else lines.size
+  if lines[first_out..].find(:draw) is some(late) {
+    expect complaint(text).starts_with("{first_out + late + 2}: all that one entry uses is mixed")
+  } else if lines.has(:draw) and first_out < lines.size {
+    expect notebook_of(text).entries.map(each => each.effort) == [
+      Effort {
+        cents: 100 * lines.count(line => line is :paid),
+        seconds: 3600 * lines.count(line => line is :hours),
+      },
+    ]
+  }
+}
+
+test "a batch that has lost its date line never joins the entry above, even with no blank" (
+  above: Sample,
+  gap: List<Filler>,
+  before: List<BatchLine>,
+  after: List<BatchLine>,
+) {
+  lost = batch_text(before + [BatchLine.draw] + after)
+  expect notebook_of("{above.written()}{fillers_text(gap)}{lost}") fails Unreadable { .. }
+}
