@@ -4,7 +4,7 @@
 - **Is a lot evenly mixed?** The spec says that proportions carry through every split, so a handful
   from a scrap bin, and the fluff lost in a batch, are taken to have the content of the whole. The
   lowest supported recycled share rests on that. Fiber that's kept apart needs a lot and a
-  batch of its own: two sweaters that are unraveled in one entry come out as a blend.
+  batch of its own.
 - **Do mill ends count as recycled?** The program doesn't guess. A purchase counts only as far as
   its `recycled` line says, and with no such line it adds nothing to the claim.
 - **Who pays for the weight that a batch loses?** What the batch made does, since that's its true
@@ -31,6 +31,7 @@
 4. A batch that uses more grams than I had is refused, and so is one that makes more than it used.
 5. A label's percentages add up to 100, and each is within a point of the true share.
 6. Every hour that I worked is in my stock, in yarn that I sold, or in waste that I wrote off.
+7. A batch whose date line is lost is never taken as part of another entry.
 
 ## Other rules
 - Money has two decimal places and one currency. Weights are in grams, down to 0.001g.

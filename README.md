@@ -51,7 +51,12 @@ order that they're given, so name the file of purchases first.
 
 - A blank line, or one of only spaces, ends an entry, so a detail below it needs a new date line. A
   line that's only a comment doesn't end one.
-- Any entry can have `paid` and `hours` lines, for dye, a stall fee or the trip to the shop.
+- All that one entry uses is mixed, so garments that you keep apart need an entry each. A `use` line
+  below a `make`, `scrap` or `waste` line is a mistake.
+- Those two rules catch a batch whose date line is lost. But a purchase that has lost both its date
+  line and the blank above it can still join the entry before, and so can a discard.
+- Any entry can have `paid` and `hours` lines, anywhere in it, for dye, a stall fee or the trip to
+  the shop.
 - Fibers have to add up to 100%. For a partial label, write `fiber 60% wool, 40% unknown`.
 - A purchase with no `recycled` line adds nothing to the recycled claim.
 - Money and time follow the weight. Whatever a batch loses is paid for by what comes out of it.

@@ -121,6 +121,12 @@ fn read_batch(heading: Line, details: [Line]) -> Batch {
   var draws = List<Draw>(), outputs = List<Output>()
   for line in details {
     match line.keyword {
+      "use" if not outputs.is_empty() => {
+        fail line.problem(
+          "all that one entry uses is mixed, so start a new entry here with a date line, or "
+            + "move this above the make, scrap and waste lines"
+        )
+      }
       "use" => draws.push(read_draw(line))
       "make" | "scrap" | "waste" => {
         outputs.push(read_output(line) catch mistake { fail line.problem(mistake.message) })

@@ -448,18 +448,23 @@ test "the report agrees with the model" (steps: Steps, rate: u16?) {
 
 test "whatever came before, a batch can use all of a lot and no more" (steps: Steps) {
   model = model_of(steps, none)
-  batch = "{model.text}2026-01-02 blend\nwaste 0.001g\nuse"
   for pile in model.piles {
     if pile.skeins > 0 {
-      expect not report_of("{batch} {pile.skeins} skeins {pile.name}").is_empty()
-      expect reason_for("{batch} {pile.skeins + 1} skeins {pile.name}") is :too_many_skeins(_, _, _)
+      expect not report_of(model.then_using("{pile.skeins} skeins {pile.name}")).is_empty()
+      expect reason_for(model.then_using("{pile.skeins + 1} skeins {pile.name}"))
+        is :too_many_skeins(_, _, _)
     } else {
-      expect not report_of("{batch} {grams(pile.weight)} {pile.name}").is_empty()
-      expect reason_for("{batch} {grams(pile.weight + 1)} {pile.name}") is :too_much(_, _, _)
+      expect not report_of(model.then_using("{grams(pile.weight)} {pile.name}")).is_empty()
+      expect reason_for(model.then_using("{grams(pile.weight + 1)} {pile.name}"))
+        is :too_much(_, _, _)
     }
 
-    expect reason_for("{batch} all {pile.name}\nuse all {pile.name}") is :not_in_stock(_)
+    expect reason_for(model.then_using("all {pile.name}\nuse all {pile.name}")) is :not_in_stock(_)
   }
+}
+
+fn Model.then_using(self, drawn: Str) -> Text {
+  "{@text}2026-01-02 blend\nuse {drawn}\nwaste 0.001g"
 }
 
 fn reason_for(text: Str) -> refusal.Reason? {
