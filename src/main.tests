@@ -210,3 +210,20 @@ test "two garments that are unraveled in one entry aren't taken for a blend" wit
     expect run_on(cardigan_and_top + entry) == refusal(1, "notes.txt:14: {message}")
   })
 }
+
+test "mixed and unidentified fibers are unknown on the label" with scenarios {
+  notes = """
+    2026-03-02 buy 200g Cardigan
+      paid 4.00
+      fiber 50% wool, 30% mixed fibers, 20% Unidentified
+
+    2026-03-07 spin
+      use all Cardigan
+      make 200g Slate, 2 skeins
+    """
+  with_tool(() => {
+    printed = run_on(notes).stdout
+    expect printed.contains("Label           50% wool, 50% unknown fiber\n")
+    expect printed.contains("Fiber ranges    wool 50-100%\n")
+  })
+}
