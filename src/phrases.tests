@@ -32,12 +32,18 @@ test "a recycled share may be a range" {
   expect recycled(each("", "30", "50-20%", "101%", "-5%", "maybe")) fails :bad_recycled
 }
 
-table Doubt | written: Str {
-  unknown   | "unknown"
-  capitals  | "UNKNOWN"
-  other     | "Other"
-  others    | "others"
-  query     | "?"
+table Doubt    | written: Str {
+  unknown      | "unknown"
+  capitals     | "UNKNOWN"
+  other        | "Other"
+  others       | "others"
+  query        | "?"
+  mixed        | "mixed"
+  unidentified | "Unidentified"
+  unlabeled    | "unlabeled"
+  unlabelled   | "unlabelled"
+  mystery      | "MYSTERY"
+  various      | "various"
 }
 
 // What she might write next to a word. None begins or ends with a letter, which would join it.
@@ -72,7 +78,17 @@ test "a fiber with no letters has no name, so it's unknown" {
 }
 
 test "a fiber that's in no doubt keeps its name" {
-  name = each("mother-of-pearl", "smoother silk", "otherworld wool", "nylon 6", "mérinos", "羊毛")
+  name = each(
+    "mother-of-pearl",
+    "smoother silk",
+    "otherworld wool",
+    "nylon 6",
+    "mérinos",
+    "羊毛",
+    "unmixed wool",
+    "labeled silk",
+    "mysteryland alpaca",
+  )
   expect fibers("60% {name}, 40% unknown") == Map.of_pairs([(name, 6000)])
 }
 
