@@ -32,6 +32,7 @@
 5. A label's percentages add up to 100, and each is within a point of the true share.
 6. Every hour that I worked is in my stock, in yarn that I sold, or in waste that I wrote off.
 7. A batch whose date line is lost is never taken as part of another entry.
+8. Fiber that I wrote down with any of the words for unknown stays unknown on every label.
 
 ## Other rules
 - Money has two decimal places and one currency. Weights are in grams, down to 0.001g.
@@ -46,8 +47,8 @@
 - Yarn is taken in whole skeins, which weigh the same. To use part of one, put the skein in a batch.
 - Scraps and waste take the same cost and time per gram as the rest of their batch.
 - Her own scraps keep their content: new wool doesn't become recycled by going through the bin.
-- A fiber is unknown if it's written with a ?, with the word unknown, other or others, or with no
-  letters. That includes "wool?" and "other wool". A fiber's name can't contain "recycled".
+- A word for unknown makes the whole name unknown, as in "mixed wool" or "wool?", but only as a whole
+  word, so "unmixed wool" is known. A fiber's name can't contain "recycled".
 - A fiber's range runs from its known share to that plus all that's unknown, rounded outward.
 - A label's unknown figure is rounded up. Its fibers are rounded down, and then those nearest the
   next point go up until it adds up to 100. A tie goes to the larger fiber, and then by name.

@@ -58,6 +58,8 @@ order that they're given, so name the file of purchases first.
 - Any entry can have `paid` and `hours` lines, anywhere in it, for dye, a stall fee or the trip to
   the shop.
 - Fibers have to add up to 100%. For a partial label, write `fiber 60% wool, 40% unknown`.
+- A fiber is unknown if its name has a ?, has no letters, or has one of these words: unknown, other,
+  others, mixed, unidentified, unlabeled, unlabelled, mystery, various.
 - A purchase with no `recycled` line adds nothing to the recycled claim.
 - Money and time follow the weight. Whatever a batch loses is paid for by what comes out of it.
 

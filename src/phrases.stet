@@ -18,6 +18,11 @@ pub table Mistake | message: Str {
   bad_recycled    | "expected yes, no, unknown, or a share such as 30% or 20-50%"
 }
 
+const unknown_words: List<Text> = [
+  "unknown", "other", "others", "mixed", "unidentified", "unlabeled", "unlabelled", "mystery",
+  "various",
+]
+
 // Returns the first word, and the rest.
 pub fn first_word(text: Str) -> (Str, Str) {
   (word, rest) = text.cut(' ')
@@ -102,9 +107,7 @@ fn is_lone_fiber(text: Str) -> Bool {
 // other fibers", which tells us no more than "unknown" does.
 fn is_unknown(fiber: Str) -> Bool {
   words = unicode.split_where(fiber, char => not unicode.is_letter(char))
-  fiber.has('?')
-    or words.all(word => word.is_empty())
-    or words.any(word => word is "unknown" | "other" | "others")
+  fiber.has('?') or words.all(word => word.is_empty()) or words.any(word => unknown_words.has(word))
 }
 
 pub fn recycled(text: Str) -> PercentRange {
