@@ -227,3 +227,13 @@ test "mixed and unidentified fibers are unknown on the label" with scenarios {
     expect printed.contains("Fiber ranges    wool 50-100%\n")
   })
 }
+
+test "reclaimed wool doesn't go on the label of a lot that isn't recycled" with scenarios {
+  notes = """
+    2026-03-02 buy 200g Mill ends
+      paid 4.00
+      fiber 60% Reclaimed wool, 40% nylon
+    """
+  message = "name just the fiber here, and give the recycled share on a recycled line"
+  with_tool(() => { expect run_on(notes) == refusal(1, "notes.txt:3: {message}") })
+}
