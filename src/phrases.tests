@@ -96,3 +96,19 @@ test "a doubt about one fiber doesn't excuse a slip in the rest" {
   expect fibers("60% wool, 30% unknown") fails :fiber_total
   expect fibers(each("60 wool 40 unknown", "60% wool 40% unknown", "wool, other")) fails :bad_fiber
 }
+
+type Reuse = recycled | reclaimed | reused | salvaged | upcycled
+
+test "a fiber's name can't say that it's recycled, whatever is written around it" (
+  before: List<Remark>,
+  reuse: Reuse,
+  is_in_capitals: Bool,
+  after: List<Remark>,
+) {
+  word = if is_in_capitals { unicode.upper(reuse.name) } else { reuse.name }
+  for fiber in ["{word}", "post{word}wool", "unknown {word}"] {
+    written = "{remarks_text(before)}{fiber}{remarks_text(after)}"
+    expect fibers("60% wool, 40% {written}") fails :recycled_fiber
+    expect fibers("40% {written}, 60% wool") fails :recycled_fiber
+  }
+}
