@@ -60,6 +60,9 @@ order that they're given, so name the file of purchases first.
 - Fibers have to add up to 100%. For a partial label, write `fiber 60% wool, 40% unknown`.
 - A fiber is unknown if its name has a ?, has no letters, or has one of these words: unknown, other,
   others, mixed, unidentified, unlabeled, unlabelled, mystery, various.
+- A fiber's name can't contain recycled, reclaimed, reused, salvaged or upcycled. Give that share on
+  the `recycled` line.
+- Any other name is taken at your word. There's no fixed list of fibers.
 - A purchase with no `recycled` line adds nothing to the recycled claim.
 - Money and time follow the weight. Whatever a batch loses is paid for by what comes out of it.
 

@@ -23,6 +23,8 @@ const unknown_words: List<Text> = [
   "various",
 ]
 
+const recycled_words: List<Text> = ["recycled", "reclaimed", "reused", "salvaged", "upcycled"]
+
 // Returns the first word, and the rest.
 pub fn first_word(text: Str) -> (Str, Str) {
   (word, rest) = text.cut(' ')
@@ -88,7 +90,7 @@ pub fn fibers(text: Str) -> Map<Text, Percentage> {
     if fiber.is_empty() or fiber.has('%') { fail Mistake.bad_fiber }
 
     // A fiber's name goes on the label, where it would be a claim that nothing had checked.
-    if fiber.contains("recycled") { fail Mistake.recycled_fiber }
+    if recycled_words.any(word => fiber.contains(word)) { fail Mistake.recycled_fiber }
     total += percentage
     if total > hundred_percent { fail Mistake.fiber_total }
     if not is_unknown(fiber) { known.get_or_insert(fiber, 0) += percentage }
