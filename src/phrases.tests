@@ -112,3 +112,16 @@ test "a fiber's name can't say that it's recycled, whatever is written around it
     expect fibers("40% {written}, 60% wool") fails :recycled_fiber
   }
 }
+
+test "full stops at the end of a fiber's name are dropped, and no others" (
+  spaced_stops: List<Bool>,
+) {
+  stops = spaced_stops.map(is_spaced => if is_spaced { " ." } else { "." }).join("")
+  for name in ["nylon", "nylon 6.6", "st. kilda wool", ".silk", "wool (fine)", "羊毛"] {
+    expect fibers("60% {name}{stops}, 40% {name}") == Map.of_pairs([(name, 10_000)])
+    expect fibers("60% {name}, 40% {name}{stops}") == Map.of_pairs([(name, 10_000)])
+  }
+
+  // With nothing before them, they still stand for a fiber that has no name.
+  expect fibers("60% wool, 40% .{stops}") == Map.of_pairs([("wool", 6000)])
+}
