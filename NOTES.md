@@ -13,8 +13,6 @@
   spent, so it's kept apart from the cents that have to add up.
 - **Should text that looks like a misplaced figure be refused?** It isn't. `spin hours 5` records no
   time, and `make 100g Slate 2 skeins`, with no comma, makes a loose lot and not a yarn.
-- **Should fibers come from a fixed list?** They don't. "mixed fibers", "unidentified" and "reclaimed
-  wool" go on the label as known fibers, and "nylon." isn't "nylon". A list would refuse rare fibers.
 - **How much has to sell before a source is judged?** Any at all. A trace that's sold by way of the
   scrap bin turns "nothing sold yet" into a verdict, such as "loses money" beside 0g sold, and on so
   little an odd cent can decide it. The alternative is to wait for a gram, or a share of the source.

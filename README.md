@@ -62,7 +62,8 @@ order that they're given, so name the file of purchases first.
   others, mixed, unidentified, unlabeled, unlabelled, mystery, various.
 - A fiber's name can't contain recycled, reclaimed, reused, salvaged or upcycled. Give that share on
   the `recycled` line.
-- Any other name is taken at your word. There's no fixed list of fibers.
+- Any other name is taken at your word, less any full stops at its end. There's no fixed list of
+  fibers.
 - A purchase with no `recycled` line adds nothing to the recycled claim.
 - Money and time follow the weight. Whatever a batch loses is paid for by what comes out of it.
 

@@ -86,8 +86,8 @@ pub fn fibers(text: Str) -> Map<Text, Percentage> {
 
     (amount, words) = first_word(part.trim())
     percentage = parse_percentage(amount) else fail Mistake.bad_fiber
-    fiber = unicode.name_key(words)
-    if fiber.is_empty() or fiber.has('%') { fail Mistake.bad_fiber }
+    fiber = unicode.name_key(words.trim_end_chars(ascii_set(". ")))
+    if words.is_empty() or fiber.has('%') { fail Mistake.bad_fiber }
 
     // A fiber's name goes on the label, where it would be a claim that nothing had checked.
     if recycled_words.any(word => fiber.contains(word)) { fail Mistake.recycled_fiber }
