@@ -295,3 +295,16 @@ test "nylon with a full stop is listed with nylon" with scenarios {
     """
   with_tool(() => { expect run_on(notes) == CommandResult { stdout: printed } })
 }
+
+test "a count of skeins with no comma doesn't make a loose lot" with scenarios {
+  entry = """
+    2026-03-07 spin
+      use 100g Top
+      make 100g Slate 2 skeins
+    """
+  message =
+    "a name can't end in a count of skeins, so put a comma between them, " + "as in Slate, 2 skeins"
+  with_tool(() => {
+    expect run_on(cardigan_and_top + entry) == refusal(1, "notes.txt:13: {message}")
+  })
+}
