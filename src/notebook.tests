@@ -1,4 +1,4 @@
-import ./entry { Name }
+import ./entry { Destination, Name }
 
 fn notebook_of(text: Str) -> Notebook {
   var notebook = Notebook {}
@@ -181,4 +181,46 @@ test "a batch that has lost its date line never joins the entry above, even with
 ) {
   lost = batch_text(before + [BatchLine.draw] + after)
   expect notebook_of("{above.written()}{fillers_text(gap)}{lost}") fails Unreadable { .. }
+}
+
+// Returns where a batch's only output goes.
+fn destination_of(output: Str) -> Destination? {
+  entries = notebook_of("2026-03-02 spin\nuse all Top\n{output}").entries
+  :batch(batch) = entries[0].event else return none
+  batch.outputs[0].destination
+}
+
+table NameWord | written: Str           | is_count: Bool | is_unit: Bool {
+  color        | "Slate"                | false          | false
+  ply          | "2-ply"                | false          | false
+  numbered     | "#2"                   | false          | false
+  fraction     | "1.5"                  | false          | false
+  longer       | "skeinwinder"          | false          | false
+  two          | "2"                    | true           | false
+  zero         | "0"                    | true           | false
+  huge         | "99999999999999999999" | true           | false
+  skein        | "skein"                | false          | true
+  skeins       | "skeins"               | false          | true
+  capital      | "Skeins"               | false          | true
+}
+
+test "a make line's name is taken as written, unless it ends in a count of skeins" (
+  start: List<NameWord>,
+) {
+  for next_to_last in NameWord.all {
+    for last in NameWord.all {
+      name = (start + [next_to_last, last]).map(word => word.written).join(" ")
+      if next_to_last.is_count and last.is_unit {
+        for line in ["make 9g {name}", "make 9g {name} # soft", "make 9g {name}, 3 skeins"] {
+          expect complaint("2026-03-02 spin\nuse all Top\n{line}")
+            .starts_with("3: a name can't end in a count of skeins")
+        }
+      } else {
+        expect destination_of("make 9g {name}") == :stock(Name(name), :loose)
+        expect destination_of("make 9g {name}, 3 skeins") == :stock(Name(name), :yarn(3))
+      }
+
+      expect destination_of("scrap 9g {name}") == :stock(Name(name), :bin)
+    }
+  }
 }
