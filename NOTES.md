@@ -39,6 +39,8 @@
 - Whatever follows unravel, blend, spin or batch on its line is a remark, and is ignored.
 - Each figure of hours is rounded by itself, so a column of them can miss its total by 0.01.
 - Names of lots, sources and fibers ignore case. A lot's name can't have a comma.
+- A count at the end of a `make` line's name is a mistake in capitals too, as in "Slate 2 Skeins", and
+  even if a comma and another count follow it.
 - A purchase needs a `paid` line, even for a gift. With no `from` line, its name is its source.
 - A lot's name is free again once it's used up. A yarn's never is, so each batch has its own label.
 - Only `scrap` adds to a lot that's already there, and only to one that `scrap` began.

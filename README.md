@@ -57,6 +57,8 @@ order that they're given, so name the file of purchases first.
   line and the blank above it can still join the entry before, and so can a discard.
 - Any entry can have `paid` and `hours` lines, anywhere in it, for dye, a stall fee or the trip to
   the shop.
+- A count of skeins needs its comma, so a `make` line whose name ends in a whole number and then
+  `skein` or `skeins` is a mistake.
 - Fibers have to add up to 100%. For a partial label, write `fiber 60% wool, 40% unknown`.
 - A fiber is unknown if its name has a ?, has no letters, or has one of these words: unknown, other,
   others, mixed, unidentified, unlabeled, unlabelled, mystery, various.

@@ -160,6 +160,7 @@ fn read_output(line: Line) -> Output {
   }
 
   (weight, name) = phrases.weight_and_name(lot)
+  if line.keyword == "make" and phrases.ends_in_skeins(name) { fail Mistake.count_in_name }
   Output { line: line.number, weight, destination: :stock(name, form) }
 }
 

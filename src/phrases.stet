@@ -12,6 +12,7 @@ pub table Mistake | message: Str {
   bad_skeins      | "expected a count of skeins after the comma, such as 3 skeins"
   no_name         | "a name is missing"
   comma_in_name   | "a lot's name can't have a comma"
+  count_in_name   | "a name can't end in a count of skeins, so put a comma between them, as in Slate, 2 skeins"
   bad_fiber       | "expected fibers, such as 80% wool, 20% nylon"
   fiber_total     | "the fibers must add up to 100%, so list any that you can't name as unknown"
   recycled_fiber  | "name just the fiber here, and give the recycled share on a recycled line"
@@ -70,8 +71,16 @@ pub fn skeins(text: Str) -> Skeins {
 }
 
 fn parse_skeins(amount: Str, unit: Str) -> Skeins? {
-  if unit is not ("skein" | "skeins") { return none }
+  if not is_skein_word(unit) { return none }
   Skeins.of(try amount.parse_digits(10))
+}
+
+fn is_skein_word(word: Str) -> Bool { word is "skein" | "skeins" }
+
+// Whether a name ends as "Slate 2 skeins" does. The number may be one that no count could be.
+pub fn ends_in_skeins(lot: Name) -> Bool {
+  [.., amount, unit] = lot.key.words().list() else return false
+  amount.bytes.all(byte => byte.is_digit()) and is_skein_word(unit)
 }
 
 // Reads "60% wool, 40% unknown", and returns the fibers that are known.
