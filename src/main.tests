@@ -308,3 +308,16 @@ test "a count of skeins with no comma doesn't make a loose lot" with scenarios {
     expect run_on(cardigan_and_top + entry) == refusal(1, "notes.txt:13: {message}")
   })
 }
+
+test "hours that are written on a batch's date line aren't lost" with scenarios {
+  entry = """
+    2026-03-07 spin hours 5
+      use 100g Top
+      make 100g Slate, 2 skeins
+    """
+  message = "a remark can't have a digit, so put a figure on a line of its own, such as hours 5, "
+    + "or make it a comment, after a # with a space on each side"
+  with_tool(() => {
+    expect run_on(cardigan_and_top + entry) == refusal(1, "notes.txt:11: {message}")
+  })
+}
