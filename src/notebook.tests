@@ -224,3 +224,31 @@ test "a make line's name is taken as written, unless it ends in a count of skein
     }
   }
 }
+
+table RemarkPiece | written: Str        | has_digit: Bool {
+  words           | " on the big wheel" | false
+  keyword         | " hours"            | false
+  stop            | "."                 | false
+  number          | " 5"                | true
+  joined          | "2-ply"             | true
+  price           | " $0.60"            | true
+  numbered        | " #3"               | true
+  wide            | " ５"               | true
+}
+
+fn pieces_text(pieces: [RemarkPiece]) -> Text { pieces.map(piece => piece.written).join("") }
+
+test "a batch's remark is ignored unless it has a digit, and its comment always is" (
+  remark: List<RemarkPiece>,
+  comment: List<RemarkPiece>,
+) {
+  details = "\nuse all Top\nwaste 1g"
+  for verb in ["unravel", "blend", "spin", "batch"] {
+    text = "2026-03-02 {verb} {pieces_text(remark)} # {pieces_text(comment)}{details}"
+    if remark.any(piece => piece.has_digit) {
+      expect complaint(text).starts_with("1: a remark can't have a digit")
+    } else {
+      expect notebook_of(text) == notebook_of("2026-03-02 {verb}{details}")
+    }
+  }
+}
