@@ -11,8 +11,6 @@
   cost. Only weight that's noted as waste, or discarded, is written off.
 - **Is her time part of the true cost?** Yes, at the hourly rate that she gives. It isn't money
   spent, so it's kept apart from the cents that have to add up.
-- **Should text that looks like a misplaced figure be refused?** It isn't. `spin hours 5` records no
-  time, and `make 100g Slate 2 skeins`, with no comma, makes a loose lot and not a yarn.
 - **How much has to sell before a source is judged?** Any at all. A trace that's sold by way of the
   scrap bin turns "nothing sold yet" into a verdict, such as "loses money" beside 0g sold, and on so
   little an odd cent can decide it. The alternative is to wait for a gram, or a share of the source.
@@ -36,7 +34,7 @@
 - Money has two decimal places and one currency. Weights are in grams, down to 0.001g.
 - There's one hourly rate for all of the notes. Without one, time is shown but isn't priced.
 - A comment is a line that starts with #, or whatever follows a # that stands by itself.
-- Whatever follows unravel, blend, spin or batch on its line is a remark, and is ignored.
+- A batch's remark can't have a digit of any script. `spin #2` is a remark, and `spin # 2` a comment.
 - Each figure of hours is rounded by itself, so a column of them can miss its total by 0.01.
 - Names of lots, sources and fibers ignore case. A lot's name can't have a comma.
 - A count at the end of a `make` line's name is a mistake in capitals too, as in "Slate 2 Skeins", and

@@ -59,6 +59,8 @@ order that they're given, so name the file of purchases first.
   the shop.
 - A count of skeins needs its comma, so a `make` line whose name ends in a whole number and then
   `skein` or `skeins` is a mistake.
+- A remark after unravel, blend, spin or batch is ignored, but one with a digit is a mistake. A
+  comment may hold anything.
 - Fibers have to add up to 100%. For a partial label, write `fiber 60% wool, 40% unknown`.
 - A fiber is unknown if its name has a ?, has no letters, or has one of these words: unknown, other,
   others, mixed, unidentified, unlabeled, unlabelled, mystery, various.

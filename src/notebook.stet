@@ -117,6 +117,14 @@ fn read_purchase(heading: Line, details: [Line]) -> Purchase {
 }
 
 fn read_batch(heading: Line, details: [Line]) -> Batch {
+  // The rest of the heading is a remark, which is ignored, so a figure there would be lost.
+  if heading.rest.chars.any(unicode.is_digit) {
+    fail heading.problem(
+      "a remark can't have a digit, so put a figure on a line of its own, such as hours 5, "
+        + "or make it a comment, after a # with a space on each side"
+    )
+  }
+
   allow_only(["use", "make", "scrap", "waste"], details)
   var draws = List<Draw>(), outputs = List<Output>()
   for line in details {
