@@ -57,12 +57,18 @@ pub fn Payback.per_hour(self) -> i128? {
 }
 
 pub fn Payback.verdict(self, hourly_rate: Cents?) -> Verdict {
-  // A source repays the effort just when its sales cover its money, and its time at the rate.
+  // A source isn't judged while some of it is in stock, and what it has sold rounds to 0g.
+  claim (result is :unsold) == (@sold < 500 and @in_stock > 0)
+  claim (result is :all_wasted) == (@sold == 0 and @in_stock == 0)
+
+  // Otherwise it repays the effort just when its sales cover its money, and its time at the rate.
   claim (result is :repays)
     == (@sold > 0
+      and result is not :unsold
       and hourly_rate is some(cents)
       and @received * 3600 >= @cost.cents * 3600 + @cost.seconds * cents)
-  claim (result is :loses_money) == (@sold > 0 and @received < @cost.cents)
+  claim (result is :loses_money)
+    == (@sold > 0 and result is not :unsold and @received < @cost.cents)
 
   if @sold == 0 {
     return if @in_stock > 0 { :unsold } else { :all_wasted }

@@ -354,7 +354,7 @@ fn Model.source_row(self, source: Str) -> ((Int, Int), Text) {
   is_left = @piles.any(pile => (pile.from.weight.get(source) else 0) > 0)
   margin = received - cents
   (rank, verdict) = match @rate {
-    _ if sold == 0 and is_left => (5, "nothing sold yet")
+    _ if nearest(sold, 1000) == 0 and is_left => (5, "nothing sold yet")
     _ if sold == 0 => (4, "all written off")
     _ if margin < 0 => (3, "loses money")
     some(rate) if margin * 3600 < rate * seconds => (2, "pays less than your rate")
@@ -550,4 +550,30 @@ test "the largest amounts are reported in full" {
   expect lines.has(
     "Top 9223372036854776g 0g {most} {most} 2562047788015215.00 0.00 pays less than your rate"
   )
+}
+
+// The generated notebooks seldom sell less than a gram of a source.
+test "a source is judged once its Sold column leaves 0g, or none of it is left" {
+  (sold, shown) = each(("0.001g", "0g"), ("0.499g", "0g"), ("0.5g", "1g"), ("1g", "1g"))
+  (price, verdict) = each(("0", "loses money"), ("50", "repays the effort"))
+  is_left = each(true, false)
+  lines = lines_of("""
+    rate 10
+    2026-01-01 buy 100g Pullover
+      paid 10
+    2026-01-01 buy 100g Vest
+      paid 20
+    2026-01-02 discard all Vest
+    2026-01-02 discard 50g Pullover
+    2026-01-02 sell {sold} Pullover
+      received {price}
+    {if is_left { "" } else { "2026-01-03 discard all Pullover" }}
+    """)
+  first = lines.find_where(line => line.starts_with("Source ")) else panic("there are sources")
+
+  // The vest was all written off, which is listed after every verdict but "nothing sold yet".
+  is_waiting = shown == "0g" and is_left
+  row = lines[first + if is_waiting { 2 } else { 1 }]
+  expect row.starts_with("Pullover 100g {shown} {price}.00 ")
+  expect row.ends_with(if is_waiting { "nothing sold yet" } else { verdict })
 }
