@@ -11,9 +11,6 @@
   cost. Only weight that's noted as waste, or discarded, is written off.
 - **Is her time part of the true cost?** Yes, at the hourly rate that she gives. It isn't money
   spent, so it's kept apart from the cents that have to add up.
-- **How much has to sell before a source is judged?** Any at all. A trace that's sold by way of the
-  scrap bin turns "nothing sold yet" into a verdict, such as "loses money" beside 0g sold, and on so
-  little an odd cent can decide it. The alternative is to wait for a gram, or a share of the source.
 - **Are two purchases of one name, with no `from` line, one source?** They are, which suits a top
   that's bought again, but pools two unrelated lots called "Sweater". Each could have its own row.
 - **Is the memory for very long notes acceptable?** README.md has the figures. Using much less would
@@ -56,5 +53,7 @@
   gets an odd cent depends on the order that they were mixed in.
 - A source repays the effort if what it brought in, less the money in what was sold or written off,
   pays the hourly rate for the time in that. What's still in stock counts neither way.
+- While a source's Sold column shows 0g and some of it is in stock, its verdict is "nothing sold
+  yet", whatever its other figures. Once none is left, it's judged even on a trace.
 - Notes whose totals pass 2^63 cents, milligrams or seconds are refused, and so is a file that's
   named twice or has control characters.

@@ -90,8 +90,10 @@ printed. They cover every run that isn't refused and doesn't crash.
   Rounding moves that by at most half a cent, and half a second, for each line that comes out of the
   batch.
 - A skein's money, and its time at the hourly rate, are each right to the nearest cent.
-- Given a source's figures, it repays the effort just when it has sold something, and what that
-  brought in covers its money and its time at the rate.
+- Given a source's figures, its verdict is "nothing sold yet" just when it has sold less than half a
+  gram and some of it is in stock, and "all written off" just when none is sold or in stock.
+  Otherwise it repays the effort just when what it brought in covers its money and its time at the
+  rate, and loses money just when that's less than its money.
 
 **Content.** Proved:
 
@@ -132,7 +134,8 @@ libraries' claims as given, such as those on big numbers.
   and totals that are too large.
 - How a batch's remaining money and time are split between its scraps and its waste.
 - Which fibers are rounded up to reach 100, and the order that they're listed in.
-- What a yarn's sales add up to, how each source is credited, and the sources' other verdicts.
+- What a yarn's sales add up to, how each source is credited, the sources' other two verdicts, and
+  the order that sources are listed in.
 
 The main test compares every line of the report with a plain model, on generated notebooks that have
 hours, a rate, skeins, scraps and sales. The model rounds by the same rules as the program, so it

@@ -3,7 +3,7 @@
 import ./books { Books, Source }
 import ./holding { Effort }
 import ./pricing { seconds_per_hour }
-import ./units { Cents, Milligrams }
+import ./units { Cents, Milligrams, whole_grams }
 
 pub data Payback {
   source: Source,
@@ -70,10 +70,8 @@ pub fn Payback.verdict(self, hourly_rate: Cents?) -> Verdict {
   claim (result is :loses_money)
     == (@sold > 0 and result is not :unsold and @received < @cost.cents)
 
-  if @sold == 0 {
-    return if @in_stock > 0 { :unsold } else { :all_wasted }
-  }
-
+  if whole_grams(@sold) == 0 and @in_stock > 0 { return :unsold }
+  if @sold == 0 { return :all_wasted }
   if @margin() < 0 { return :loses_money }
   rate = hourly_rate else return :covers_cost
   if @per_hour() is some(earned) and earned < rate { :underpays } else { :repays }

@@ -2,8 +2,8 @@ import ./entry { Name }
 import ./notebook { Notebook }
 
 fn sold_for(received: Cents, cents: Cents, seconds: Size) -> Payback {
-  source = Source { name: Name("Shop"), bought: 10 }
-  Payback { source, sold: 5, in_stock: 5, received, cost: Effort { cents, seconds } }
+  source = Source { name: Name("Shop"), bought: 10_000 }
+  Payback { source, sold: 5000, in_stock: 5000, received, cost: Effort { cents, seconds } }
 }
 
 test "a source repays the effort once it earns the hourly rate" {

@@ -5,7 +5,7 @@ import ./holding { Holding }
 import ./label { Label }
 import ./payback { paybacks }
 import ./pricing { cost_per_skein, true_cost }
-import ./units { Cents, Milligrams, divide_rounded, hours_text, money_text, weight_text }
+import ./units { Cents, Milligrams, hours_text, money_text, weight_text, whole_grams }
 
 pub fn report(played: Books, hourly_rate: Cents?) -> Text {
   [
@@ -79,7 +79,7 @@ fn sources_text(played: Books, hourly_rate: Cents?) -> Text {
 }
 
 // A source's part of a blend is worked out and not weighed, so whole grams are enough.
-fn grams_text(weight: Milligrams) -> Text { "{divide_rounded(weight, 1000)}g" }
+fn grams_text(weight: Milligrams) -> Text { "{whole_grams(weight)}g" }
 
 fn stock_text(played: Books) -> Text {
   if played.stock.lots.is_empty() { return "" }

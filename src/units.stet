@@ -47,6 +47,8 @@ pub fn divide_rounded(dividend: i128, divisor: i128) -> i128 {
   if dividend < 0 { (dividend - half) / divisor } else { (dividend + half) / divisor }
 }
 
+pub fn whole_grams(weight: Milligrams) -> i128 { divide_rounded(weight, 1000) }
+
 // Takes an i128 because time that's priced at an hourly rate may not fit in Cents.
 pub fn money_text(cents: i128) -> Text {
   if cents < 0 { return "-{money_text(-cents)}" }
