@@ -1,20 +1,11 @@
 # Notes
 
 ## Open questions
-- **Is a lot evenly mixed?** The spec says that proportions carry through every split, so a handful
-  from a scrap bin, and the fluff lost in a batch, are taken to have the content of the whole. The
-  lowest supported recycled share rests on that. Fiber that's kept apart needs a lot and a
-  batch of its own.
-- **Do mill ends count as recycled?** The program doesn't guess. A purchase counts only as far as
-  its `recycled` line says, and with no such line it adds nothing to the claim.
-- **Who pays for the weight that a batch loses?** What the batch made does, since that's its true
-  cost. Only weight that's noted as waste, or discarded, is written off.
-- **Is her time part of the true cost?** Yes, at the hourly rate that she gives. It isn't money
-  spent, so it's kept apart from the cents that have to add up.
-- **Are two purchases of one name, with no `from` line, one source?** They are, which suits a top
-  that's bought again, but pools two unrelated lots called "Sweater". Each could have its own row.
-- **Is the memory for very long notes acceptable?** README.md has the figures. Using much less would
-  mean rounding the shares, and a yarn that's just half recycled could then be labeled 49%.
+- **Should other ways to miswrite a count of skeins be mistakes?** Only a whole number that stands
+  by itself is caught. With no comma, "Slate 1.5 skeins", "Slate two skeins", "Slate 2skeins" and
+  "Slate 2 skeins." still make a loose lot.
+- **Is rule 7 meant to hold below an unfinished batch?** It can't. If a batch has only `use` lines
+  so far, and the next has lost both its date line and its blank, they read as one good batch.
 
 ## Rules that must always hold
 1. Every cent that I spent is in my stock, in yarn that I sold, or in waste that I wrote off.
@@ -29,14 +20,23 @@
 
 ## Other rules
 - Money has two decimal places and one currency. Weights are in grams, down to 0.001g.
-- There's one hourly rate for all of the notes. Without one, time is shown but isn't priced.
+- Her time is part of the true cost, at one hourly rate for all of the notes, and is kept apart from
+  the cents that have to add up. Without a rate, time is shown but isn't priced.
+- A lot is evenly mixed. A handful from a scrap bin, and the fluff lost in a batch, have the content
+  of the whole, and the lowest supported recycled share rests on that.
+- Mill ends, like any purchase, are recycled only as far as their `recycled` line says.
+- What a batch makes pays for the weight that it loses. Only weight that's noted as waste, or
+  discarded, is written off.
+- Shares stay exact, whatever the memory.
 - A comment is a line that starts with #, or whatever follows a # that stands by itself.
-- A batch's remark can't have a digit of any script. `spin #2` is a remark, and `spin # 2` a comment.
+- A batch's remark can't have a digit of any script. `spin #2` has a remark, and `spin # 2` a
+  comment.
 - Each figure of hours is rounded by itself, so a column of them can miss its total by 0.01.
 - Names of lots, sources and fibers ignore case. A lot's name can't have a comma.
-- A count at the end of a `make` line's name is a mistake in capitals too, as in "Slate 2 Skeins", and
-  even if a comma and another count follow it.
-- A purchase needs a `paid` line, even for a gift. With no `from` line, its name is its source.
+- A count at the end of a `make` line's name is a mistake in capitals too, as in "Slate 2 Skeins",
+  and even if a comma and another count follow it.
+- A purchase needs a `paid` line, even for a gift. With no `from` line, its name is its source, so
+  such purchases of one name are one source.
 - A lot's name is free again once it's used up. A yarn's never is, so each batch has its own label.
 - Only `scrap` adds to a lot that's already there, and only to one that `scrap` began.
 - Yarn is taken in whole skeins, which weigh the same. To use part of one, put the skein in a batch.

@@ -128,7 +128,8 @@ libraries' claims as given, such as those on big numbers.
 
 **Only tested:**
 
-- Reading the notes, which includes telling unknown fiber from named fiber, and matching names.
+- Reading the notes, which includes catching a lost date line and the other slips, telling unknown
+  fiber from named fiber, and matching names.
 - The order of one day's entries, and printing the report.
 - That good notes are accepted as a whole, and the refusals about names, skeins that weigh nothing
   and totals that are too large.
