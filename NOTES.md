@@ -42,8 +42,8 @@
 - Yarn is taken in whole skeins, which weigh the same. To use part of one, put the skein in a batch.
 - Scraps and waste take the same cost and time per gram as the rest of their batch.
 - Her own scraps keep their content: new wool doesn't become recycled by going through the bin.
-- A word for unknown makes the whole name unknown, as in "mixed wool" or "wool?", but only as a whole
-  word, so "unmixed wool" is known. A word for recycled is a mistake even inside another word.
+- A word for unknown makes the whole name unknown, as in "mixed wool" or "wool?", but only as a
+  whole word, so "unmixed wool" is known. A word for recycled is a mistake even inside another word.
 - A fiber's range runs from its known share to that plus all that's unknown, rounded outward.
 - A label's unknown figure is rounded up. Its fibers are rounded down, and then those nearest the
   next point go up until it adds up to 100. A tie goes to the larger fiber, and then by name.
