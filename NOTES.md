@@ -1,22 +1,22 @@
 # Notes
 
 ## Open questions
-- **Should other ways to miswrite a count of skeins be mistakes?** Only a whole number that stands
-  by itself is caught. With no comma, "Slate 1.5 skeins", "Slate two skeins", "Slate 2skeins" and
-  "Slate 2 skeins." still make a loose lot.
-- **Is rule 7 meant to hold below an unfinished batch?** It can't. If a batch has only `use` lines
-  so far, and the next has lost both its date line and its blank, they read as one good batch.
+None.
 
 ## Rules that must always hold
-1. Every cent that I spent is in my stock, in yarn that I sold, or in waste that I wrote off.
+1. Every cent that I spent, shared or not, is in my stock, in yarn that I sold, or written off.
 2. Fiber that I couldn't identify stays unknown, however often I blend it and however little is left.
 3. A label never claims more recycled fiber than my records support, and claims all that they do,
    to the whole percent.
 4. A batch that uses more grams than I had is refused, and so is one that makes more than it used.
 5. A label's percentages add up to 100, and each is within a point of the true share.
-6. Every hour that I worked is in my stock, in yarn that I sold, or in waste that I wrote off.
-7. A batch whose date line is lost is never taken as part of another entry.
+6. Every hour that I worked, shared or not, is in my stock, in yarn that I sold, or written off.
+7. A batch whose date line is lost is never taken as part of another entry, unless it has lost the
+   blank above it too, and follows a batch that has no `make`, `scrap` or `waste` line yet.
 8. Fiber that I wrote down with any of the words for unknown stays unknown on every label.
+9. A share's parts add up to exactly its money and time, and each is less than a cent, and a second,
+   from its exact part.
+10. A share changes no weight or label, and notes without one give the same report as before.
 
 ## Other rules
 - Money has two decimal places and one currency. Weights are in grams, down to 0.001g.
@@ -25,16 +25,18 @@
 - A lot is evenly mixed. A handful from a scrap bin, and the fluff lost in a batch, have the content
   of the whole, and the lowest supported recycled share rests on that.
 - Mill ends, like any purchase, are recycled only as far as their `recycled` line says.
-- What a batch makes pays for the weight that it loses. Only weight that's noted as waste, or
-  discarded, is written off.
-- Shares stay exact, whatever the memory.
+- What a batch makes pays for the weight that it loses. The only weight that's written off is
+  what's noted as waste, or discarded.
+- Shares of fiber stay exact, whatever the memory.
 - A comment is a line that starts with #, or whatever follows a # that stands by itself.
 - A batch's remark can't have a digit of any script. `spin #2` has a remark, and `spin # 2` a
   comment.
 - Each figure of hours is rounded by itself, so a column of them can miss its total by 0.01.
 - Names of lots, sources and fibers ignore case. A lot's name can't have a comma.
 - A count at the end of a `make` line's name is a mistake in capitals too, as in "Slate 2 Skeins",
-  and even if a comma and another count follow it.
+  and even if a comma and another count follow it. Only a whole number that stands by itself is
+  caught, so "Slate 1.5 skeins", "Slate two skeins", "Slate 2skeins" and "Slate 2 skeins." each make
+  a loose lot.
 - A purchase needs a `paid` line, even for a gift. With no `from` line, its name is its source, so
   such purchases of one name are one source.
 - A lot's name is free again once it's used up. A yarn's never is, so each batch has its own label.
@@ -47,10 +49,19 @@
 - A fiber's range runs from its known share to that plus all that's unknown, rounded outward.
 - A label's unknown figure is rounded up. Its fibers are rounded down, and then those nearest the
   next point go up until it adds up to 100. A tie goes to the larger fiber, and then by name.
-- The cost per skein is the cost of making it. A sale's own fees and hours count only toward whether
-  it sold above cost, and toward its sources.
-- A sale's price, and any shared cost or time, is divided among the sources by weight. Which one
+- The cost per skein is the cost of making it. A sale's fees and hours, its own or from a share,
+  count only toward whether it sold above cost, and toward its sources.
+- A sale's price, and an entry's money and time, are divided among its sources by weight. Which one
   gets an odd cent depends on the order that they were mixed in.
+- A share is divided by its entries' own figures, and never by their parts of another share. Each
+  part then counts as if it were on that entry's `paid` and `hours` lines, even if the entry is
+  earlier than the share.
+- A share that covers nothing is written off, against the source on its `from` line or else against
+  none.
+- A source is spelled as its first purchase has it, even if a share names it earlier. One that only
+  a share names comes after the others that it ties with.
+- A `for` line is checked once all the files have been read. So any other mistake is reported before
+  it, and any refusal after it.
 - A source repays the effort if what it brought in, less the money in what was sold or written off,
   pays the hourly rate for the time in that. What's still in stock counts neither way.
 - While a source's Sold column shows 0g and some of it is in stock, its verdict is "nothing sold
