@@ -7,7 +7,8 @@ import ./entry { Batch, Draw, Entry, Name, Output, Purchase, Skeins }
 import ./fraction { Fraction, collect, substitute }
 import ./holding { Effort, Holding }
 import ./label { Label }
-import ./refusal { Refusal }
+import ./refusal { Refusal, Refused }
+import ./sharing
 import ./stock { Lot, Material, Stock }
 import ./supply { Supply, cutting_is_fair }
 import ./tally { Tally }
@@ -53,7 +54,8 @@ pub type Books {
     }
   }
 
-pub data Refused { file: Size, refusal: Refusal }
+// Stands for the source of what belongs to none. No name is empty, so no row of the report has it.
+const no_source = ""
 
 // Takes the entries by date, and those of one day in the order given. One refusal refuses them all,
 // since every later figure could depend on it.
@@ -65,8 +67,8 @@ pub fn replay(entries: [Entry]) -> Books {
   }
 
   // Nothing is recorded after something with a later date.
-  claim before Books.record(_, later) {
-    every Books.record(_, earlier) returned _ { earlier.date <= later.date }
+  claim before Books.record(_, later, _) {
+    every Books.record(_, earlier, _) returned _ { earlier.date <= later.date }
   }
 
   // Every cent spent ends up in stock, sold yarn or written-off waste.
@@ -88,16 +90,17 @@ pub fn replay(entries: [Entry]) -> Books {
   }
 
   in_order = entries.sorted_by(each => each.date)
+  efforts = sharing.spread(in_order)
   var books = Books {}
   for done, next in in_order {
     invariant Books.record.calls.size == done
     invariant every each in in_order[..done] { Books.record(next: each) returned _ }
-    invariant every Books.record(_, earlier) returned _ {
+    invariant every Books.record(_, earlier, _) returned _ {
       every each in in_order[done..] { earlier.date <= each.date }
     }
 
-    invariant books.cents() == in_order[..done].sum(each => each.effort.cents)
-    invariant books.seconds() == in_order[..done].sum(each => each.effort.seconds)
+    invariant books.cents() == efforts[..done].sum(each => each.cents)
+    invariant books.seconds() == efforts[..done].sum(each => each.seconds)
     invariant books.weight() <= in_order[..done].sum(each => weight_bought(each))
     invariant every limit: Percentage {
       if entries.all(each => supports_at_most(each, limit)) { books.claims_at_most(limit) }
@@ -105,7 +108,7 @@ pub fn replay(entries: [Entry]) -> Books {
 
     invariant books.totals.spent == books.cents() and books.totals.worked == books.seconds()
 
-    books.record(next) catch refusal { fail Refused { file: next.file, refusal } }
+    books.record(next, efforts[done]) catch refusal { fail Refused { file: next.file, refusal } }
   }
 
   books
@@ -128,14 +131,13 @@ spec fn Books.has_gained(self, before: Books, cents: Int, seconds: Int) -> Bool 
   @cents() == before.cents() + cents and @seconds() == before.seconds() + seconds
 }
 
-// A refusal can leave the entry half recorded, so the books mustn't be used after one.
-fn Books.record(edit self, next: Entry) {
-  claim if succeeds {
-    @has_gained(old self, next.effort.cents, next.effort.seconds)
-  }
+// `effort` is what the entry bears once the shares are spread, and stands in for its own. A refusal
+// can leave the entry half recorded, so the books mustn't be used after one.
+fn Books.record(edit self, next: Entry, effort: Effort) {
+  claim if succeeds { @has_gained(old self, effort.cents, effort.seconds) }
 
-  claim if succeeds { @totals.spent == old @totals.spent + next.effort.cents }
-  claim if succeeds { @totals.worked == old @totals.worked + next.effort.seconds }
+  claim if succeeds { @totals.spent == old @totals.spent + effort.cents }
+  claim if succeeds { @totals.worked == old @totals.worked + effort.seconds }
   claim if succeeds { @weight() <= (old self).weight() + weight_bought(next) }
 
   // Only a sale adds to what was sold, and a purchase or a sale writes nothing off.
@@ -143,17 +145,17 @@ fn Books.record(edit self, next: Entry) {
   claim if succeeds and next.event is :purchase(_) | :sale(_, _) { identical(@waste, old @waste) }
 
   claim if succeeds and next.event is :sale(draw, _) {
-    has_received(@sold, old @sold, old @stock, draw, next.effort)
+    has_received(@sold, old @sold, old @stock, draw, effort)
   }
 
   claim if succeeds and next.event is :discard(draw) {
-    has_received(@waste, old @waste, old @stock, draw, next.effort)
+    has_received(@waste, old @waste, old @stock, draw, effort)
   }
 
   // Only a batch changes what a lot is made of, and nothing changes a yarn's label or its cost.
   claim if succeeds { @keeps_yarns(old self) }
   claim if succeeds and next.event is :purchase(purchase) {
-    has_bought(@stock, old @stock, purchase, next.effort)
+    has_bought(@stock, old @stock, purchase, effort)
   }
 
   claim if succeeds and next.event is :batch(batch) {
@@ -170,45 +172,43 @@ fn Books.record(edit self, next: Entry) {
     }
   }
 
-  @totals = @totals.after(next) else fail Refusal { line: next.line, reason: :total_too_large }
+  @totals = @totals.after(next, effort)
+    else fail Refusal { line: next.line, reason: :total_too_large }
   match next.event {
-    :purchase(purchase) => @buy(next, purchase)
-    :batch(batch) => @work(next, batch)
-    :sale(draw, price) => @sell(draw, price, next.effort)
-    :discard(draw) => @discard(draw, next.effort)
+    :purchase(purchase) => @buy(next, purchase, effort)
+    :batch(batch) => @work(next, batch, effort)
+    :sale(draw, price) => @sell(draw, price, effort)
+    :discard(draw) => @discard(draw, effort)
+    :share(_) => @waste.add(Holding.weightless(no_source, effort))
   }
 }
 
-fn Totals.after(self, next: Entry) -> Totals? {
+fn Totals.after(self, next: Entry, effort: Effort) -> Totals? {
   bought = if next.event is :purchase(purchase) { purchase.weight } else { 0 }
   received = if next.event is :sale(_, price) { price } else { 0 }
   Totals {
-    spent: try @spent.checked_add(next.effort.cents),
-    worked: try @worked.checked_add(next.effort.seconds),
+    spent: try @spent.checked_add(effort.cents),
+    worked: try @worked.checked_add(effort.seconds),
     bought: try @bought.checked_add(bought),
     received: try @received.checked_add(received),
   }
 }
 
-fn Books.buy(edit self, next: Entry, purchase: Purchase) {
-  claim if succeeds {
-    @has_gained(old self, next.effort.cents, next.effort.seconds)
-  }
+fn Books.buy(edit self, next: Entry, purchase: Purchase, effort: Effort) {
+  claim if succeeds { @has_gained(old self, effort.cents, effort.seconds) }
 
-  claim if succeeds { has_bought(@stock, old @stock, purchase, next.effort) }
+  claim if succeeds { has_bought(@stock, old @stock, purchase, effort) }
 
   var held = Holding.from_source(purchase.source.key, purchase.weight)
-  held.charge(next.effort)
+  held.charge(effort)
   material = Material { holding: held, content: Content(purchase.description) }
   @shelve(next.line, next.date, Lot { name: purchase.name, form: :loose, material })
   edit source = @sources.get_or_insert(purchase.source.key, Source { name: purchase.source })
   source.bought += purchase.weight
 }
 
-fn Books.work(edit self, next: Entry, batch: Batch) {
-  claim if succeeds {
-    @has_gained(old self, next.effort.cents, next.effort.seconds)
-  }
+fn Books.work(edit self, next: Entry, batch: Batch, effort: Effort) {
+  claim if succeeds { @has_gained(old self, effort.cents, effort.seconds) }
 
   // A batch is refused if it uses more of any lot than there was, over all of its lines, or if it
   // makes more than it used.
@@ -233,7 +233,7 @@ fn Books.work(edit self, next: Entry, batch: Batch) {
   // What it makes costs its weight's share of all that went in, to half a unit for each output.
   claim if succeeds {
     every output in batch.outputs {
-      @has_costed(output, pot_for(old @stock, batch, next.effort), batch.outputs.size)
+      @has_costed(output, pot_for(old @stock, batch, effort), batch.outputs.size)
     }
   }
 
@@ -249,7 +249,7 @@ fn Books.work(edit self, next: Entry, batch: Batch) {
   }
 
   var pot = gather(edit @stock, batch.draws)
-  pot.holding.charge(next.effort)
+  pot.holding.charge(effort)
   pot.holding.shrink_to(weight_out(batch.outputs, pot.weight()))
   spec left = @stock
   spec mixture = pot.content

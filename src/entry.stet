@@ -27,7 +27,18 @@ pub data Purchase { name: Name, source: Name, weight: Weight, description: Descr
 pub data Batch { draws: List<Draw>, outputs: List<Output> }
   where draws.size >= 1 and outputs.size >= 1
 
-pub type Event = purchase(Purchase) | batch(Batch) | sale(Draw, Cents) | discard(Draw)
+// The kinds of entry that can share a cost.
+pub type Activity = purchases | batches | sales
+
+// Which entries a share covers. Both days are included.
+pub data Scope { activity: Activity, first_day: time.Date, last_day: time.Date }
+
+pub type Event =
+  | purchase(Purchase)
+  | batch(Batch)
+  | sale(Draw, Cents)
+  | discard(Draw)
+  | share(Scope)
 
 // `file` is a position in the list of files that were read.
 pub data Entry { file: Size, line: Int, date: time.Date, effort: Effort, event: Event }

@@ -7,10 +7,23 @@ pub data Holding { weight: Tally = Tally(), cents: Tally = Tally(), seconds: Tal
 // Money paid and time worked.
 pub data Effort { cents: Cents = 0, seconds: Seconds = 0 }
 
+// Returns none if that's too much to count.
+pub fn Effort.plus(self, other: Effort) -> Effort? {
+  Effort {
+    cents: try @cents.checked_add(other.cents),
+    seconds: try @seconds.checked_add(other.seconds),
+  }
+}
+
 pub fn Holding.from_source(source: Str, weight: Weight) -> Holding {
   claim result.weight.total == weight and result.cents.total == 0 and result.seconds.total == 0
 
   Holding { weight: Tally.of(source, weight) }
+}
+
+// Money and time that went into no fiber.
+pub fn Holding.weightless(source: Str, effort: Effort) -> Holding {
+  Holding { cents: Tally.of(source, effort.cents), seconds: Tally.of(source, effort.seconds) }
 }
 
 pub fn Holding.add(edit self, other: Holding) {

@@ -3,7 +3,7 @@
 import time
 import unicode
 import ./content { Description }
-import ./entry { Batch, Draw, Entry, Event, Form, Output, Purchase }
+import ./entry { Activity, Batch, Draw, Entry, Event, Form, Output, Purchase, Scope }
 import ./holding { Effort }
 import ./phrases { Mistake, first_word }
 import ./units { Amount, Cents }
@@ -88,7 +88,9 @@ fn read_entry(file: Size, first: Line, details: [Line]) -> Entry {
       allow_only([], details)
       :discard(read_draw(heading))
     }
-    else => fail heading.problem("expected buy, unravel, blend, spin, batch, sell or discard")
+    "share" => :share(read_share(heading, date, details))
+    else =>
+      fail heading.problem("expected buy, unravel, blend, spin, batch, sell, discard or share")
   }
 
   effort = Effort {
@@ -149,6 +151,17 @@ fn read_batch(heading: Line, details: [Line]) -> Batch {
   }
 
   Batch { draws, outputs }
+}
+
+fn read_share(heading: Line, date: time.Date, details: [Line]) -> Scope {
+  activity = Activity.from_name(heading.rest)
+    else fail heading.problem("expected purchases, batches or sales after share, and nothing else")
+  allow_only([], details)
+  if not details.any(line => line.keyword is "paid" | "hours") {
+    fail heading.problem("this needs a paid or an hours line")
+  }
+
+  Scope { activity, first_day: date, last_day: date }
 }
 
 fn read_draw(line: Line) -> Draw {

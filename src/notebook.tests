@@ -100,6 +100,7 @@ table Sample | heading: Str        | details: Str {
   unraveled  | "unravel"           | "hours 1\nuse 9g Pullover\nscrap 5g Bin\nwaste 4g"
   sale       | "sell all Slate"    | "paid 1\nreceived 56"
   discard    | "discard all Bin"   | "hours 1"
+  share      | "share sales"       | "paid 30\nhours 6"
 }
 
 fn Sample.written(self) -> Text { "2026-03-02 {@heading}\n{@details}\n" }
@@ -251,4 +252,17 @@ test "a batch's remark is ignored unless it has a digit, and its comment always 
       expect notebook_of(text) == notebook_of("2026-03-02 {verb}{details}")
     }
   }
+}
+
+test "a share names one kind of entry and nothing more, and has money or time to share" {
+  heading = each("", "discards", "sale", "Sales", "sales at the fair", "purchases from Church sale")
+  expect complaint("2026-03-02 share {heading}\npaid 1").starts_with("1: expected purchases,")
+  expect complaint("2026-03-02 share sales") == "1: this needs a paid or an hours line"
+  expect complaint("2026-03-02 share sales # the fair\n{each("paid 0", "hours 0")}") == "none"
+}
+
+test "a share doesn't take another entry's details" {
+  keyword = each("received", "use", "make", "scrap", "waste", "fiber", "recycled", "until")
+  expect complaint("2026-03-02 share {each(Activity.all).name}\npaid 1\n{keyword} 1")
+    .starts_with("3: \"{keyword}\" doesn't belong")
 }

@@ -2,6 +2,7 @@
 import ./units { Milligrams, weight_text }
 
 pub data Refusal { line: Int, reason: Reason }
+pub data Refused { file: Size, refusal: Refusal }
 
 pub type Reason =
   | not_in_stock(name: Text)

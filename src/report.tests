@@ -468,7 +468,7 @@ fn Model.then_using(self, drawn: Str) -> Text {
 }
 
 fn reason_for(text: Str) -> refusal.Reason? {
-  _ = report_of(text) catch books.Refused(refused) { return refused.refusal.reason }
+  _ = report_of(text) catch refusal.Refused(refused) { return refused.refusal.reason }
   none
 }
 

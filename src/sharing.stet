@@ -1,0 +1,62 @@
+// Spreads each share's money and time over the entries that it covers.
+import ./entry { Entry, Scope }
+import ./holding { Effort }
+import ./parts
+import ./refusal { Refusal, Refused }
+import ./units { Amount }
+
+// Returns the effort that each entry bears, which is its own and its parts of any shares. A share
+// itself is left with none, unless it covers nothing.
+pub fn spread(entries: [Entry]) -> List<Effort> {
+  var efforts = entries.map(each => each.effort)
+  for at, share in entries {
+    :share(scope) = share.event else continue
+    covered = covered_by(entries, scope)
+    if covered.is_empty() { continue }
+    hand_out(edit efforts, share, covered, covered.map(each => figure(entries[each])))
+    efforts[at] = Effort {}
+  }
+
+  efforts
+}
+
+// Returns the positions of the entries that are covered. `entries` has to be in order of date.
+fn covered_by(entries: [Entry], scope: Scope) -> List<Size> {
+  start = entries.partition_point(each => each.date < scope.first_day)
+  end = entries.partition_point(each => each.date <= scope.last_day)
+  var covered = List<Size>()
+  for at in start..end {
+    if fits(entries[at], scope) { covered.push(at) }
+  }
+
+  covered
+}
+
+// Whether an entry is one that the share is for, leaving its date aside.
+fn fits(next: Entry, scope: Scope) -> Bool {
+  (scope.activity, next.event) is (:purchases, :purchase(_))
+    | (:batches, :batch(_))
+    | (:sales, :sale(_, _))
+}
+
+// What an entry shares by. A batch's hours are those on its own lines.
+fn figure(next: Entry) -> Amount {
+  match next.event {
+    :purchase(purchase) => purchase.weight
+    :batch(_) => next.effort.seconds
+    :sale(_, price) => price
+    :discard(_) | :share(_) => 0
+  }
+}
+
+fn hand_out(edit efforts: List<Effort>, share: Entry, covered: [Size], figures: [Amount]) {
+  cents = parts.divide(share.effort.cents, figures)
+  seconds = parts.divide(share.effort.seconds, figures)
+  for done, at in covered {
+    efforts[at] = efforts[at].plus(Effort { cents: cents[done], seconds: seconds[done] })
+      else fail Refused {
+        file: share.file,
+        refusal: Refusal { line: share.line, reason: :total_too_large },
+      }
+  }
+}

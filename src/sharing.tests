@@ -1,0 +1,83 @@
+import ./books
+import ./notebook { Notebook }
+
+// The notes have to be in order of date.
+fn entries_of(text: Str) -> List<Entry> {
+  var notes = Notebook {}
+  notes.add_file(0, text)
+  notes.entries
+}
+
+fn cents_borne(text: Str) -> List<Int> { spread(entries_of(text)).map(each => Int(each.cents)) }
+
+const one_day = """
+  2026-03-02 buy 300g Vest
+    from Church sale
+    paid 0
+  2026-03-02 buy 100g Top
+    paid 0
+  2026-03-02 spin
+    use all Vest
+    make 200g Slate, 2 skeins
+    scrap 50g Bin
+    hours 1
+  2026-03-02 spin
+    use all Top
+    make 50g Ash, 1 skein
+    make 50g Batt
+    hours 4
+  2026-03-02 sell 1 skein Slate
+    received 70
+  2026-03-02 sell all Ash
+    received 30
+  2026-03-02 discard all Bin
+
+  """
+
+test "purchases share by weight, batches by their hours, and sales by what they received" {
+  expect cents_borne("{one_day}2026-03-02 share purchases\npaid 1") == [75, 25, 0, 0, 0, 0, 0, 0]
+  expect cents_borne("{one_day}2026-03-02 share batches\npaid 1") == [0, 0, 20, 80, 0, 0, 0, 0]
+  expect cents_borne("2026-03-02 share sales\npaid 1\n{one_day}") == [0, 0, 0, 0, 0, 70, 30, 0]
+}
+
+test "a batch's part of one share's time doesn't count toward its part of the next" {
+  efforts = spread(entries_of("""
+    2026-03-02 spin
+      use 1g Top
+      waste 1g
+    2026-03-02 spin
+      use 1g Top
+      waste 1g
+    2026-03-02 share batches
+      hours 0.01
+      paid 0.01
+    2026-03-02 spin
+      use 1g Top
+      waste 1g
+    2026-03-02 spin
+      use 1g Top
+      waste 1g
+    2026-03-02 spin
+      use 1g Top
+      waste 1g
+    2026-03-02 share batches
+      paid 50
+    """))
+  expect efforts.map(each => each.seconds) == [8, 7, 0, 7, 7, 7, 0]
+  expect efforts.map(each => each.cents) == [1001, 1000, 0, 1000, 1000, 1000, 0]
+}
+
+test "a share that covers nothing is written off, against no source" {
+  played = books.replay(entries_of("{one_day}2026-03-03 share sales\npaid 25\nhours 7"))
+  expect played.waste.effort() == Effort { cents: 2500, seconds: 7 * 3600 + 720 }
+  expect played.sources.keys().map(key => played.waste.cents.from(key)) == [0, 0]
+}
+
+test "a part that's too much for its entry to count is refused at the share's line" {
+  most = each("paid 92233720368547758.07", "hours 2562047788015215")
+  notes = "2026-03-02 buy 1g Top\npaid 1\nhours 1\n2026-03-02 share purchases\n{most}"
+  expect spread(entries_of(notes)) fails Refused {
+    file: 0,
+    refusal: Refusal { line: 4, reason: :total_too_large },
+  }
+}
