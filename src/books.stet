@@ -8,7 +8,7 @@ import ./fraction { Fraction, collect, substitute }
 import ./holding { Effort, Holding }
 import ./label { Label }
 import ./refusal { Refusal, Refused }
-import ./sharing
+import ./sharing { SharedCost, Spread }
 import ./stock { Lot, Material, Stock }
 import ./supply { Supply, cutting_is_fair }
 import ./tally { Tally }
@@ -46,6 +46,7 @@ pub type Books {
   pub readonly received: Tally = Tally(),
   pub readonly yarns: Map<Text, Yarn> = Map(),
   pub readonly sources: Map<Text, Source> = Map(),
+  pub readonly shares: List<SharedCost> = [],
 }
   // Yarn on the shelf has a label under its name, which is true of it.
   claim every key, lot in @stock.lots {
@@ -90,8 +91,8 @@ pub fn replay(entries: [Entry]) -> Books {
   }
 
   in_order = entries.sorted_by(each => each.date)
-  efforts = sharing.spread(in_order)
-  var books = Books {}
+  Spread { efforts, shares } = sharing.spread(in_order)
+  var books = Books { shares }
   for done, next in in_order {
     invariant Books.record.calls.size == done
     invariant every each in in_order[..done] { Books.record(next: each) returned _ }

@@ -28,7 +28,11 @@ pub data Batch { draws: List<Draw>, outputs: List<Output> }
   where draws.size >= 1 and outputs.size >= 1
 
 // The kinds of entry that can share a cost.
-pub type Activity = purchases | batches | sales
+pub table Activity | singular: Str {
+  purchases        | "purchase"
+  batches          | "batch"
+  sales            | "sale"
+}
 
 // Which entries a share covers. Both days are included.
 pub data Scope { activity: Activity, first_day: time.Date, last_day: time.Date }

@@ -387,3 +387,126 @@ test "a source isn't judged on a trace that was sold by way of the scrap bin" wi
     """
   with_tool(() => { expect run_on(notes) == CommandResult { stdout: printed } })
 }
+
+test "a stall fee is shared among that day's sales, whichever file comes first" with scenarios {
+  costs = """
+    rate 12.00
+
+    2026-04-04 share sales
+      paid 30.01
+      hours 6:00
+    """
+  notes = """
+    2026-03-02 buy 500g Grey cardigan
+      from Church sale
+      fiber 100% wool
+      recycled yes
+      paid 6.00
+
+    2026-03-02 buy 500g Navy pullover
+      from Flea market
+      recycled yes
+      paid 9.00
+
+    2026-03-07 spin
+      use all Grey cardigan
+      make 400g Slate, 4 skeins
+      hours 5:00
+
+    2026-03-08 spin
+      use all Navy pullover
+      make 400g Ink, 4 skeins
+      hours 4:00
+
+    2026-04-03 sell 1 skein Slate
+      received 30.00
+
+    2026-04-04 sell 2 skeins Slate
+      received 70.00
+      paid 1.50
+
+    2026-04-04 sell 2 skeins Ink
+      received 50.00
+
+    2026-04-04 discard 1 skein Ink
+    """
+  printed = """
+    YARNS
+
+    Slate (2026-03-07): 4 skeins, 400g in all
+      Cost per skein  16.50 (1.50 paid, and 15.00 for 1.25 hours)
+      Label           100% wool
+      Recycled        100%
+      Sold            3 skeins for 100.00, 10.51 below cost
+
+    Ink (2026-03-08): 4 skeins, 400g in all
+      Cost per skein  14.25 (2.25 paid, and 12.00 for 1.00 hours)
+      Label           100% unknown fiber
+      Recycled        100%
+      Sold            2 skeins for 50.00, 21.00 below cost
+
+    SOURCES
+
+    Source       Bought  Sold  Received   Cost  Hours  Per hour  Verdict
+    Church sale    500g  300g    100.00  23.51   7.25     10.55  pays less than your rate
+    Flea market    500g  200g     50.00  19.25   5.50      5.59  pays less than your rate
+
+    Cost and hours are for what was sold or written off.
+    Your rate is 12.00 an hour.
+
+    STOCK
+
+    Lot    Skeins  Weight  Paid  Hours  Recycled  Fiber
+    Ink         1    100g  2.25   1.00      100%  100% unknown fiber
+    Slate       1    100g  1.50   1.25      100%  100% wool
+
+    SHARED COSTS
+
+    Date         Paid  Hours  Shared among
+    2026-04-04  30.01   6.00  2 sales
+
+    WHERE THE MONEY WENT
+
+                  Paid  Hours
+    In stock      3.75   2.25
+    Sold         40.51  11.75
+    Written off   2.25   1.00
+    Total        46.51  15.00
+
+    Sales brought in 150.00.
+
+    """
+  with_tool(() => {
+    write_file("costs.txt", costs)
+    write_file("notes.txt", notes)
+    expect run_command(each("costs.txt notes.txt", "notes.txt costs.txt"))
+      == CommandResult { stdout: printed }
+  })
+}
+
+// What follows these starts at line 15.
+const cardigan_and_slate = """
+  rate 12.00
+
+  2026-03-02 buy 500g Grey cardigan
+    from Church sale
+    fiber 100% wool
+    recycled yes
+    paid 6.00
+
+  2026-03-07 spin
+    use all Grey cardigan
+    make 400g Slate, 4 skeins
+    scrap 40g Scrap bin
+    hours 5:00
+
+
+  """
+
+test "a source on a share's date line isn't taken for a remark" with scenarios {
+  entry = "2026-03-02 share purchases from Church sale\n  paid 8.00\n"
+  message = "expected purchases, batches or sales after share, and nothing else"
+  with_tool(() => {
+    expect run_on(cardigan_and_slate + entry) == refusal(1, "notes.txt:15: {message}")
+  })
+}

@@ -8,12 +8,15 @@ import ./pricing { cost_per_skein, true_cost }
 import ./units { Cents, Milligrams, hours_text, money_text, weight_text, whole_grams }
 
 pub fn report(played: Books, hourly_rate: Cents?) -> Text {
-  [
+  var sections: List<Text> = [
     section("YARNS", played.yarns.values().map(yarn => yarn_text(yarn, hourly_rate)).join("\n")),
     section("SOURCES", sources_text(played, hourly_rate)),
     section("STOCK", stock_text(played)),
-    section("WHERE THE MONEY WENT", money_went_text(played)),
-  ].join("\n")
+  ]
+
+  if not played.shares.is_empty() { sections.push(section("SHARED COSTS", shares_text(played))) }
+  sections.push(section("WHERE THE MONEY WENT", money_went_text(played)))
+  sections.join("\n")
 }
 
 fn section(title: Str, body: Str) -> Text {
@@ -99,6 +102,25 @@ fn stock_text(played: Books) -> Text {
   }
 
   unicode.format_table(rows, [:left, :right, :right, :right, :right, :right])
+}
+
+fn shares_text(played: Books) -> Text {
+  var rows: List<List<Text>> = [["Date", "Paid", "Hours", "Shared among"]]
+  for share in played.shares {
+    activity = share.scope.activity
+    rows.push([
+      "{share.date}",
+      money_text(share.effort.cents),
+      hours_text(share.effort.seconds),
+      if share.covered == 0 {
+        "nothing, so written off"
+      } else {
+        share.covered.with_noun(activity.singular, activity.name)
+      },
+    ])
+  }
+
+  unicode.format_table(rows, [:left, :right, :right])
 }
 
 fn money_went_text(played: Books) -> Text {

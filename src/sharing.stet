@@ -1,26 +1,34 @@
 // Spreads each share's money and time over the entries that it covers.
+import time
 import ./entry { Entry, Scope }
 import ./holding { Effort }
 import ./parts
 import ./refusal { Refusal, Refused }
 import ./units { Amount }
 
-// Returns the effort that each entry bears, which is its own and its parts of any shares. A share
-// itself is left with none, unless it covers nothing.
-pub fn spread(entries: [Entry]) -> List<Effort> {
-  var efforts = entries.map(each => each.effort)
+// A share as it was written, and how many entries it covers.
+pub data SharedCost { date: time.Date, effort: Effort, scope: Scope, covered: Size }
+
+// `efforts` has what each entry bears, which is its own and its parts of any shares. A share itself
+// is left with none, unless it covers nothing.
+pub data Spread { efforts: List<Effort>, shares: List<SharedCost> }
+
+// `entries` has to be in the order that they're taken.
+pub fn spread(entries: [Entry]) -> Spread {
+  var efforts = entries.map(each => each.effort), shares = List<SharedCost>()
   for at, share in entries {
     :share(scope) = share.event else continue
     covered = covered_by(entries, scope)
+    shares.push(SharedCost { date: share.date, effort: share.effort, scope, covered: covered.size })
     if covered.is_empty() { continue }
     hand_out(edit efforts, share, covered, covered.map(each => figure(entries[each])))
     efforts[at] = Effort {}
   }
 
-  efforts
+  Spread { efforts, shares }
 }
 
-// Returns the positions of the entries that are covered. `entries` has to be in order of date.
+// Returns the positions of the entries that are covered.
 fn covered_by(entries: [Entry], scope: Scope) -> List<Size> {
   start = entries.partition_point(each => each.date < scope.first_day)
   end = entries.partition_point(each => each.date <= scope.last_day)

@@ -8,7 +8,9 @@ fn entries_of(text: Str) -> List<Entry> {
   notes.entries
 }
 
-fn cents_borne(text: Str) -> List<Int> { spread(entries_of(text)).map(each => Int(each.cents)) }
+fn cents_borne(text: Str) -> List<Int> {
+  spread(entries_of(text)).efforts.map(each => Int(each.cents))
+}
 
 const one_day = """
   2026-03-02 buy 300g Vest
@@ -62,7 +64,7 @@ test "a batch's part of one share's time doesn't count toward its part of the ne
       waste 1g
     2026-03-02 share batches
       paid 50
-    """))
+    """)).efforts
   expect efforts.map(each => each.seconds) == [8, 7, 0, 7, 7, 7, 0]
   expect efforts.map(each => each.cents) == [1001, 1000, 0, 1000, 1000, 1000, 0]
 }
