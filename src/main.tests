@@ -510,3 +510,90 @@ test "a source on a share's date line isn't taken for a remark" with scenarios {
     expect run_on(cardigan_and_slate + entry) == refusal(1, "notes.txt:15: {message}")
   })
 }
+
+test "batches with no hours share equally, and the odd cent goes to the earliest" with scenarios {
+  notes = """
+    rate 12.00
+
+    2026-03-02 buy 600g Grey cardigan
+      from Church sale
+      fiber 100% wool
+      recycled yes
+      paid 6.00
+
+    2026-03-09 spin
+      use 200g Grey cardigan
+      make 200g Slate, 1 skein
+
+    2026-03-07 spin
+      use 100g Grey cardigan
+      make 100g Ash, 1 skein
+
+    2026-03-07 spin
+      use 300g Grey cardigan
+      make 300g Dove, 1 skein
+
+    2026-03-31 share batches
+      since 2026-03-01
+      paid 1.00
+      hours 1:00
+    """
+  printed = """
+    YARNS
+
+    Ash (2026-03-07): 1 skein, 100g in all
+      Cost per skein  5.34 (1.34 paid, and 4.00 for 0.33 hours)
+      Label           100% wool
+      Recycled        100%
+
+    Dove (2026-03-07): 1 skein, 300g in all
+      Cost per skein  7.33 (3.33 paid, and 4.00 for 0.33 hours)
+      Label           100% wool
+      Recycled        100%
+
+    Slate (2026-03-09): 1 skein, 200g in all
+      Cost per skein  6.33 (2.33 paid, and 4.00 for 0.33 hours)
+      Label           100% wool
+      Recycled        100%
+
+    SOURCES
+
+    Source       Bought  Sold  Received  Cost  Hours  Per hour  Verdict
+    Church sale    600g    0g      0.00  0.00   0.00         -  nothing sold yet
+
+    Cost and hours are for what was sold or written off.
+    Your rate is 12.00 an hour.
+
+    STOCK
+
+    Lot    Skeins  Weight  Paid  Hours  Recycled  Fiber
+    Ash         1    100g  1.34   0.33      100%  100% wool
+    Dove        1    300g  3.33   0.33      100%  100% wool
+    Slate       1    200g  2.33   0.33      100%  100% wool
+
+    SHARED COSTS
+
+    Date        Paid  Hours  Shared among
+    2026-03-31  1.00   1.00  3 batches
+
+    WHERE THE MONEY WENT
+
+                 Paid  Hours
+    In stock     7.00   1.00
+    Sold         0.00   0.00
+    Written off  0.00   0.00
+    Total        7.00   1.00
+
+    Sales brought in 0.00.
+
+    """
+  with_tool(() => { expect run_on(notes) == CommandResult { stdout: printed } })
+}
+
+test "a share can't start after its own date" with scenarios {
+  entry = "2026-03-31 share batches\n  paid 40.00\n  since 2026-04-01\n"
+  message = "this is later than the share's own date"
+  with_tool(() => {
+    expect run_on(cardigan_and_slate + entry) == refusal(1, "notes.txt:17: {message}")
+  })
+}

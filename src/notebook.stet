@@ -156,12 +156,18 @@ fn read_batch(heading: Line, details: [Line]) -> Batch {
 fn read_share(heading: Line, date: time.Date, details: [Line]) -> Scope {
   activity = Activity.from_name(heading.rest)
     else fail heading.problem("expected purchases, batches or sales after share, and nothing else")
-  allow_only([], details)
+  allow_only(["since"], details)
   if not details.any(line => line.keyword is "paid" | "hours") {
     fail heading.problem("this needs a paid or an hours line")
   }
 
-  Scope { activity, first_day: date, last_day: date }
+  var scope = Scope { activity, first_day: date, last_day: date }
+  if at_most_one("since", details) is some(line) {
+    scope.first_day = line.parse(phrases.date)
+    if scope.first_day > date { fail line.problem("this is later than the share's own date") }
+  }
+
+  scope
 }
 
 fn read_draw(line: Line) -> Draw {

@@ -266,3 +266,14 @@ test "a share doesn't take another entry's details" {
   expect complaint("2026-03-02 share {each(Activity.all).name}\npaid 1\n{keyword} 1")
     .starts_with("3: \"{keyword}\" doesn't belong")
 }
+
+test "a share has at most one since line, with a date that's no later than its own" {
+  share = "2026-03-02 share batches\npaid 1\n"
+  expect complaint("{share}since {each("2026-03-02", "1999-12-31")}") == "none"
+  expect complaint("{share}since {each("", "March", "2026-02-30", "2026-03-01 or so")}")
+    == "3: expected a date, such as 2026-03-02"
+  expect complaint("{share}since {each("2026-03-03", "9999-01-01")}")
+    == "3: this is later than the share's own date"
+  expect complaint("{share}since 2026-03-01\nsince 2026-03-01")
+    == "4: this entry already has a since line"
+}

@@ -1,4 +1,5 @@
 // Reads the phrases that follow a line's first word. Their words are one space apart by now.
+import time
 import unicode
 import ./content { PercentRange, Percentage, hundred_percent }
 import ./entry { Name, Quantity, Skeins }
@@ -7,6 +8,7 @@ import ./units { Cents, Seconds, Weight, parse_hours, parse_hundredths, parse_mo
 pub table Mistake | message: Str {
   bad_money       | "expected an amount of money, such as 6.50"
   bad_hours       | "expected hours, such as 1.5 or 1:30"
+  bad_date        | "expected a date, such as 2026-03-02"
   bad_weight      | "expected a weight above zero, such as 520g"
   bad_quantity    | "expected how much and of what, such as 120g NAME, 2 skeins NAME or all NAME"
   bad_skeins      | "expected a count of skeins after the comma, such as 3 skeins"
@@ -35,6 +37,8 @@ pub fn first_word(text: Str) -> (Str, Str) {
 pub fn money(text: Str) -> Cents { parse_money(text) else fail Mistake.bad_money }
 
 pub fn hours(text: Str) -> Seconds { parse_hours(text) else fail Mistake.bad_hours }
+
+pub fn date(text: Str) -> time.Date { time.Date.read(text) else fail Mistake.bad_date }
 
 pub fn weight(text: Str) -> Weight { parse_weight(text) else fail Mistake.bad_weight }
 

@@ -83,3 +83,10 @@ test "a part that's too much for its entry to count is refused at the share's li
     refusal: Refusal { line: 4, reason: :total_too_large },
   }
 }
+
+test "since covers each day from that one to the share's own, both included" {
+  days = ["2025-12-30", "2025-12-31", "2026-01-01", "2026-01-02", "2026-01-03"]
+  [a, b, c, d, e] = days.map(day => "{day} buy 1g Top\npaid 0\n") else panic("there are five")
+  share = "2026-01-02 share purchases\nsince 2025-12-31\npaid 1\n"
+  expect cents_borne("{a}{b}{c}{share}{d}{e}") == [0, 34, 33, 0, 33, 0]
+}
