@@ -1,7 +1,10 @@
 # Notes
 
 ## Open questions
-None.
+- **Is the extra space in the Cost column of SOURCES meant?** In the ticket's case of shares that
+  cover nothing, that column is one wider than anything in it, and just as wide as the 25.00 that
+  belongs to no source. So the column leaves room for what's written off against no source. If that
+  was a slip, take `cost_title` out of src/report.stet. No figure depends on it.
 
 ## Rules that must always hold
 1. Every cent that I spent, shared or not, is in my stock, in yarn that I sold, or written off.

@@ -56,7 +56,7 @@ pub type Books {
   }
 
 // Stands for the source of what belongs to none. No name is empty, so no row of the report has it.
-const no_source = ""
+pub const no_source = ""
 
 // Takes the entries by date, and those of one day in the order given. One refusal refuses them all,
 // since every later figure could depend on it.
@@ -113,6 +113,18 @@ pub fn replay(entries: [Entry]) -> Books {
   }
 
   books
+}
+
+// The sources that were bought from, and then any that only a share names.
+pub fn Books.named_sources(self) -> Map<Text, Source> {
+  var named = copy @sources
+  for share in @shares {
+    if share.scope.source is some(name) and not named.has(name.key) {
+      named[name.key] = Source { name }
+    }
+  }
+
+  named
 }
 
 pub spec fn Books.cents(self) -> Int { @stock.cents() + @sold.cents.total + @waste.cents.total }
@@ -180,7 +192,7 @@ fn Books.record(edit self, next: Entry, effort: Effort) {
     :batch(batch) => @work(next, batch, effort)
     :sale(draw, price) => @sell(draw, price, effort)
     :discard(draw) => @discard(draw, effort)
-    :share(_) => @waste.add(Holding.weightless(no_source, effort))
+    :share(scope) => @waste.add(Holding.weightless(scope.source?.key else no_source, effort))
   }
 }
 

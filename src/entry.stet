@@ -35,7 +35,12 @@ pub table Activity | singular: Str {
 }
 
 // Which entries a share covers. Both days are included.
-pub data Scope { activity: Activity, first_day: time.Date, last_day: time.Date }
+pub data Scope {
+  activity: Activity,
+  first_day: time.Date,
+  last_day: time.Date,
+  source: Name? = none,
+}
 
 pub type Event =
   | purchase(Purchase)

@@ -597,3 +597,96 @@ test "a share can't start after its own date" with scenarios {
     expect run_on(cardigan_and_slate + entry) == refusal(1, "notes.txt:17: {message}")
   })
 }
+
+test "a share that covers nothing is written off, against its source if it has one" with scenarios {
+  notes = """
+    rate 12.00
+
+    2026-03-02 buy 500g Grey cardigan
+      from Church sale
+      fiber 100% wool
+      recycled yes
+      paid 6.00
+
+    2026-03-02 buy 500g Navy pullover
+      from Flea market
+      recycled yes
+      paid 9.00
+
+    2026-03-07 spin
+      use all Grey cardigan
+      make 400g Slate, 4 skeins
+      hours 5:00
+
+    2026-03-08 spin
+      use all Navy pullover
+      make 400g Ink, 4 skeins
+      hours 4:00
+
+    2026-04-04 sell 3 skeins Slate
+      received 120.00
+
+    2026-05-09 share sales
+      paid 25.00
+      hours 7:00
+
+    2026-05-02 share purchases
+      from Church sale
+      paid 4.00
+      hours 2:00
+
+    2026-05-03 share purchases
+      from Barn auction
+      paid 7.00
+      hours 1:30
+    """
+  printed = """
+    YARNS
+
+    Slate (2026-03-07): 4 skeins, 400g in all
+      Cost per skein  16.50 (1.50 paid, and 15.00 for 1.25 hours)
+      Label           100% wool
+      Recycled        100%
+      Sold            3 skeins for 120.00, 70.50 above cost
+
+    Ink (2026-03-08): 4 skeins, 400g in all
+      Cost per skein  14.25 (2.25 paid, and 12.00 for 1.00 hours)
+      Label           100% unknown fiber
+      Recycled        100%
+
+    SOURCES
+
+    Source        Bought  Sold  Received   Cost  Hours  Per hour  Verdict
+    Church sale     500g  300g    120.00   8.50   5.75     19.39  repays the effort
+    Barn auction      0g    0g      0.00   7.00   1.50     -4.67  all written off
+    Flea market     500g    0g      0.00   0.00   0.00         -  nothing sold yet
+
+    Cost and hours are for what was sold or written off.
+    Your rate is 12.00 an hour.
+
+    STOCK
+
+    Lot    Skeins  Weight  Paid  Hours  Recycled  Fiber
+    Ink         4    400g  9.00   4.00      100%  100% unknown fiber
+    Slate       1    100g  1.50   1.25      100%  100% wool
+
+    SHARED COSTS
+
+    Date         Paid  Hours  Shared among
+    2026-05-02   4.00   2.00  nothing, so written off
+    2026-05-03   7.00   1.50  nothing, so written off
+    2026-05-09  25.00   7.00  nothing, so written off
+
+    WHERE THE MONEY WENT
+
+                  Paid  Hours
+    In stock     10.50   5.25
+    Sold          4.50   3.75
+    Written off  36.00  10.50
+    Total        51.00  19.50
+
+    Sales brought in 120.00.
+
+    """
+  with_tool(() => { expect run_on(notes) == CommandResult { stdout: printed } })
+}

@@ -156,7 +156,7 @@ fn read_batch(heading: Line, details: [Line]) -> Batch {
 fn read_share(heading: Line, date: time.Date, details: [Line]) -> Scope {
   activity = Activity.from_name(heading.rest)
     else fail heading.problem("expected purchases, batches or sales after share, and nothing else")
-  allow_only(["since"], details)
+  allow_only(if activity is :purchases { ["since", "from"][..] } else { ["since"][..] }, details)
   if not details.any(line => line.keyword is "paid" | "hours") {
     fail heading.problem("this needs a paid or an hours line")
   }
@@ -167,6 +167,7 @@ fn read_share(heading: Line, date: time.Date, details: [Line]) -> Scope {
     if scope.first_day > date { fail line.problem("this is later than the share's own date") }
   }
 
+  if at_most_one("from", details) is some(line) { scope.source = line.parse(phrases.name) }
   scope
 }
 

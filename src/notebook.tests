@@ -277,3 +277,11 @@ test "a share has at most one since line, with a date that's no later than its o
   expect complaint("{share}since 2026-03-01\nsince 2026-03-01")
     == "4: this entry already has a since line"
 }
+
+test "only a share of purchases has a from line, and at most one" {
+  expect complaint("2026-03-02 share {each("batches", "sales")}\npaid 1\nfrom Shop")
+    .starts_with("3: \"from\" doesn't belong")
+  share = "2026-03-02 share purchases\npaid 1\n"
+  expect complaint("{share}from") == "3: a name is missing"
+  expect complaint("{share}from A\nfrom A") == "4: this entry already has a from line"
+}

@@ -26,7 +26,7 @@ pub table Verdict | text: Str {
 // Returns the best first.
 pub fn paybacks(played: Books, hourly_rate: Cents?) -> List<Payback> {
   on_shelf = played.stock.holding()
-  var found = played.sources.map((key, source) => Payback {
+  var found = played.named_sources().map((key, source) => Payback {
     source,
     sold: played.sold.weight.from(key),
     in_stock: on_shelf.weight.from(key),

@@ -1,6 +1,6 @@
 // Lays the books out for the spinner to read.
 import unicode
-import ./books { Books, Yarn }
+import ./books { Books, Yarn, no_source }
 import ./holding { Holding }
 import ./label { Label }
 import ./payback { paybacks }
@@ -53,12 +53,16 @@ fn sales_text(yarn: Yarn, hourly_rate: Cents?) -> Text {
 }
 
 fn sources_text(played: Books, hourly_rate: Cents?) -> Text {
-  if played.sources.is_empty() { return "" }
+  sources = paybacks(played, hourly_rate)
+  if sources.is_empty() { return "" }
+
+  // The column has room for what belongs to no source, though that has no row. See NOTES.md.
+  cost_title = "Cost".pad_start(money_text(played.waste.cents.from(no_source)).size)
   var rows: List<List<Text>> = [
-    ["Source", "Bought", "Sold", "Received", "Cost", "Hours", "Per hour", "Verdict"],
+    ["Source", "Bought", "Sold", "Received", cost_title, "Hours", "Per hour", "Verdict"],
   ]
 
-  for each in paybacks(played, hourly_rate) {
+  for each in sources {
     rows.push([
       each.source.name.text,
       grams_text(each.source.bought),

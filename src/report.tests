@@ -577,3 +577,21 @@ test "a source is judged once its Sold column leaves 0g, or none of it is left" 
   expect row.starts_with("Pullover 100g {shown} {price}.00 ")
   expect row.ends_with(if is_waiting { "nothing sold yet" } else { verdict })
 }
+
+test "a source that only a share names has a row, even if nothing was ever bought" {
+  lines = lines_of("2026-01-01 share purchases\nfrom Barn auction\npaid 7")
+  expect lines.has("Barn auction 0g 0g 0.00 7.00 0.00 - all written off")
+}
+
+test "a source is spelled as its first purchase has it, even after a trip that found nothing" {
+  lines = lines_of("""
+    2026-01-01 share purchases
+      from church SALE
+      paid 4
+    2026-01-02 buy 100g Vest
+      from Church sale
+      paid 1
+    """)
+  expect lines.filter(line => line.lower_ascii().starts_with("church"))
+    == ["Church sale 100g 0g 0.00 4.00 0.00 - nothing sold yet"]
+}

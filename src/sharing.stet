@@ -42,9 +42,13 @@ fn covered_by(entries: [Entry], scope: Scope) -> List<Size> {
 
 // Whether an entry is one that the share is for, leaving its date aside.
 fn fits(next: Entry, scope: Scope) -> Bool {
-  (scope.activity, next.event) is (:purchases, :purchase(_))
-    | (:batches, :batch(_))
-    | (:sales, :sale(_, _))
+  match (scope.activity, next.event) {
+    (:purchases, :purchase(purchase)) => {
+      if scope.source is some(source) { source.key == purchase.source.key } else { true }
+    }
+    (:batches, :batch(_)) | (:sales, :sale(_, _)) => true
+    else => false
+  }
 }
 
 // What an entry shares by. A batch's hours are those on its own lines.

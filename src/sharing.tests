@@ -90,3 +90,10 @@ test "since covers each day from that one to the share's own, both included" {
   share = "2026-01-02 share purchases\nsince 2025-12-31\npaid 1\n"
   expect cents_borne("{a}{b}{c}{share}{d}{e}") == [0, 34, 33, 0, 33, 0]
 }
+
+test "from keeps one source's purchases, and a purchase with no from line is its own source" {
+  share = "{one_day}2026-03-02 share purchases\npaid 1\n"
+  expect cents_borne("{share}from CHURCH sale") == [100, 0, 0, 0, 0, 0, 0, 0]
+  expect cents_borne("{share}from top") == [0, 100, 0, 0, 0, 0, 0, 0]
+  expect cents_borne("{share}from Vest") == [0, 0, 0, 0, 0, 0, 0, 100]
+}
