@@ -34,12 +34,17 @@ pub table Activity | singular: Str {
   sales            | "sale"
 }
 
-// Which entries a share covers. Both days are included.
+// A share's `for` line.
+pub data Mention { line: Int, name: Name }
+
+// Which entries a share covers. Both days are included. `lots` has the first mention of each, by
+// its key, and with none any lot will do.
 pub data Scope {
   activity: Activity,
   first_day: time.Date,
   last_day: time.Date,
   source: Name? = none,
+  lots: Map<Text, Mention> = Map(),
 }
 
 pub type Event =

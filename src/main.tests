@@ -690,3 +690,216 @@ test "a share that covers nothing is written off, against its source if it has o
     """
   with_tool(() => { expect run_on(notes) == CommandResult { stdout: printed } })
 }
+
+test "several shares can cover one purchase, by its name, its source or just its day"
+    with scenarios {
+  notes = """
+    rate 12.00
+
+    2026-03-01 buy 200g Old scarf
+      from Church sale
+      fiber 100% wool
+      recycled yes
+      paid 1.00
+
+    2026-03-02 buy 300g Grey vest
+      from Church sale
+      fiber 100% wool
+      recycled yes
+      paid 0.00
+
+    2026-03-02 buy 300g Red vest
+      from Church sale
+      recycled yes
+      paid 0.00
+
+    2026-03-02 buy 300g Blue vest
+      from Church sale
+      fiber 100% wool
+      recycled yes
+      paid 0.00
+
+    2026-03-02 share purchases
+      for red VEST
+      for Grey vest
+      for Blue vest
+      for Grey vest
+      paid 10.00
+
+    2026-03-02 share purchases
+      from church SALE
+      hours 2:00
+
+    2026-03-02 share purchases
+      paid 8.00
+
+    2026-03-02 buy 100g Silk shawl
+      from Church sale
+      fiber 100% silk
+      recycled yes
+      paid 5.00
+
+    2026-03-02 buy 500g Navy pullover
+      from Flea market
+      fiber 100% wool
+      recycled yes
+      paid 9.00
+    """
+  printed = """
+    YARNS
+
+    None.
+
+    SOURCES
+
+    Source       Bought  Sold  Received  Cost  Hours  Per hour  Verdict
+    Church sale   1200g    0g      0.00  0.00   0.00         -  nothing sold yet
+    Flea market    500g    0g      0.00  0.00   0.00         -  nothing sold yet
+
+    Cost and hours are for what was sold or written off.
+    Your rate is 12.00 an hour.
+
+    STOCK
+
+    Lot            Skeins  Weight   Paid  Hours  Recycled  Fiber
+    Blue vest                300g   4.93   0.60      100%  100% wool
+    Grey vest                300g   4.94   0.60      100%  100% wool
+    Navy pullover            500g  11.67   0.00      100%  100% wool
+    Old scarf                200g   1.00   0.00      100%  100% wool
+    Red vest                 300g   4.93   0.60      100%  100% unknown fiber
+    Silk shawl               100g   5.53   0.20      100%  100% silk
+
+    SHARED COSTS
+
+    Date         Paid  Hours  Shared among
+    2026-03-02  10.00   0.00  3 purchases
+    2026-03-02   0.00   2.00  4 purchases
+    2026-03-02   8.00   0.00  5 purchases
+
+    WHERE THE MONEY WENT
+
+                  Paid  Hours
+    In stock     33.00   2.00
+    Sold          0.00   0.00
+    Written off   0.00   0.00
+    Total        33.00   2.00
+
+    Sales brought in 0.00.
+
+    """
+  with_tool(() => { expect run_on(notes) == CommandResult { stdout: printed } })
+}
+
+test "a month's rent raises the cost of yarn that was made and sold before it" with scenarios {
+  notes = """
+    rate 12.00
+
+    2026-02-02 buy 1000g Grey top
+      from Hill Farm
+      fiber 100% wool
+      recycled 0%
+      paid 20.00
+
+    2026-02-28 spin
+      use 100g Grey top
+      make 100g Frost, 1 skein
+      hours 2:00
+
+    2026-03-01 spin
+      use 400g Grey top
+      make 200g Slate, 2 skeins
+      make 200g Ash, 2 skeins
+      hours 4:00
+
+    2026-03-10 spin
+      use 200g Grey top
+      make 200g Batt
+
+    2026-03-20 sell 1 skein Slate
+      received 40.00
+
+    2026-03-31 share batches
+      since 2026-03-01
+      for Batt
+      paid 3.00
+      hours 1:00
+
+    2026-03-31 share batches
+      since 2026-03-01
+      paid 40.00
+
+    2026-03-31 share batches
+      since 2026-02-01
+      for Slate
+      for Ash
+      for Frost
+      paid 6.00
+
+    2026-03-31 spin
+      use 200g Grey top
+      make 150g Dove, 1 skein
+      waste 50g
+      hours 2:00
+    """
+  printed = """
+    YARNS
+
+    Frost (2026-02-28): 1 skein, 100g in all
+      Cost per skein  28.00 (4.00 paid, and 24.00 for 2.00 hours)
+      Label           100% wool
+      Recycled        0%
+
+    Slate (2026-03-01): 2 skeins, 200g in all
+      Cost per skein  21.67 (9.67 paid, and 12.00 for 1.00 hours)
+      Label           100% wool
+      Recycled        0%
+      Sold            1 skein for 40.00, 18.33 above cost
+
+    Ash (2026-03-01): 2 skeins, 200g in all
+      Cost per skein  21.67 (9.67 paid, and 12.00 for 1.00 hours)
+      Label           100% wool
+      Recycled        0%
+
+    Dove (2026-03-31): 1 skein, 150g in all
+      Cost per skein  31.00 (13.00 paid, and 18.00 for 1.50 hours)
+      Label           100% wool
+      Recycled        0%
+
+    SOURCES
+
+    Source     Bought  Sold  Received   Cost  Hours  Per hour  Verdict
+    Hill Farm   1000g  100g     40.00  14.00   1.50     17.33  repays the effort
+
+    Cost and hours are for what was sold or written off.
+    Your rate is 12.00 an hour.
+
+    STOCK
+
+    Lot       Skeins  Weight   Paid  Hours  Recycled  Fiber
+    Ash            2    200g  19.33   2.00        0%  100% wool
+    Batt                200g   7.00   1.00        0%  100% wool
+    Dove           1    150g  13.00   1.50        0%  100% wool
+    Frost          1    100g   4.00   2.00        0%  100% wool
+    Grey top            100g   2.00   0.00        0%  100% wool
+    Slate          1    100g   9.67   1.00        0%  100% wool
+
+    SHARED COSTS
+
+    Date         Paid  Hours  Shared among
+    2026-03-31   3.00   1.00  1 batch
+    2026-03-31  40.00   0.00  3 batches
+    2026-03-31   6.00   0.00  2 batches
+
+    WHERE THE MONEY WENT
+
+                  Paid  Hours
+    In stock     55.00   7.50
+    Sold          9.67   1.00
+    Written off   4.33   0.50
+    Total        69.00   9.00
+
+    Sales brought in 40.00.
+
+    """
+  with_tool(() => { expect run_on(notes) == CommandResult { stdout: printed } })
+}

@@ -3,7 +3,7 @@
 import time
 import unicode
 import ./content { Description }
-import ./entry { Activity, Batch, Draw, Entry, Event, Form, Output, Purchase, Scope }
+import ./entry { Activity, Batch, Draw, Entry, Event, Form, Mention, Output, Purchase, Scope }
 import ./holding { Effort }
 import ./phrases { Mistake, first_word }
 import ./units { Amount, Cents }
@@ -156,7 +156,10 @@ fn read_batch(heading: Line, details: [Line]) -> Batch {
 fn read_share(heading: Line, date: time.Date, details: [Line]) -> Scope {
   activity = Activity.from_name(heading.rest)
     else fail heading.problem("expected purchases, batches or sales after share, and nothing else")
-  allow_only(if activity is :purchases { ["since", "from"][..] } else { ["since"][..] }, details)
+  allow_only(
+    if activity is :purchases { ["since", "from", "for"][..] } else { ["since", "for"][..] },
+    details,
+  )
   if not details.any(line => line.keyword is "paid" | "hours") {
     fail heading.problem("this needs a paid or an hours line")
   }
@@ -168,6 +171,12 @@ fn read_share(heading: Line, date: time.Date, details: [Line]) -> Scope {
   }
 
   if at_most_one("from", details) is some(line) { scope.source = line.parse(phrases.name) }
+  for line in details {
+    if line.keyword != "for" { continue }
+    name = line.parse(phrases.lot_name)
+    if not scope.lots.has(name.key) { scope.lots[name.key] = Mention { line: line.number, name } }
+  }
+
   scope
 }
 

@@ -285,3 +285,9 @@ test "only a share of purchases has a from line, and at most one" {
   expect complaint("{share}from") == "3: a name is missing"
   expect complaint("{share}from A\nfrom A") == "4: this entry already has a from line"
 }
+
+test "a for line names one lot" {
+  share = "2026-03-02 share sales\npaid 1\n"
+  expect complaint("{share}for") == "3: a name is missing"
+  expect complaint("{share}for Slate, Ash") == "3: a lot's name can't have a comma"
+}

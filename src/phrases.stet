@@ -47,7 +47,7 @@ pub fn name(text: Str) -> Name {
   Name(text)
 }
 
-fn lot_name(text: Str) -> Name {
+pub fn lot_name(text: Str) -> Name {
   if text.has(',') { fail Mistake.comma_in_name }
   name(text)
 }

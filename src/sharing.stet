@@ -42,12 +42,26 @@ fn covered_by(entries: [Entry], scope: Scope) -> List<Size> {
 
 // Whether an entry is one that the share is for, leaving its date aside.
 fn fits(next: Entry, scope: Scope) -> Bool {
-  match (scope.activity, next.event) {
+  is_right_kind = match (scope.activity, next.event) {
     (:purchases, :purchase(purchase)) => {
       if scope.source is some(source) { source.key == purchase.source.key } else { true }
     }
     (:batches, :batch(_)) | (:sales, :sale(_, _)) => true
     else => false
+  }
+
+  is_right_kind and (scope.lots.is_empty() or lots_of(next).any(key => scope.lots.has(key)))
+}
+
+// The keys of the lots that an entry buys, makes or sells. Adding scraps to a bin isn't making it.
+fn lots_of(next: Entry) -> List<Str> {
+  match next.event {
+    :purchase(purchase) => [purchase.name.key]
+    :batch(batch) => batch.outputs.filter_map(output => {
+      if output.destination is :stock(name, :loose | :yarn(_)) { name.key[..] } else { none }
+    })
+    :sale(draw, _) => [draw.name.key]
+    :discard(_) | :share(_) => []
   }
 }
 

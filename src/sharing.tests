@@ -97,3 +97,12 @@ test "from keeps one source's purchases, and a purchase with no from line is its
   expect cents_borne("{share}from top") == [0, 100, 0, 0, 0, 0, 0, 0]
   expect cents_borne("{share}from Vest") == [0, 0, 0, 0, 0, 0, 0, 100]
 }
+
+test "for keeps the entries that buy, make or sell one of its lots, and counts each once" {
+  share = "{one_day}2026-03-02 share"
+  expect cents_borne("{share} purchases\npaid 1\nfor TOP") == [0, 100, 0, 0, 0, 0, 0, 0]
+  expect cents_borne("{share} batches\npaid 1\nfor Batt") == [0, 0, 0, 100, 0, 0, 0, 0]
+  expect cents_borne("{share} batches\npaid 1\nfor Ash\nfor Batt\nfor Slate\nfor Ash")
+    == [0, 0, 20, 80, 0, 0, 0, 0]
+  expect cents_borne("{share} sales\npaid 1\nfor Slate") == [0, 0, 0, 0, 100, 0, 0, 0]
+}
