@@ -29,7 +29,7 @@ fn spin(from: Str, used: Weight, made: Weight) -> Event {
 }
 
 fn reason_for(entries: [Entry]) -> refusal.Reason? {
-  _ = replay(entries) catch refused { return refused.refusal.reason }
+  _ = replay(entries) catch Refused(refused) { return refused.refusal.reason }
   none
 }
 

@@ -28,10 +28,10 @@ pub data Batch { draws: List<Draw>, outputs: List<Output> }
   where draws.size >= 1 and outputs.size >= 1
 
 // The kinds of entry that can share a cost.
-pub table Activity | singular: Str {
-  purchases        | "purchase"
-  batches          | "batch"
-  sales            | "sale"
+pub table Activity | singular: Str | verb: Str {
+  purchases        | "purchase"    | "buys"
+  batches          | "batch"       | "makes"
+  sales            | "sale"        | "sells"
 }
 
 // A share's `for` line.

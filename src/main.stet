@@ -6,7 +6,9 @@ import io
 import system
 import ./books
 import ./notebook { Notebook }
+import ./refusal { Refused }
 import ./report
+import ./sharing { StrayLot }
 
 // Reports each yarn's true cost, fiber content and recycled share, from files of entries like
 // these:
@@ -60,7 +62,14 @@ fn run(files: [cli.File]) {
   }
 
   played = books.replay(notes.entries) catch e {
-    fail mistake_at(files[e.file], e.refusal.line, "refused: {e.refusal.reason.message()}")
+    fail match e {
+      StrayLot(stray) => mistake_at(files[stray.file], stray.mention.line, stray.message())
+      Refused(refused) => mistake_at(
+        files[refused.file],
+        refused.refusal.line,
+        "refused: {refused.refusal.reason.message()}",
+      )
+    }
   }
 
   text = report.report(played, notes.hourly_rate)

@@ -903,3 +903,14 @@ test "a month's rent raises the cost of yarn that was made and sold before it" w
     """
   with_tool(() => { expect run_on(notes) == CommandResult { stdout: printed } })
 }
+
+test "a share can't be for a bin that a batch only added scraps to" with scenarios {
+  entry = "2026-03-07 share batches\n  for Slate\n  for Scrap bin\n  paid 3.00\n"
+  message = `no batch that this share covers makes "Scrap bin"`
+  with_tool(() => {
+    expect run_on(cardigan_and_slate + entry) == refusal(1, "notes.txt:17: {message}")
+    write_file("notes", cardigan_and_slate)
+    write_file("costs", entry)
+    expect run_command("notes costs") == refusal(1, "costs:3: {message}")
+  })
+}

@@ -1,6 +1,6 @@
 // Spreads each share's money and time over the entries that it covers.
 import time
-import ./entry { Entry, Scope }
+import ./entry { Activity, Entry, Mention, Scope }
 import ./holding { Effort }
 import ./parts
 import ./refusal { Refusal, Refused }
@@ -13,8 +13,19 @@ pub data SharedCost { date: time.Date, effort: Effort, scope: Scope, covered: Si
 // is left with none, unless it covers nothing.
 pub data Spread { efforts: List<Effort>, shares: List<SharedCost> }
 
+// A `for` line whose lot no covered entry buys, makes or sells.
+pub data StrayLot { file: Size, activity: Activity, mention: Mention }
+
+pub fn StrayLot.message(self) -> Text {
+  "no {@activity.singular} that this share covers {@activity.verb} \"{@mention.name.text}\""
+}
+
 // `entries` has to be in the order that they're taken.
 pub fn spread(entries: [Entry]) -> Spread {
+  // As with any mistake, the one that's reported is the first in the files.
+  strays = entries.filter_map(each => stray_lot(entries, each))
+  if strays.min_by(stray => (stray.file, stray.mention.line)) is some(first) { fail first }
+
   var efforts = entries.map(each => each.effort), shares = List<SharedCost>()
   for at, share in entries {
     :share(scope) = share.event else continue
@@ -26,6 +37,23 @@ pub fn spread(entries: [Entry]) -> Spread {
   }
 
   Spread { efforts, shares }
+}
+
+fn stray_lot(entries: [Entry], share: Entry) -> StrayLot? {
+  :share(scope) = share.event else return none
+  if scope.lots.is_empty() { return none }
+  var found = Set<Text>()
+  for at in covered_by(entries, scope) {
+    for key in lots_of(entries[at]) { found.add(key) }
+  }
+
+  for key, mention in scope.lots {
+    if not found.has(key) {
+      return StrayLot { file: share.file, activity: scope.activity, mention }
+    }
+  }
+
+  none
 }
 
 // Returns the positions of the entries that are covered.

@@ -106,3 +106,37 @@ test "for keeps the entries that buy, make or sell one of its lots, and counts e
     == [0, 0, 20, 80, 0, 0, 0, 0]
   expect cents_borne("{share} sales\npaid 1\nfor Slate") == [0, 0, 0, 0, 100, 0, 0, 0]
 }
+
+fn stray_in(text: Str) -> Text {
+  _ = books.replay(entries_of(text)) catch StrayLot(stray) {
+    return "{stray.mention.line - one_day.count("\n")}: {stray.message()}"
+  }
+
+  "none"
+}
+
+test "a for line is a mistake unless a covered entry buys, makes or sells its lot" {
+  (share, complaint) = each(
+    ("02 share purchases\nfor Slate", `2: no purchase that this share covers buys "Slate"`),
+    (
+      "02 share purchases\nfrom Church sale\nfor Vest\nfor Top",
+      `4: no purchase that this share covers buys "Top"`,
+    ),
+    ("02 share batches\nfor Vest", `2: no batch that this share covers makes "Vest"`),
+    (
+      "02 share batches\nfor Slate\nfor Bin\nfor bin",
+      `3: no batch that this share covers makes "Bin"`,
+    ),
+    ("02 share sales\nfor Bin\nfor Batt", `2: no sale that this share covers sells "Bin"`),
+    ("03 share sales\nfor Ash", `2: no sale that this share covers sells "Ash"`),
+    ("03 share sales\nfor Ash\nsince 2026-03-02", "none"),
+  )
+
+  expect stray_in("{one_day}2026-03-{share}\npaid 1") == complaint
+}
+
+test "the first stray lot in the notes is reported, ahead of an earlier one or a refusal" {
+  later = "2026-03-09 share sales\nfor Dove\npaid 1\n"
+  earlier = each("share sales\nfor Ink\npaid 1", "discard all Ink")
+  expect stray_in("{one_day}{later}2026-03-01 {earlier}").starts_with("2: ")
+}
