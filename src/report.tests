@@ -1,6 +1,7 @@
 // Compares the report with a plain model of the spinner's shelf, on generated notebooks.
 import big { Nat }
 import tasks
+import ./entry { Activity }
 import ./notebook { Notebook }
 import ./refusal
 
@@ -189,7 +190,11 @@ fn Pile.content_lines(self) -> List<Text> {
 
 data Sale { piece: Pile, price: Int }
 
-// `yarns` has each yarn as it was made, and `piles` has what's on the shelf now.
+// What a share goes by in an entry. A discard has no activity.
+data Noted { activity: Activity?, figure: Int = 0, source: Text = "", lot: Text = "" }
+
+// `yarns` has each yarn as it was made, and `piles` has what's on the shelf now. `extra_cents` and
+// `extra_seconds` have each entry's parts of the shares, by its position in `noted`.
 data Model {
   text: Text = "",
   rate: Int? = none,
@@ -200,24 +205,41 @@ data Model {
   bought: BySource = Map(),
   spent: Int = 0,
   worked: Int = 0,
+  noted: List<Noted> = [],
+  extra_cents: Map<Int, Int> = Map(),
+  extra_seconds: Map<Int, Int> = Map(),
+  share_rows: List<Text> = [],
+}
+
+// There are four entries a day.
+fn day_of(position: Int) -> Int { 1 + position / 4 }
+
+fn date_on(day: Int) -> Text { "2026-01-{day.zero_pad(2)}" }
+
+fn Model.today(self) -> Text { date_on(day_of(@noted.size)) }
+
+fn Work.written(self) -> Text {
+  minutes = Int(@minutes)
+  "paid {dollars(@cents)}\nhours {minutes / 60}:{(minutes % 60).zero_pad(2)}\n"
 }
 
 fn Model.charge(edit self, take pile: Pile, work: Work) -> Pile {
-  minutes = Int(work.minutes)
-  @text.add("paid {dollars(work.cents)}\nhours {minutes / 60}:{(minutes % 60).zero_pad(2)}\n")
-  @spent += work.cents
-  @worked += minutes * 60
-  pile.cents += work.cents
-  pile.seconds += minutes * 60
-  pile.from.cents = joined(pile.from.cents, divided(work.cents, pile.from.weight))
-  pile.from.seconds = joined(pile.from.seconds, divided(minutes * 60, pile.from.weight))
+  @text.add(work.written())
+  cents = Int(work.cents) + (@extra_cents.get(@noted.size) else 0)
+  seconds = Int(work.minutes) * 60 + (@extra_seconds.get(@noted.size) else 0)
+  @spent += cents
+  @worked += seconds
+  pile.cents += cents
+  pile.seconds += seconds
+  pile.from.cents = joined(pile.from.cents, divided(cents, pile.from.weight))
+  pile.from.seconds = joined(pile.from.seconds, divided(seconds, pile.from.weight))
   pile
 }
 
 fn Model.buy(edit self, garment: Garment, weight: Int, work: Work) {
   name = "lot {@text.size}"
   (details, percentages) = garment.details()
-  @text.add("2026-01-01 buy {grams(weight)} {name}\n")
+  @text.add("{@today()} buy {grams(weight)} {name}\n")
   if not details.is_empty() { @text.add("{details}\n") }
   parts = Map.of(percentages, ((part, percent)) => (part, nat(percent)))
   source = if details.starts_with("from ") { details[5..6] } else { name[..] }
@@ -225,6 +247,7 @@ fn Model.buy(edit self, garment: Garment, weight: Int, work: Work) {
   from = Origins { weight: Map.of_pairs([(source, weight)]) }
   pile = @charge(Pile { name, weight, parts, whole: nat(100), from }, work)
   @piles.push(pile)
+  @noted.push(Noted { activity: :purchases, figure: weight, source, lot: name })
 }
 
 // Takes from one of the piles, and writes the line that says so.
@@ -253,7 +276,7 @@ fn Model.draw(edit self, verb: Str, pick: Pick) -> Pile {
 fn Pile.some_grams(self, amount: u8) -> Int { 1000 * (Int(amount) % @weight.ceil_div(1000)) }
 
 fn Model.spin(edit self, picks: [Pick], yield: Yield, work: Work) {
-  @text.add("2026-01-01 spin\n")
+  @text.add("{@today()} spin\n")
   var pot = @draw("use", picks[0])
   pot = pot.plus(@draw("use", picks[1]))
   pot = @charge(pot, work)
@@ -281,10 +304,11 @@ fn Model.spin(edit self, picks: [Pick], yield: Yield, work: Work) {
   @text.add("make {grams(pot.weight)} {pot.name}{count}\n")
   if pot.skeins > 0 { @yarns.push(pot) }
   @piles.push(pot)
+  @noted.push(Noted { activity: :batches, figure: Int(work.minutes), lot: pot.name })
 }
 
-fn model_of(steps: [Step], rate: u16?) -> Model {
-  var model = Model { rate: rate.map(cents => Int(cents)) }
+fn model_of(steps: [Step], rate: u16?, take model: Model = Model {}) -> Model {
+  model.rate = rate.map(cents => Int(cents))
   if rate is some(cents) { model.text.add("rate {dollars(cents)}\n") }
   for step in steps {
     while model.piles.size < 2 {
@@ -296,19 +320,132 @@ fn model_of(steps: [Step], rate: u16?) -> Model {
       :buy(garment, amount, work) => model.buy(garment, 1000 * (Int(amount) + 1), work)
       :spin(a, b, yield, work) => model.spin([a, b], yield, work)
       :sell(pick, price, work) => {
-        drawn = model.draw("2026-01-01 sell", pick)
+        drawn = model.draw("{model.today()} sell", pick)
         piece = model.charge(drawn, work)
         model.sales.push(Sale { piece, price })
         model.text.add("received {dollars(price)}\n")
+        model.noted.push(Noted { activity: :sales, figure: price, lot: piece.name })
       }
       :discard(pick, work) => {
-        drawn = model.draw("2026-01-01 discard", pick)
+        drawn = model.draw("{model.today()} discard", pick)
         piece = model.charge(drawn, work)
         model.wasted.push(piece)
+        model.noted.push(Noted { activity: none })
       }
     }
   }
 
+  model
+}
+
+// A share. Its numbers choose among the days, the sources and the lots that there are.
+data Sharing {
+  activity: Activity,
+  day: u8,
+  since: u8?,
+  source: u8?,
+  lots: List<u8>,
+  work: Work,
+  is_at_top: Bool,
+}
+
+type Sharings = List<Sharing> where it.size <= 5
+
+// Nothing is ever bought from the last.
+const source_names: List<Text> = ["A", "B", "C", "Z"]
+
+// It may be the day after the last entry.
+fn Sharing.last_day(self, noted: [Noted]) -> Int { 1 + Int(@day) % (day_of(noted.size) + 1) }
+
+fn Sharing.source_name(self) -> Text? {
+  if @activity is :purchases and @source is some(pick) { source_names[Int(pick) % 4] } else { none }
+}
+
+// Returns what the spinner writes, and the positions of the entries that it covers.
+fn Sharing.resolve(self, noted: [Noted]) -> (Text, List<Int>) {
+  last = @last_day(noted)
+  first = last - Int(@since else 0) % last
+  var text = "{date_on(last)} share {@activity.name}\n{@work.written()}", covered = List<Int>()
+  if @since is not none { text.add("since {date_on(first)}\n") }
+  if @source_name() is some(name) { text.add("from {name}\n") }
+  for at, entry in noted {
+    is_from_source = @source_name() is none or @source_name() == entry.source
+    if entry.activity == @activity and first <= day_of(at) <= last and is_from_source {
+      covered.push(at)
+    }
+  }
+
+  if covered.is_empty() or @lots.is_empty() { return (text, covered) }
+  names = @lots.first_items(3).map(pick => noted[covered[Int(pick) % covered.size]].lot)
+  for name in names { text.add("for {name}\n") }
+  (text, covered.filter(at => names.has(noted[at].lot)))
+}
+
+// Rounds down, and then hands out one unit at a time, to the entry that's furthest below its part.
+fn hand_out(edit extra: Map<Int, Int>, amount: Int, covered: [Int], noted: [Noted]) {
+  is_equal = covered.all(at => noted[at].figure == 0)
+  figures = covered.map(at => if is_equal { 1 } else { noted[at].figure })
+  var parts = figures.map(figure => amount * figure / figures.sum())
+  while parts.sum() < amount {
+    var best = -1, most = 0
+    for at, figure in figures {
+      short = amount * figure - parts[at] * figures.sum()
+      if short > most { (best, most) = (at, short) }
+    }
+
+    parts[best] += 1
+  }
+
+  for done, at in covered { extra.get_or_insert(at, 0) += parts[done] }
+}
+
+fn Model.write_off(edit self, source: Text?, cents: Int, seconds: Int) {
+  var from = Origins { weight: Map() }
+  if source is some(name) {
+    from.cents[name] = cents
+    from.seconds[name] = seconds
+    if not @bought.has(name) { @bought[name] = 0 }
+  }
+
+  @wasted.push(Pile { cents, seconds, parts: Map(), whole: nat(1), from })
+  @spent += cents
+  @worked += seconds
+}
+
+// Plays the steps once to see what each share covers, and again with the parts added by hand.
+fn model_with_shares(steps: [Step], rate: u16?, shares: [Sharing]) -> Model {
+  noted = model_of(steps, rate).noted
+  in_order = shares.sorted_by(share => (share.last_day(noted), not share.is_at_top))
+  var start = Model {}
+  for share in in_order {
+    (_, covered) = share.resolve(noted)
+    if covered.is_empty() { continue }
+    hand_out(edit start.extra_cents, share.work.cents, covered, noted)
+    hand_out(edit start.extra_seconds, Int(share.work.minutes) * 60, covered, noted)
+  }
+
+  var model = model_of(steps, rate, start)
+  for share in in_order {
+    count = share.resolve(noted).1.size
+    seconds = Int(share.work.minutes) * 60
+    if count == 0 {
+      model.write_off(share.source_name(), share.work.cents, seconds)
+    }
+
+    among = match share.activity {
+      _ if count == 0 => "nothing, so written off"
+      :purchases => count.with_noun("purchase", "purchases")
+      :batches => count.with_noun("batch", "batches")
+      :sales => count.with_noun("sale", "sales")
+    }
+
+    figures = "{dollars(share.work.cents)} {hours(seconds)}"
+    model.share_rows.push("{date_on(share.last_day(noted))} {figures} {among}")
+  }
+
+  top = shares.filter(share => share.is_at_top).map(share => share.resolve(noted).0)
+  bottom = shares.filter(share => not share.is_at_top).map(share => share.resolve(noted).0)
+  model.text = "{top.join("")}{model.text}{bottom.join("")}"
   model
 }
 
@@ -336,7 +473,8 @@ fn Model.yarn_lines(self) -> List<Text> {
   var lines = List<Text>()
   for yarn in @yarns {
     size = "{yarn.skeins.with_noun("skein", "skeins")}, {grams(yarn.weight)} in all"
-    lines += ["{yarn.name} (2026-01-01): {size}", @cost_line(yarn)]
+    made = @noted.find_where(each => each.lot == yarn.name) else panic("a batch made it")
+    lines += ["{yarn.name} ({date_on(day_of(made))}): {size}", @cost_line(yarn)]
     lines += yarn.content_lines()
     if @sold_line(yarn) is some(line) { lines.push(line) }
   }
@@ -446,6 +584,46 @@ test "the report agrees with the model" (steps: Steps, rate: u16?) {
   expect money == model.money_lines()
 }
 
+test "the report on notes with shares agrees with the model" (
+  steps: Steps,
+  rate: u16?,
+  first: Sharing,
+  more: Sharings,
+) {
+  model = model_with_shares(steps, rate, [first] + more)
+  [_, yarns, sources, stock, shared, money] = lines_of(model.text)
+      .filter(line => not line.is_empty())
+      .split_where(
+        line => line is "YARNS" | "SOURCES" | "STOCK" | "SHARED COSTS" | "WHERE THE MONEY WENT"
+      )
+    else panic("a report with shares has five sections")
+  expect yarns == model.yarn_lines()
+  expect sources == model.source_lines()
+  expect stock == model.stock_lines()
+  expect shared[0] == "Date Paid Hours Shared among" and shared[1..] == model.share_rows
+  expect money == model.money_lines()
+}
+
+// All of the books' weights and labels, and none of their money or time.
+fn weights_and_labels(text: Str) -> List<Text> {
+  var notes = Notebook {}
+  notes.add_file(0, text)
+  played = books.replay(notes.entries)
+  yarns = played.yarns.map((key, yarn) => "{key} {yarn.weight} {yarn.skeins} {yarn.label}")
+  lots = played.stock.lots.map(
+    (key, lot) => "{key} {lot.material.weight()} {lot.form} {Label(lot.material.content)}"
+  )
+  sources = played.sources.map(
+    (key, source) => "{source} {played.sold.weight.from(key)} {played.waste.weight.from(key)}"
+  )
+  yarns + lots + sources
+}
+
+test "shares change no weight and no label" (steps: Steps, shares: Sharings) {
+  expect weights_and_labels(model_with_shares(steps, none, shares).text)
+    == weights_and_labels(model_of(steps, none).text)
+}
+
 test "whatever came before, a batch can use all of a lot and no more" (steps: Steps) {
   model = model_of(steps, none)
   for pile in model.piles {
@@ -464,7 +642,7 @@ test "whatever came before, a batch can use all of a lot and no more" (steps: St
 }
 
 fn Model.then_using(self, drawn: Str) -> Text {
-  "{@text}2026-01-02 blend\nuse {drawn}\nwaste 0.001g"
+  "{@text}2026-02-01 blend\nuse {drawn}\nwaste 0.001g"
 }
 
 fn reason_for(text: Str) -> refusal.Reason? {
