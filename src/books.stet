@@ -8,7 +8,7 @@ import ./fraction { Fraction, collect, substitute }
 import ./holding { Effort, Holding }
 import ./label { Label }
 import ./refusal { Refusal, Refused }
-import ./sharing { SharedCost, Spread }
+import ./sharing { SharedCost, Spread, is_covered, keeps_what_it_should }
 import ./stock { Lot, Material, Stock }
 import ./supply { Supply, cutting_is_fair }
 import ./tally { Tally }
@@ -72,7 +72,15 @@ pub fn replay(entries: [Entry]) -> Books {
     every Books.record(_, earlier, _) returned _ { earlier.date <= later.date }
   }
 
-  // Every cent spent ends up in stock, sold yarn or written-off waste.
+  // An entry that no share covers is recorded with just its own money and time. A share is recorded
+  // with all of its own if it covers nothing, and otherwise with none.
+  claim before Books.record(_, next, effort) {
+    if next.event is not :share(_) and not is_covered(next, entries) { effort == next.effort }
+  }
+
+  claim before Books.record(_, next, effort) { keeps_what_it_should(next, effort, entries) }
+
+  // Every cent spent, shared or not, ends up in stock, sold yarn or written-off waste.
   claim if succeeds { result.cents() == entries.sum(each => each.effort.cents) }
   claim if succeeds { result.totals.spent == result.cents() }
 
@@ -163,6 +171,15 @@ fn Books.record(edit self, next: Entry, effort: Effort) {
 
   claim if succeeds and next.event is :discard(draw) {
     has_received(@waste, old @waste, old @stock, draw, effort)
+  }
+
+  // What's left with a share is written off, and it touches no lot, no label and no weight.
+  claim if succeeds and next.event is :share(_) {
+    identical(@stock, old @stock)
+      and identical(@yarns, old @yarns)
+      and @waste.weight.total == old @waste.weight.total
+      and @waste.cents.total == old @waste.cents.total + effort.cents
+      and @waste.seconds.total == old @waste.seconds.total + effort.seconds
   }
 
   // Only a batch changes what a lot is made of, and nothing changes a yarn's label or its cost.
