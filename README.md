@@ -49,16 +49,25 @@ order that they're given, so name the file of purchases first.
 
     2026-04-05 discard all Grey strands
 
+    2026-03-31 share batches     # or purchases or sales
+      since 2026-03-01           # leave this out for just the one day
+      paid 40.00
+      hours 2
+
 - A blank line, or one of only spaces, ends an entry, so a detail below it needs a new date line. A
   line that's only a comment doesn't end one.
 - All that one entry uses is mixed, so garments that you keep apart need an entry each. A `use` line
   below a `make`, `scrap` or `waste` line is a mistake.
-- Those two rules catch a batch whose date line is lost. But a purchase that has lost both its date
-  line and the blank above it can still join the entry before, and so can a discard.
+- Those two rules catch a batch whose date line is lost, with one exception. If it has lost the
+  blank above it too, and follows a batch with no `make`, `scrap` or `waste` line yet, the two read
+  as one.
+- A purchase that has lost both its date line and the blank above it can still join the entry
+  before, and so can a discard or a share.
 - Any entry can have `paid` and `hours` lines, anywhere in it, for dye, a stall fee or the trip to
   the shop.
 - A count of skeins needs its comma, so a `make` line whose name ends in a whole number and then
-  `skein` or `skeins` is a mistake.
+  `skein` or `skeins` is a mistake. Nothing else is caught, so "Slate 1.5 skeins", "Slate two
+  skeins", "Slate 2skeins" and "Slate 2 skeins." each make a loose lot.
 - A remark after unravel, blend, spin or batch is ignored, but one with a digit is a mistake. A
   comment may hold anything.
 - Fibers have to add up to 100%. For a partial label, write `fiber 60% wool, 40% unknown`.
@@ -71,6 +80,34 @@ order that they're given, so name the file of purchases first.
 - A purchase with no `recycled` line adds nothing to the recycled claim.
 - Money and time follow the weight. Whatever a batch loses is paid for by what comes out of it.
 
+### Sharing a cost
+
+A share divides a stall fee, a trip's fuel, a bag of sweaters or a month's rent among the purchases,
+the batches or the sales of its date, wherever they are in your files. It needs a `paid` or an
+`hours` line, and takes no remark. These details change what it covers, and may be combined:
+
+- `since DATE` covers every day from that one to its own, both included.
+- `from SOURCE`, for purchases only, keeps just those of that source.
+- `for NAME`, on any number of lines, keeps just the entries that buy, make or sell one of those
+  lots. A `scrap` line isn't making. It's a mistake to name a lot that no covered entry has.
+
+Purchases share by weight, batches by their own hours, and sales by what they received. If those are
+all zero, they share equally. Each part is rounded down to the cent and the second. What's left over
+goes to the entries that lost most by that, and a tie to the one that's taken first.
+
+A part counts as if it were on that entry's own `paid` and `hours` lines, so a share can raise the
+cost of a yarn that was made or sold before its date. A purchase still needs its `paid` line, so a
+sweater from a bag says `paid 0`.
+
+A share that covers nothing is written off. With a `from` line it counts in that source's Cost and
+Hours, even if you never bought there. The report lists every share after the stock:
+
+    SHARED COSTS
+
+    Date         Paid  Hours  Shared among
+    2026-03-31  40.00   2.00  2 batches
+    2026-05-09  25.00   7.00  nothing, so written off
+
 [NOTES.md](NOTES.md) has the finer rules.
 
 ## What's proved, and what's tested
@@ -82,18 +119,31 @@ printed. They cover every run that isn't refused and doesn't crash.
 
 **Money and time.** Proved:
 
-- The cents in stock, sold and written off add up to exactly what the entries paid, and the seconds
-  to exactly what was worked.
+- The cents in stock, sold and written off add up to exactly what the entries paid, shares
+  included, and the seconds to exactly what was worked.
 - Part of a lot takes its share of the lot's money and time, to the nearest cent and second. A sale
-  adds just that and its own fees and hours to what was sold, and a discard to what was written off.
-- A yarn or a loose lot costs its weight's share of all that its batch used, paid and worked.
-  Rounding moves that by at most half a cent, and half a second, for each line that comes out of the
-  batch.
+  adds just that and its fees and hours, its own or from shares, to what was sold, and a discard
+  adds the same to what was written off.
+- A yarn or a loose lot costs its weight's share of all that its batch used, paid and worked, with
+  its parts of any shares. Rounding moves that by at most half a cent, and half a second, for each
+  line that comes out of the batch.
 - A skein's money, and its time at the hourly rate, are each right to the nearest cent.
 - Given a source's figures, its verdict is "nothing sold yet" just when it has sold less than half a
   gram and some of it is in stock, and "all written off" just when none is sold or in stock.
   Otherwise it repays the effort just when what it brought in covers its money and its time at the
   rate, and loses money just when that's less than its money.
+
+**Shares.** Proved:
+
+- A share covers just the entries of its kind, days, source and lots, each of them once.
+- Its parts add up to exactly its money and time. Each is less than a cent, and a second, from its
+  exact part, going by the entries' own figures.
+- When an amount is divided, the odd cents or seconds go to the parts that lost most by rounding,
+  and a tie to the first.
+- An entry that no share covers is recorded with just its own money and time.
+- A share that covers nothing is written off in full, and any other writes off nothing itself.
+  Recording one changes no lot, label or weight, and what's proved below of content, labels and
+  weight holds whatever an entry's parts are.
 
 **Content.** Proved:
 
@@ -130,6 +180,10 @@ libraries' claims as given, such as those on big numbers.
 
 - Reading the notes, which includes catching a lost date line and the other slips, telling unknown
   fiber from named fiber, and matching names.
+- Catching a `for` line whose lot no covered entry has.
+- That an entry under several shares bears the sum of its parts, which source bears a share that
+  covers nothing, and the counts in SHARED COSTS.
+- That the same notes have the same weights and labels with their shares and without.
 - The order of one day's entries, and printing the report.
 - That good notes are accepted as a whole, and the refusals about names, skeins that weigh nothing
   and totals that are too large.
@@ -139,9 +193,12 @@ libraries' claims as given, such as those on big numbers.
   the order that sources are listed in.
 
 The main test compares every line of the report with a plain model, on generated notebooks that have
-hours, a rate, skeins, scraps and sales. The model rounds by the same rules as the program, so it
-checks that they're followed, and not that they're the best ones.
+hours, a rate, skeins, scraps, sales and shares. The model rounds by the same rules as the program,
+so it checks that they're followed, and not that they're the best ones.
 
-Shares are exact fractions, which lengthen each time scraps go round. With one bin that's never
-emptied, 2,000 batches take under a second and about 100 MB, and 14,000 about 15 seconds and 4 to
-6 GB.
+Shares of fiber are exact fractions, which lengthen each time scraps go round. With one bin that's
+never emptied, 2,000 batches take under a second and about 100 MB, and 14,000 about 15 seconds and 4
+to 6 GB.
+
+A shared cost takes time for each entry in its days. Among 200,000 entries, 100,000 shares of a day
+or a month add about a second, and 1,000 that all reach back to the first day add about 11.

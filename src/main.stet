@@ -29,6 +29,11 @@ import ./sharing { StrayLot }
 //
 //     2026-04-04 sell 2 skeins Slate
 //       received 56.00
+//
+//     2026-04-30 share batches
+//       since 2026-03-01
+//       paid 40.00
+//       hours 2
 data Options { files: Files }
 
 type Files = List<cli.File> where it.size >= 1

@@ -64,6 +64,7 @@ test "a wrong command line exits with 2" with scenarios {
     expect run_command("small ./small") == refusal(2, "./small: this file is named twice")
     expect run_command("").exit_code == 2
     expect run_command("--help").stdout.contains("usage")
+    expect run_command("--help").stdout.contains("share batches\n")
   })
 }
 
