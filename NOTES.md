@@ -63,6 +63,7 @@
   none.
 - A source is spelled as its first purchase has it, even if a share names it earlier. One that only
   a share names comes after the others that it ties with.
+- A count in SHARED COSTS is written as a count of skeins is, as in "3,000 batches".
 - A `for` line is checked once all the files have been read. So any other mistake is reported before
   it, and any refusal after it.
 - A source repays the effort if what it brought in, less the money in what was sold or written off,

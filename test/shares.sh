@@ -18,7 +18,7 @@ awk 'BEGIN {
 
 "$PROGRAM" notebook > out
 grep -Eq '^Total +33330\.00 +10740\.00$' out
-grep -Eq '^2029-12-25 +40\.00 +2\.00  3000 batches$' out
+grep -Eq '^2029-12-25 +40\.00 +2\.00  3,000 batches$' out
 [ "$(grep -c '  2 sales$' out)" = 2700 ]
 [ "$(grep -c '  1 batch$' out)" = 3000 ]
 
