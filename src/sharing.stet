@@ -208,7 +208,6 @@ fn hand_out(edit efforts: List<Effort>, entries: [Entry], share: Entry, covered:
   cents = parts.divide(share.effort.cents, figures)
   seconds = parts.divide(share.effort.seconds, figures)
   for done, at in covered {
-    invariant efforts.size == entries.size
     invariant efforts.sum(each => each.cents)
       == (old efforts).sum(each => each.cents) + cents[..done].sum()
     invariant efforts.sum(each => each.seconds)
