@@ -1,10 +1,13 @@
 # Notes
 
 ## Open questions
-- **Is the extra space in the Cost column of SOURCES meant?** In the ticket's case of shares that
-  cover nothing, that column is one wider than anything in it, and just as wide as the 25.00 that
-  belongs to no source. So the column leaves room for what's written off against no source. If that
-  was a slip, take `cost_title` out of src/report.stet. No figure depends on it.
+- **May a small unknown figure go into "other fibers"?** The ticket groups every figure below the
+  limit, but rules 2 and 8 keep unknown fiber unknown on every label. So it's never grouped, and
+  doesn't count as one of the small figures: "92% wool, 3% unknown fiber, 5% other fibers".
+- **May "other fibers" be a point or more from the truth?** The ticket adds up the printed figures,
+  and their roundings add up too. Three fibers of 1.4% can each print as 1%, and "3% other fibers"
+  for 4.2% would break rule 5. So such a label stays as it is, with every fiber named. If it should
+  be grouped anyway, rule 5 needs an exception, or the other figures need rounding again.
 
 ## Rules that must always hold
 1. Every cent that I spent, shared or not, is in my stock, in yarn that I sold, or written off.
@@ -20,6 +23,8 @@
 9. A share's parts add up to exactly its money and time, and each is less than a cent, and a second,
    from its exact part.
 10. A share changes no weight or label, and notes without one give the same report as before.
+11. Grouping changes nothing in the report but the yarns' Label lines, and notes with no `group` line
+    give the same report as before, apart from the space that was in the Cost column of SOURCES.
 
 ## Other rules
 - Money has two decimal places and one currency. Weights are in grams, down to 0.001g.
@@ -52,6 +57,11 @@
 - A fiber's range runs from its known share to that plus all that's unknown, rounded outward.
 - A label's unknown figure is rounded up. Its fibers are rounded down, and then those nearest the
   next point go up until it adds up to 100. A tie goes to the larger fiber, and then by name.
+- A `group` line takes the named fibers whose printed figures are below its limit off each yarn's
+  Label line, if there are two or more, and ends the line with their sum as "other fibers". "<1%"
+  counts as 0, and a sum of 0 reads "<1%". If all are below it, that's "100% other fibers".
+- A `group` line stands wherever `rate` may, so it ends the entry above it. There's at most one in
+  all the files. Its limit is from 1% to 15%, in digits alone, so "5.0%" and "5 %" are mistakes.
 - The cost per skein is the cost of making it. A sale's fees and hours, its own or from a share,
   count only toward whether it sold above cost, and toward its sources.
 - A sale's price, and an entry's money and time, are divided among its sources by weight. Which one
@@ -63,6 +73,7 @@
   none.
 - A source is spelled as its first purchase has it, even if a share names it earlier. One that only
   a share names comes after the others that it ties with.
+- The Cost column of SOURCES is just as wide as its title and its figures need.
 - A count in SHARED COSTS is written as a count of skeins is, as in "3,000 batches".
 - A `for` line is checked once all the files have been read. So any other mistake is reported before
   it, and any refusal after it.
