@@ -56,7 +56,7 @@ pub type Books {
   }
 
 // Stands for the source of what belongs to none. No name is empty, so no row of the report has it.
-pub const no_source = ""
+const no_source = ""
 
 // Takes the entries by date, and those of one day in the order given. One refusal refuses them all,
 // since every later figure could depend on it.

@@ -657,10 +657,10 @@ test "a share that covers nothing is written off, against its source if it has o
 
     SOURCES
 
-    Source        Bought  Sold  Received   Cost  Hours  Per hour  Verdict
-    Church sale     500g  300g    120.00   8.50   5.75     19.39  repays the effort
-    Barn auction      0g    0g      0.00   7.00   1.50     -4.67  all written off
-    Flea market     500g    0g      0.00   0.00   0.00         -  nothing sold yet
+    Source        Bought  Sold  Received  Cost  Hours  Per hour  Verdict
+    Church sale     500g  300g    120.00  8.50   5.75     19.39  repays the effort
+    Barn auction      0g    0g      0.00  7.00   1.50     -4.67  all written off
+    Flea market     500g    0g      0.00  0.00   0.00         -  nothing sold yet
 
     Cost and hours are for what was sold or written off.
     Your rate is 12.00 an hour.

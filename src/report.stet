@@ -1,6 +1,6 @@
 // Lays the books out for the spinner to read.
 import unicode
-import ./books { Books, Yarn, no_source }
+import ./books { Books, Yarn }
 import ./holding { Holding }
 import ./label { Label }
 import ./payback { paybacks }
@@ -56,10 +56,8 @@ fn sources_text(played: Books, hourly_rate: Cents?) -> Text {
   sources = paybacks(played, hourly_rate)
   if sources.is_empty() { return "" }
 
-  // The column has room for what belongs to no source, though that has no row. See NOTES.md.
-  cost_title = "Cost".pad_start(money_text(played.waste.cents.from(no_source)).size)
   var rows: List<List<Text>> = [
-    ["Source", "Bought", "Sold", "Received", cost_title, "Hours", "Per hour", "Verdict"],
+    ["Source", "Bought", "Sold", "Received", "Cost", "Hours", "Per hour", "Verdict"],
   ]
 
   for each in sources {
