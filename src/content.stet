@@ -244,3 +244,10 @@ fn Content.share_of(self, fiber: Str) -> Share {
 
   @fibers.get(fiber) else @unknown.emptied()
 }
+
+// The share that some of the fibers make up together.
+pub fn Content.share_of_all(self, names: [Text]) -> Share {
+  var together = @unknown.emptied()
+  for name in names { together = together.plus(@share_of(name)) }
+  together
+}

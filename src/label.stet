@@ -6,14 +6,23 @@ import ./share { is_rounded_down, is_rounded_up }
 // them.
 pub data Fiber { name: Text, percent: Int, low: Int, high: Int }
 
+// A whole percent, below which a fiber's figure is small enough to group.
+pub type GroupLimit = Int where 1 <= it <= 15
+
 // The fibers come largest first, and one whose percent is 0 is a trace. With `unknown`, they add up
-// to 100.
-pub data Label { fibers: List<Fiber>, unknown: Int, recycled: Int, recycled_at_most: Int }
+// to 100. `grouped_under` is none if the label names them all.
+pub data Label {
+  fibers: List<Fiber>,
+  grouped_under: GroupLimit?,
+  unknown: Int,
+  recycled: Int,
+  recycled_at_most: Int,
+}
 
 // Shares that agree to this many steps count as tied, and then go by name.
 const ranking_scale = 1_000_000_000
 
-pub fn Label.new(lot: Content) -> Label {
+pub fn Label.new(lot: Content, group_limit: GroupLimit? = none) -> Label {
   claim is_rounded_down(result.recycled, lot.surely_recycled, 100)
   claim is_rounded_up(result.unknown, lot.unknown, 100)
   claim (result.unknown == 0) == lot.unknown.is_zero()
@@ -21,8 +30,11 @@ pub fn Label.new(lot: Content) -> Label {
   claim result.describes(lot)
 
   unknown = lot.unknown.round_up(100)
+  fibers = round_fibers(lot, 100 - unknown)
+  is_grouped = group_limit is some(limit) and can_group(fibers_under(fibers, limit), lot)
   Label {
-    fibers: round_fibers(lot, 100 - unknown),
+    fibers,
+    grouped_under: if is_grouped { group_limit } else { none },
     unknown,
     recycled: lot.surely_recycled.round_down(100),
     recycled_at_most: lot.possibly_recycled.round_up(100),
@@ -131,13 +143,38 @@ fn names_by_share(lot: Content) -> List<Text> {
     .map(((_, name)) => name)
 }
 
-pub fn Label.fiber_text(self) -> Text {
-  var parts = @fibers.map(fiber => {
-    if fiber.percent == 0 { "<1% {fiber.name}" } else { "{fiber.percent}% {fiber.name}" }
-  })
+fn fibers_under(fibers: [Fiber], limit: GroupLimit) -> List<Fiber> {
+  fibers.filter(fiber => fiber.percent < limit)
+}
 
-  if @unknown > 0 { parts.push("{@unknown}% unknown fiber") }
+// Grouping one fiber would save nothing. And the roundings of several add up, so their sum may not
+// be within a point of the truth, as every figure on a label has to be.
+fn can_group(small: [Fiber], lot: Content) -> Bool {
+  if small.size < 2 { return false }
+  together = lot.share_of_all(small.map(fiber => fiber.name))
+  together.round_down(100) <= small.sum(fiber => fiber.percent) <= together.round_up(100)
+}
+
+// The fibers that keep a figure of their own.
+fn Label.named_fibers(self) -> List<Fiber> {
+  limit = @grouped_under else return @fibers
+  @fibers.filter(fiber => fiber.percent >= limit)
+}
+
+// The figure for the rest of them. The unknown is never part of it, however small.
+fn Label.other_fibers(self) -> Int? {
+  fibers_under(@fibers, try @grouped_under).sum(fiber => fiber.percent)
+}
+
+pub fn Label.fiber_text(self) -> Text {
+  var parts = @named_fibers().map(fiber => figure_text(fiber.percent, fiber.name))
+  if @unknown > 0 { parts.push(figure_text(@unknown, "unknown fiber")) }
+  if @other_fibers() is some(percent) { parts.push(figure_text(percent, "other fibers")) }
   parts.join(", ")
+}
+
+fn figure_text(percent: Int, name: Str) -> Text {
+  if percent == 0 { "<1% {name}" } else { "{percent}% {name}" }
 }
 
 // Returns none if no fiber is unknown, or if all of it is.

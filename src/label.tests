@@ -1,15 +1,17 @@
 import ./content { Description, PercentRange, blend }
 import ./units { Weight }
 
+type Parts = List<(Str, Weight)>
+
 // Blends pure fibers. Those named "?" are unknown, and only wool is recycled.
-fn label_of(parts: [(Str, Weight)]) -> Label {
+fn label_of(parts: [(Str, Weight)], group_limit: GroupLimit? = none) -> Label {
   var blended = pure(parts[0].0), total = parts[0].1
   for (name, weight) in parts[1..] {
     blended = blend(blended, total, pure(name), weight)
     total += weight
   }
 
-  Label(blended)
+  Label(blended, group_limit)
 }
 
 fn pure(name: Str) -> Content {
@@ -47,6 +49,59 @@ test "a lot with no label at all claims nothing" {
   expect unlabeled.recycled_text() == "at least 0% (at most 100%)"
 }
 
+test "the figures below the limit come off the label, and their sum ends it" {
+  parts: Parts = [("wool", 854), ("alpaca", 50), ("nylon", 46), ("silk", 30), ("linen", 20)]
+  expect label_of(parts, 5).fiber_text() == "85% wool, 5% alpaca, 5% nylon, 5% other fibers"
+  expect label_of(parts, 6).fiber_text() == "85% wool, 15% other fibers"
+}
+
+test "one figure below the limit stays as it is, and so does a label with none" {
+  parts: Parts = [("wool", 94), ("silk", 4), ("linen", 2)]
+  expect label_of(parts, each(1..=4)).fiber_text() == "94% wool, 4% silk, 2% linen"
+}
+
+test "traces count as 0" {
+  expect label_of([("wool", 996), ("silk", 2), ("linen", 2)], 1).fiber_text()
+    == "100% wool, <1% other fibers"
+}
+
+test "a label may have nothing but other fibers" {
+  eighths: Parts = ["a", "b", "c", "d", "e", "f", "g", "h"].map(name => (name, 1))
+  expect label_of(eighths, 15).fiber_text() == "100% other fibers"
+}
+
+test "unknown fiber is never grouped, and doesn't count as a small figure" {
+  grouped = label_of([("wool", 92), ("silk", 3), ("linen", 2), ("?", 3)], 5)
+  expect grouped.fiber_text() == "92% wool, 3% unknown fiber, 5% other fibers"
+  expect grouped.range_text() == "wool 92-95%, silk 3-6%, linen 2-5%"
+  expect label_of([("wool", 95), ("silk", 3), ("?", 2)], 5).fiber_text()
+    == "95% wool, 3% silk, 2% unknown fiber"
+}
+
+test "a label stays as it is if the sum would be a point or more from the truth" {
+  // The sum would be 3%, for 4.2%.
+  low: Parts = [
+    ("wool", 6090),
+    ("alpaca", 2045),
+    ("mohair", 1445),
+    ("a", 140),
+    ("b", 140),
+    ("c", 140),
+  ]
+  expect label_of(low, 5).fiber_text() == "61% wool, 21% alpaca, 15% mohair, 1% a, 1% b, 1% c"
+
+  // The sum would be 6%, for 4.8%.
+  high: Parts = [("wool", 604), ("alpaca", 204), ("mohair", 144), ("a", 16), ("b", 16), ("c", 16)]
+  expect label_of(high, 5).fiber_text() == "60% wool, 20% alpaca, 14% mohair, 2% a, 2% b, 2% c"
+}
+
+test "traces that make up a whole percent aren't called less than one" {
+  expect label_of([("wool", 6050), ("silk", 3850), ("a", 50), ("b", 50)], 5).fiber_text()
+    == "61% wool, 39% silk, <1% a, <1% b"
+  expect label_of([("wool", 6050), ("silk", 3852), ("a", 49), ("b", 49)], 5).fiber_text()
+    == "61% wool, 39% silk, <1% other fibers"
+}
+
 type Kind = wool | silk | alpaca | nylon | unlabeled
 
 test "a label adds up to 100, and each figure is within a point" (
@@ -70,4 +125,46 @@ test "a label adds up to 100, and each figure is within a point" (
     expect fiber.low == 1000 * weight / total
     expect fiber.high == (1000 * (weight + unknown)).ceil_div(total)
   }
+}
+
+type Scraps = List<u8> where it.size <= 12
+
+// Reads the printed line back, as a buyer would, and compares it with what was weighed.
+test "a grouped label is still true, and is grouped whenever it can be" (
+  wool: u8,
+  scraps: Scraps,
+  unknown: u8?,
+  limit: GroupLimit,
+) {
+  var parts: Parts = [("wool", 16 * Int(wool) + 1)]
+  for at, weight in scraps { parts.push(("abcdefghijkl"[at..at + 1], Int(weight) + 1)) }
+  if unknown is some(weight) { parts.push(("?", Int(weight) + 1)) }
+  total = parts.sum(part => part.1)
+  plain = figures_in(label_of(parts).fiber_text())
+  grouped = figures_in(label_of(parts, limit).fiber_text())
+
+  expect grouped.values().sum() == 100
+  expect grouped.get("unknown fiber") == plain.get("unknown fiber")
+  for name, percent in grouped {
+    weight = parts.sum(((fiber, own)) => {
+      listed = if fiber == "?" { "unknown fiber" } else { fiber }
+      if name == (if grouped.has(listed) { listed } else { "other fibers" }) { own } else { 0 }
+    })
+
+    expect (percent * total - 100 * weight).abs() < total
+  }
+
+  small = parts.filter(part => part.0 != "?" and plain[part.0] < limit)
+  error = small.sum(part => plain[part.0] * total - 100 * part.1)
+  expect grouped.has("other fibers") == (small.size >= 2 and error.abs() < total)
+}
+
+fn figures_in(line: Str) -> Map<Text, Int> {
+  var figures = Map<Text, Int>()
+  for figure in line.split_text(", ") {
+    (percent, some(name)) = figure.cut_text("% ") else panic("a figure has a name")
+    figures[name] = if percent == "<1" { 0 } else { percent.to_int() else panic("it's a number") }
+  }
+
+  figures
 }

@@ -30,7 +30,7 @@ pub fn Share.plus(self, other: Share) -> Share {
   proved require other.whole == @whole and @part.value() + other.part.value() <= @whole.value()
   claim result.whole == @whole and result.part.value() == @part.value() + other.part.value()
 
-  Share { part: @part.add(other.part), whole: @whole }
+  Share { part: @part.add(other.part), whole: copy @whole }
 }
 
 // Mixes the shares of two lots so that they all come out over one whole. Each lot's parts are
