@@ -6,7 +6,7 @@ import ./content { Content, Kind, Percentage }
 import ./entry { Batch, Draw, Entry, Name, Output, Purchase, Skeins }
 import ./fraction { Fraction, collect, substitute }
 import ./holding { Effort, Holding }
-import ./label { Label }
+import ./label { GroupLimit, Label }
 import ./refusal { Refusal, Refused }
 import ./sharing { SharedCost, Spread, is_covered, keeps_what_it_should }
 import ./stock { Lot, Material, Stock }
@@ -47,6 +47,7 @@ pub type Books {
   pub readonly yarns: Map<Text, Yarn> = Map(),
   pub readonly sources: Map<Text, Source> = Map(),
   pub readonly shares: List<SharedCost> = [],
+  group_limit: GroupLimit? = none,
 }
   // Yarn on the shelf has a label under its name, which is true of it.
   claim every key, lot in @stock.lots {
@@ -60,7 +61,7 @@ const no_source = ""
 
 // Takes the entries by date, and those of one day in the order given. One refusal refuses them all,
 // since every later figure could depend on it.
-pub fn replay(entries: [Entry]) -> Books {
+pub fn replay(entries: [Entry], group_limit: GroupLimit? = none) -> Books {
   // No entry is skipped, even one that cost nothing, and none is recorded twice.
   claim if succeeds { Books.record.calls.size == entries.size }
   claim if succeeds {
@@ -100,7 +101,7 @@ pub fn replay(entries: [Entry]) -> Books {
 
   in_order = entries.sorted_by(each => each.date)
   Spread { efforts, shares } = sharing.spread(in_order)
-  var books = Books { shares }
+  var books = Books { shares, group_limit }
   for done, next in in_order {
     invariant Books.record.calls.size == done
     invariant every each in in_order[..done] { Books.record(next: each) returned _ }
@@ -510,7 +511,7 @@ fn Books.shelve(edit self, line: Int, date: time.Date, take lot: Lot) {
       skeins,
       weight: lot.material.weight(),
       cost: lot.material.holding.effort(),
-      label: Label(lot.material.content),
+      label: Label(lot.material.content, @group_limit),
     }
   }
 

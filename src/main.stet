@@ -66,7 +66,7 @@ fn run(files: [cli.File]) {
     fail Failure { exit_code: 2, message: e.unquoted() }
   }
 
-  played = books.replay(notes.entries) catch e {
+  played = books.replay(notes.entries, notes.group_limit) catch e {
     fail match e {
       StrayLot(stray) => mistake_at(files[stray.file], stray.mention.line, stray.message())
       Refused(refused) => mistake_at(

@@ -5,10 +5,15 @@ import unicode
 import ./content { Description }
 import ./entry { Activity, Batch, Draw, Entry, Event, Form, Mention, Output, Purchase, Scope }
 import ./holding { Effort }
+import ./label { GroupLimit }
 import ./phrases { Mistake, first_word }
 import ./units { Amount, Cents }
 
-pub data Notebook { entries: List<Entry> = [], hourly_rate: Cents? = none }
+pub data Notebook {
+  entries: List<Entry> = [],
+  hourly_rate: Cents? = none,
+  group_limit: GroupLimit? = none,
+}
 
 pub data Unreadable { line: Int, message: Text }
 
@@ -25,6 +30,10 @@ pub fn Notebook.add_file(edit self, file: Size, text: Str) {
     if first.keyword == "rate" {
       if @hourly_rate is not none { fail first.problem("the hourly rate has already been given") }
       @hourly_rate = first.parse(phrases.money)
+      at += 1
+    } else if first.keyword == "group" {
+      if @group_limit is not none { fail first.problem("a group line has already been given") }
+      @group_limit = first.parse(phrases.group_limit)
       at += 1
     } else {
       @entries.push(read_entry(file, first, lines[at + 1..][..details]))
@@ -54,7 +63,9 @@ fn meaningful_lines(text: Str) -> List<Line> {
   lines
 }
 
-fn starts_something(line: Line) -> Bool { line.keyword == "rate" or line.keyword[0].is_digit() }
+fn starts_something(line: Line) -> Bool {
+  line.keyword is "rate" | "group" or line.keyword[0].is_digit()
+}
 
 fn Line.problem(self, message: Str) -> Unreadable { Unreadable { line: @number, message } }
 

@@ -291,3 +291,53 @@ test "a for line names one lot" {
   expect complaint("{share}for") == "3: a name is missing"
   expect complaint("{share}for Slate, Ash") == "3: a lot's name can't have a comma"
 }
+
+test "a group line has a whole percent from 1% to 15%" {
+  limit = each(1..=15)
+  expect notebook_of("group  under {limit}% # for the ball bands").group_limit == limit
+}
+
+test "anything else after group is a mistake" {
+  rest = each(
+    "",
+    "under",
+    "5%",
+    "over 5%",
+    "Under 5%",
+    "under5%",
+    "under %",
+    "under 5",
+    "under 5 %",
+    "under 5%%",
+    "under 0%",
+    "under 16%",
+    "under 2.5%",
+    "under 5.0%",
+    "under +5%",
+    "under -5%",
+    "under 5% please",
+    "under 99999999999999999999%",
+  )
+
+  expect complaint("rate 12\ngroup {rest}")
+    == "2: expected under and a whole percent from 1% to 15%, as in group under 5%"
+}
+
+test "a second group line is a mistake, even if it's the same" {
+  expect complaint("group under 5%\nrate 12\ngroup under {each(5, 6)}%")
+    == "3: a group line has already been given"
+}
+
+test "a group line may stand just where a rate line may" {
+  lines = "{each(Sample.all).written()}\n{Sample.sale.written()}".lines()
+  for at in 0..=lines.size {
+    (above, below) = (lines[..at].join("\n"), lines[at..].join("\n"))
+    with_group = "{above}\ngroup under 5%\n{below}"
+    with_rate = "{above}\nrate 12\n{below}"
+    expect complaint(with_group) == complaint(with_rate)
+    if complaint(with_rate) == "none" {
+      expect notebook_of(with_group)
+        == Notebook { entries: notebook_of(with_rate).entries, group_limit: 5 }
+    }
+  }
+}

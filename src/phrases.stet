@@ -3,6 +3,7 @@ import time
 import unicode
 import ./content { PercentRange, Percentage, hundred_percent }
 import ./entry { Name, Quantity, Skeins }
+import ./label { GroupLimit }
 import ./units { Cents, Seconds, Weight, parse_hours, parse_hundredths, parse_money, parse_weight }
 
 pub table Mistake | message: Str {
@@ -19,6 +20,7 @@ pub table Mistake | message: Str {
   fiber_total     | "the fibers must add up to 100%, so list any that you can't name as unknown"
   recycled_fiber  | "name just the fiber here, and give the recycled share on a recycled line"
   bad_recycled    | "expected yes, no, unknown, or a share such as 30% or 20-50%"
+  bad_group       | "expected under and a whole percent from 1% to 15%, as in group under 5%"
 }
 
 const unknown_words: List<Text> = [
@@ -144,4 +146,13 @@ fn parse_range(text: Str) -> PercentRange? {
 
 fn parse_percentage(text: Str) -> Percentage? {
   Percentage.of(try parse_hundredths(try text.strip_suffix("%")))
+}
+
+// Reads "under 5%".
+pub fn group_limit(text: Str) -> GroupLimit { parse_group_limit(text) else fail Mistake.bad_group }
+
+fn parse_group_limit(text: Str) -> GroupLimit? {
+  percent = try text.strip_prefix("under ")
+  digits = try percent.strip_suffix("%")
+  GroupLimit.of(try digits.parse_digits(10))
 }
