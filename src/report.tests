@@ -2,6 +2,7 @@
 import big { Nat }
 import tasks
 import ./entry { Activity }
+import ./label { GroupLimit }
 import ./notebook { Notebook }
 import ./refusal
 
@@ -153,7 +154,7 @@ fn Pile.fibers(self) -> List<Text> {
 }
 
 // Hands out one point at a time, to the fiber that's the furthest below its share.
-fn Pile.label(self) -> Text {
+fn Pile.label(self, group_under: Int = 0) -> Text {
   unknown = @bounds(["unknown"], 100).1
   names = @fibers()
   var percents = names.map(name => @bounds([name], 100).0)
@@ -167,17 +168,31 @@ fn Pile.label(self) -> Text {
     percents[best] += 1
   }
 
+  var small = List<Str>(), sum = 0
+  for at, name in names {
+    if percents[at] >= group_under { continue }
+    small.push(name)
+    sum += percents[at]
+  }
+
+  (least, most) = @bounds(small, 100)
+  is_grouped = small.size > 1 and (sum == least or sum == most)
   var words = List<Text>()
   for at, name in names {
+    if is_grouped and small.has(name) { continue }
     words.push(if percents[at] == 0 { "<1% {name}" } else { "{percents[at]}% {name}" })
   }
 
   if unknown > 0 { words.push("{unknown}% unknown fiber") }
+  if is_grouped {
+    words.push(if sum == 0 { "<1% other fibers" } else { "{sum}% other fibers" })
+  }
+
   words.join(", ")
 }
 
-fn Pile.content_lines(self) -> List<Text> {
-  var lines: List<Text> = ["Label {@label()}"]
+fn Pile.content_lines(self, group_under: Int) -> List<Text> {
+  var lines: List<Text> = ["Label {@label(group_under)}"]
   ranges = @fibers().map(name => {
     "{name} {tenths(@bounds([name], 1000).0)}-{tenths(@bounds([name, "unknown"], 1000).1)}%"
   })
@@ -469,13 +484,13 @@ fn Model.sold_line(self, yarn: Pile) -> Text? {
   "Sold {skeins} for {dollars(received)}, {dollars(gain.abs())} {side} cost"
 }
 
-fn Model.yarn_lines(self) -> List<Text> {
+fn Model.yarn_lines(self, group_under: Int = 0) -> List<Text> {
   var lines = List<Text>()
   for yarn in @yarns {
     size = "{yarn.skeins.with_noun("skein", "skeins")}, {grams(yarn.weight)} in all"
     made = @noted.find_where(each => each.lot == yarn.name) else panic("a batch made it")
     lines += ["{yarn.name} ({date_on(day_of(made))}): {size}", @cost_line(yarn)]
-    lines += yarn.content_lines()
+    lines += yarn.content_lines(group_under)
     if @sold_line(yarn) is some(line) { lines.push(line) }
   }
 
@@ -552,7 +567,7 @@ fn effort_cells(piles: [Pile]) -> Text {
 fn report_of(text: Str) -> Text {
   var notes = Notebook {}
   notes.add_file(0, text)
-  report(books.replay(notes.entries), notes.hourly_rate)
+  report(books.replay(notes.entries, notes.group_limit), notes.hourly_rate)
 }
 
 // The report's lines, with their words one space apart.
@@ -602,6 +617,35 @@ test "the report on notes with shares agrees with the model" (
   expect stock == model.stock_lines()
   expect shared[0] == "Date Paid Hours Shared among" and shared[1..] == model.share_rows
   expect money == model.money_lines()
+}
+
+test "the yarns in notes with a group line agree with the model" (
+  steps: Steps,
+  rate: u16?,
+  limit: GroupLimit,
+) {
+  model = model_of(steps, rate)
+  lines = lines_of("{model.text}group under {limit}%").filter(line => not line.is_empty())
+  expect lines.split_where(line => line is "YARNS" | "SOURCES")[1] == model.yarn_lines(limit)
+}
+
+test "grouping changes nothing but the Label lines" (
+  steps: Steps,
+  rate: u16?,
+  shares: Sharings,
+  limit: GroupLimit,
+) {
+  notes = model_with_shares(steps, rate, shares).text
+  plain = report_of(notes).lines()
+  grouped = report_of("group under {limit}%\n{notes}").lines()
+  expect grouped.size == plain.size
+  for at, line in plain {
+    if line.starts_with("  Label  ") {
+      expect grouped[at].starts_with("  Label  ")
+    } else {
+      expect grouped[at] == line
+    }
+  }
 }
 
 // All of the books' weights and labels, and none of their money or time.
