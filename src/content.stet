@@ -247,7 +247,28 @@ fn Content.share_of(self, fiber: Str) -> Share {
 
 // The share that some of the fibers make up together.
 pub fn Content.share_of_all(self, names: [Text]) -> Share {
+  proved require is_distinct(names)
+  claim result.whole == @unknown.whole and result.part.value() == @parts_named(names)
+
   var together = @unknown.emptied()
-  for name in names { together = together.plus(@share_of(name)) }
+  for done, name in names {
+    invariant together.whole == @unknown.whole
+      and together.part.value() == @parts_named(names[..done])
+
+    proof names_fit_in_fibers(SpecMap.of(@fibers), names[..done + 1])
+    together = together.plus(@share_of(name))
+  }
+
   together
+}
+
+// Looking up some of the fibers, once each, finds no more than all of their parts.
+proof fn names_fit_in_fibers(fibers: SpecMap<Text, Share>, names: [Text]) {
+  require is_distinct(names)
+  claim names.sum(name => part_in(fibers, name)) <= parts_in(fibers)
+  decreases names.size
+
+  if names.last() is some(last) {
+    names_fit_in_fibers(fibers.without(last), names[..names.size - 1])
+  }
 }

@@ -29,9 +29,16 @@ pub fn Label.new(lot: Content, group_limit: GroupLimit? = none) -> Label {
   claim result.fibers.sum(fiber => fiber.percent) + result.unknown == 100
   claim result.describes(lot)
 
+  // It's grouped just when it was asked to be, has two small fibers, and stays true.
+  claim result.grouped_under is none or result.grouped_under == group_limit
+  claim if group_limit is some(limit) {
+    small = result.fibers.filter(fiber => fiber.percent < limit)
+    (result.grouped_under is not none) == (small.size >= 2 and is_true_sum(small, lot))
+  }
+
   unknown = lot.unknown.round_up(100)
   fibers = round_fibers(lot, 100 - unknown)
-  is_grouped = group_limit is some(limit) and can_group(fibers_under(fibers, limit), lot)
+  is_grouped = group_limit is some(limit) and can_group(fibers, limit, lot)
   Label {
     fibers,
     grouped_under: if is_grouped { group_limit } else { none },
@@ -49,6 +56,17 @@ pub spec fn Label.describes(self, lot: Content) -> Bool {
     and @fibers.sum(fiber => fiber.percent) + @unknown == 100
     and lists_each_fiber(@fibers.map(fiber => fiber.name), lot)
     and every fiber in @fibers { fiber.is_within_a_point(lot) and fiber.has_true_range(lot) }
+    and if @grouped_under is some(limit) {
+      is_true_sum(@fibers.filter(fiber => fiber.percent < limit), lot)
+    }
+}
+
+// Whether the fibers' figures add up to within a point of their true share together.
+pub spec fn is_true_sum(fibers: [Fiber], lot: Content) -> Bool {
+  whole = lot.unknown.whole.value()
+  percent = fibers.sum(fiber => fiber.percent)
+  known = lot.parts_named(fibers.map(fiber => fiber.name))
+  (percent - 1) * whole < 100 * known < (percent + 1) * whole
 }
 
 pub spec fn lists_each_fiber(names: [Text], lot: Content) -> Bool {
@@ -147,12 +165,32 @@ fn fibers_under(fibers: [Fiber], limit: GroupLimit) -> List<Fiber> {
   fibers.filter(fiber => fiber.percent < limit)
 }
 
+proof fn small_fibers_are_distinct(fibers: [Fiber], limit: Int) {
+  require is_distinct(fibers.map(fiber => fiber.name))
+  claim is_distinct(fibers.filter(fiber => fiber.percent < limit).map(fiber => fiber.name))
+  decreases fibers.size
+
+  if fibers.last() is some(last) {
+    earlier = fibers[..fibers.size - 1]
+    small_fibers_are_distinct(earlier, limit)
+    prove fibers == earlier + [last]
+    prove every fiber in earlier { fiber.name != last.name }
+    filter_join(earlier, [last], fiber => fiber.percent < limit)
+  }
+}
+
 // Grouping one fiber would save nothing. And the roundings of several add up, so their sum may not
 // be within a point of the truth, as every figure on a label has to be.
-fn can_group(small: [Fiber], lot: Content) -> Bool {
+fn can_group(fibers: [Fiber], limit: GroupLimit, lot: Content) -> Bool {
+  proved require is_distinct(fibers.map(fiber => fiber.name))
+  spec below = fibers.filter(fiber => fiber.percent < limit)
+  claim result == (below.size >= 2 and is_true_sum(below, lot))
+
+  small = fibers_under(fibers, limit)
   if small.size < 2 { return false }
+  proof small_fibers_are_distinct(fibers, limit)
   together = lot.share_of_all(small.map(fiber => fiber.name))
-  together.round_down(100) <= small.sum(fiber => fiber.percent) <= together.round_up(100)
+  together.may_round_to(small.sum(fiber => fiber.percent), 100)
 }
 
 // The fibers that keep a figure of their own.
@@ -164,6 +202,52 @@ fn Label.named_fibers(self) -> List<Fiber> {
 // The figure for the rest of them. The unknown is never part of it, however small.
 fn Label.other_fibers(self) -> Int? {
   fibers_under(@fibers, try @grouped_under).sum(fiber => fiber.percent)
+}
+
+// The figures that are printed add up to 100, with the unknown's among them. Each fiber either
+// keeps its own or is below the limit, and the one for other fibers is within a point of what's
+// left.
+pub proof fn printed_figures_are_true(label: Label, lot: Content) {
+  require label.describes(lot)
+  claim label.named_fibers().sum(fiber => fiber.percent)
+      + label.unknown
+      + (label.other_fibers() else 0)
+    == 100
+  claim label.named_fibers() == label.fibers.filter(
+    fiber => not (label.grouped_under is some(limit) and fiber.percent < limit)
+  )
+  claim (label.other_fibers() is none) == (label.grouped_under is none)
+  claim if label.other_fibers() is some(percent) {
+    whole = lot.unknown.whole.value()
+    named = lot.parts_named(label.named_fibers().map(fiber => fiber.name))
+    left = whole - lot.unknown.part.value() - named
+    (percent - 1) * whole < 100 * left < (percent + 1) * whole
+  }
+
+  names_cover_fibers(SpecMap.of(lot.fibers), label.fibers.map(fiber => fiber.name))
+  if label.grouped_under is some(limit) { grouping_loses_nothing(label.fibers, limit, lot) }
+}
+
+proof fn grouping_loses_nothing(fibers: [Fiber], limit: Int, lot: Content) {
+  spec small = fibers.filter(fiber => fiber.percent < limit)
+  spec named = fibers.filter(fiber => fiber.percent >= limit)
+  claim small.sum(fiber => fiber.percent) + named.sum(fiber => fiber.percent)
+    == fibers.sum(fiber => fiber.percent)
+  claim lot.parts_named(small.map(fiber => fiber.name))
+      + lot.parts_named(named.map(fiber => fiber.name))
+    == lot.parts_named(fibers.map(fiber => fiber.name))
+
+  decreases fibers.size
+
+  if fibers.size > 0 {
+    grouping_loses_nothing(fibers[..fibers.size - 1], limit, lot)
+  }
+}
+
+pub proof fn grouping_changes_no_figure(lot: Content, limit: GroupLimit) {
+  claim if Label.new(lot, limit) returns grouped and Label.new(lot, none) returns plain {
+    Label { ..grouped, grouped_under: none } == plain
+  }
 }
 
 pub fn Label.fiber_text(self) -> Text {

@@ -127,6 +127,14 @@ pub fn Share.round_up(self, scale: Scale) -> Int {
   @round_down(scale) + if @divide_into(scale).remainder.is_zero() { 0 } else { 1 }
 }
 
+// Whether rounding one way or the other gives this many steps.
+pub fn Share.may_round_to(self, steps: Int, scale: Scale) -> Bool {
+  claim result
+    == ((steps - 1) * @whole.value() < scale * @part.value() < (steps + 1) * @whole.value())
+
+  @round_down(scale) <= steps <= @round_up(scale)
+}
+
 pub spec fn Share.is_at_most(self, steps: Int, scale: Int) -> Bool {
   @part.value() * scale <= steps * @whole.value()
 }
