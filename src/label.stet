@@ -165,20 +165,6 @@ fn fibers_under(fibers: [Fiber], limit: GroupLimit) -> List<Fiber> {
   fibers.filter(fiber => fiber.percent < limit)
 }
 
-proof fn small_fibers_are_distinct(fibers: [Fiber], limit: Int) {
-  require is_distinct(fibers.map(fiber => fiber.name))
-  claim is_distinct(fibers.filter(fiber => fiber.percent < limit).map(fiber => fiber.name))
-  decreases fibers.size
-
-  if fibers.last() is some(last) {
-    earlier = fibers[..fibers.size - 1]
-    small_fibers_are_distinct(earlier, limit)
-    prove fibers == earlier + [last]
-    prove every fiber in earlier { fiber.name != last.name }
-    filter_join(earlier, [last], fiber => fiber.percent < limit)
-  }
-}
-
 // Grouping one fiber would save nothing. And the roundings of several add up, so their sum may not
 // be within a point of the truth, as every figure on a label has to be.
 fn can_group(fibers: [Fiber], limit: GroupLimit, lot: Content) -> Bool {
@@ -188,7 +174,6 @@ fn can_group(fibers: [Fiber], limit: GroupLimit, lot: Content) -> Bool {
 
   small = fibers_under(fibers, limit)
   if small.size < 2 { return false }
-  proof small_fibers_are_distinct(fibers, limit)
   together = lot.share_of_all(small.map(fiber => fiber.name))
   together.may_round_to(small.sum(fiber => fiber.percent), 100)
 }
