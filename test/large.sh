@@ -31,3 +31,14 @@ awk '/^(In stock|Sold|Written off) / { cents = $(NF - 1); sub(/\./, "", cents); 
 grep -A 4 '^Yarn 1000 (' out > last
 grep -q ' 1% unknown fiber$' last
 grep -q 'at least 99% (at most 100%)$' last
+
+# Grouping shortens the labels and changes nothing else. Each still adds up to 100, and shows what
+# it has of that first purchase as unknown.
+echo 'group under 15%' > labels
+"$PROGRAM" notebook labels > grouped
+grep -v '^  Label  ' out > rest
+grep -v '^  Label  ' grouped | diff rest -
+grep -A 2 '^Yarn 2 (' grouped | grep -q ' 62% alpaca, 27% cotton, 11% unknown fiber, <1% other fibers$'
+[ "$(grep -c '^  Label  .* unknown fiber' grouped)" = 1000 ]
+awk '/^  Label  / { sum = 0; for (i = 2; i <= NF; i++) if ($i ~ /^[0-9]+%$/) sum += $i }
+  /^  Label  / && sum != 100 { exit 1 }' grouped
