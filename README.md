@@ -24,6 +24,7 @@ Notes are plain text, in one file or several. Entries are taken by date, and tho
 order that they're given, so name the file of purchases first.
 
     rate 12.00                   # what an hour of your time is worth
+    group under 5%               # leave this out to name every fiber on a label
 
     2026-03-02 buy 520g Grey cardigan
       from Church sale           # the source
@@ -108,6 +109,23 @@ Hours, even if you never bought there. The report lists every share after the st
     2026-03-31  40.00   2.00  2 batches
     2026-05-09  25.00   7.00  nothing, so written off
 
+### Grouping small figures
+
+`group under 5%` shortens every yarn's Label line. The figures below the limit come off, and their
+sum ends the line:
+
+    61% wool, 30% alpaca, 4% nylon, 3% silk, 2% mohair, <1% linen
+    61% wool, 30% alpaca, 9% other fibers
+
+- The line may stand wherever `rate` may, once in all your files. The limit is a whole percent from
+  1% to 15%.
+- It goes by the printed figures, so 4.6% that prints as 5% stays, and "<1%" counts as 0. A sum of 0
+  reads "<1% other fibers".
+- Unknown fiber keeps its own figure, however small: "92% wool, 3% unknown fiber, 5% other fibers".
+- A label stays as it is if only one named fiber is below the limit. It also stays if the sum would
+  be a point or more from the truth, as when three fibers of 1.4% each print as 1%.
+- The Fiber ranges line and STOCK still name every fiber.
+
 [NOTES.md](NOTES.md) has the finer rules.
 
 ## What's proved, and what's tested
@@ -159,10 +177,16 @@ printed. They cover every run that isn't refused and doesn't crash.
 
 - A yarn's label is true of the batch that made it, and of the skeins that are still on the shelf.
   No later entry changes it, or the yarn's cost.
-- A label names each fiber once and adds up to 100, with each figure less than a point from the true
-  share. The unknown figure is rounded up, and a fiber's range is rounded outward.
+- Before any grouping, a label names each fiber once and adds up to 100, with each figure less than a
+  point from the true share. The unknown figure is rounded up, and a fiber's range is rounded
+  outward.
 - Its recycled figure is the surely recycled share, rounded down to a whole percent. No run of
   batches raises that above the best purchase's.
+- Given a limit, a label is grouped just when two or more named fibers are below it, and their
+  figures add up to less than a point from their true share.
+- A grouped label keeps just the fibers that aren't below the limit, and its unknown figure. With
+  other fibers it still adds up to 100, and that figure is less than a point from the true share of
+  the fibers that came off. Grouping changes none of the label's other figures or ranges.
 
 **Weight.** Proved:
 
@@ -184,6 +208,7 @@ libraries' claims as given, such as those on big numbers.
 - That an entry under several shares bears the sum of its parts, which source bears a share that
   covers nothing, and the counts in SHARED COSTS.
 - That the same notes have the same weights and labels with their shares and without.
+- That a `group` line's limit reaches every yarn, and changes nothing in the report but Label lines.
 - The order of one day's entries, and printing the report.
 - That good notes are accepted as a whole, and the refusals about names, skeins that weigh nothing
   and totals that are too large.
@@ -193,8 +218,9 @@ libraries' claims as given, such as those on big numbers.
   the order that sources are listed in.
 
 The main test compares every line of the report with a plain model, on generated notebooks that have
-hours, a rate, skeins, scraps, sales and shares. The model rounds by the same rules as the program,
-so it checks that they're followed, and not that they're the best ones.
+hours, a rate, skeins, scraps, sales and shares, and another compares the yarns under a `group`
+line. The model rounds by the same rules as the program, so it checks that they're followed, and not
+that they're the best ones.
 
 Shares of fiber are exact fractions, which lengthen each time scraps go round. With one bin that's
 never emptied, 2,000 batches take under a second and about 100 MB, and 14,000 about 15 seconds and 4

@@ -14,6 +14,7 @@ import ./sharing { StrayLot }
 // these:
 //
 //     rate 15.00
+//     group under 5%
 //
 //     2026-03-02 buy 520g Grey cardigan
 //       from Church sale

@@ -65,6 +65,7 @@ test "a wrong command line exits with 2" with scenarios {
     expect run_command("").exit_code == 2
     expect run_command("--help").stdout.contains("usage")
     expect run_command("--help").stdout.contains("share batches\n")
+    expect run_command("--help").stdout.contains("group under 5%\n")
   })
 }
 
