@@ -23,8 +23,8 @@
 9. A share's parts add up to exactly its money and time, and each is less than a cent, and a second,
    from its exact part.
 10. A share changes no weight or label, and notes without one give the same report as before.
-11. Grouping changes nothing in the report but the yarns' Label lines, and notes with no `group` line
-    give the same report as before, apart from the space that was in the Cost column of SOURCES.
+11. Grouping changes nothing in the report but the yarns' Label lines, and notes with no `group`
+    line give the same report as before, apart from the space that was in the Cost column of SOURCES.
 
 ## Other rules
 - Money has two decimal places and one currency. Weights are in grams, down to 0.001g.

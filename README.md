@@ -177,8 +177,8 @@ printed. They cover every run that isn't refused and doesn't crash.
 
 - A yarn's label is true of the batch that made it, and of the skeins that are still on the shelf.
   No later entry changes it, or the yarn's cost.
-- Before any grouping, a label names each fiber once and adds up to 100, with each figure less than a
-  point from the true share. The unknown figure is rounded up, and a fiber's range is rounded
+- Before any grouping, a label names each fiber once and adds up to 100, with each figure less than
+  a point from the true share. The unknown figure is rounded up, and a fiber's range is rounded
   outward.
 - Its recycled figure is the surely recycled share, rounded down to a whole percent. No run of
   batches raises that above the best purchase's.
