@@ -139,29 +139,32 @@ printed. They cover every run that isn't refused and doesn't crash.
 
 - The cents in stock, sold and written off add up to exactly what the entries paid, shares
   included, and the seconds to exactly what was worked.
-- Part of a lot takes its share of the lot's money and time, to the nearest cent and second. A sale
-  adds just that and its fees and hours, its own or from shares, to what was sold, and a discard
-  adds the same to what was written off.
-- A yarn or a loose lot costs its weight's share of all that its batch used, paid and worked, with
-  its parts of any shares. Rounding moves that by at most half a cent, and half a second, for each
-  line that comes out of the batch.
-- A skein's money, and its time at the hourly rate, are each right to the nearest cent.
-- Given a source's figures, its verdict is "nothing sold yet" just when it has sold less than half a
-  gram and some of it is in stock, and "all written off" just when none is sold or in stock.
-  Otherwise it repays the effort just when what it brought in covers its money and its time at the
-  rate, and loses money just when that's less than its money.
+- Part of a lot takes the lot's money and time by weight, to the nearest cent and second. A sale
+  adds just that, with its fees and hours, to what was sold. A discard adds the same to what was
+  written off.
+- All that a batch used, paid and worked is divided by the weight that comes out of it, and a yarn
+  or a loose lot costs its part. Rounding moves that by at most half a cent, and half a second, for
+  each `make`, `scrap` and `waste` line of the batch.
+- Given a yarn's cost, a skein's money and its time at the hourly rate are each right to the nearest
+  cent.
+- Given a source's figures, it gets each of these verdicts just when it's the first that fits:
+  - "nothing sold yet": less than half a gram is sold, and some is in stock.
+  - "all written off": none is sold or in stock.
+  - "loses money": it brought in less than its money.
+  - "repays the effort": there's a rate, and it brought in enough for its money and its time.
 
 **Shares.** Proved:
 
 - A share covers just the entries of its kind, days, source and lots, each of them once.
-- Its parts add up to exactly its money and time. Each is less than a cent, and a second, from its
-  exact part, going by the entries' own figures.
-- When an amount is divided, the odd cents or seconds go to the parts that lost most by rounding,
-  and a tie to the first.
+- It's divided into parts that add up to exactly its money and time. Each is less than a cent, and a
+  second, from its exact part, going by the entries' own figures.
+- In that division, the odd cents or seconds go to the parts that lost most by rounding, and a tie
+  to the first.
 - An entry that no share covers is recorded with just its own money and time.
 - A share that covers nothing is written off in full, and any other writes off nothing itself.
-  Recording one changes no lot, label or weight, and what's proved below of content, labels and
-  weight holds whatever an entry's parts are.
+- The rules below, on content, labels and weight, hold with shares too.
+
+That each part then reaches its own entry's cost is only tested, for one share as for several.
 
 **Content.** Proved:
 
@@ -182,17 +185,17 @@ printed. They cover every run that isn't refused and doesn't crash.
   outward.
 - Its recycled figure is the surely recycled share, rounded down to a whole percent. No run of
   batches raises that above the best purchase's.
-- Given a limit, a label is grouped just when two or more named fibers are below it, and their
-  figures add up to less than a point from their true share.
-- A grouped label keeps just the fibers that aren't below the limit, and its unknown figure. With
-  other fibers it still adds up to 100, and that figure is less than a point from the true share of
-  the fibers that came off. Grouping changes none of the label's other figures or ranges.
+- Given a limit, a label is grouped just when two or more named fibers have figures below it, and
+  the sum of those figures is less than a point from their true share.
+- Just those fibers come off, and their sum becomes "other fibers", so the label still adds up to
+  100. Its unknown figure, its other figures and its ranges don't change.
 
 **Weight.** Proved:
 
 - A batch never uses more of a lot than there was, over all of its lines, whether they ask for
-  grams, skeins or all of it. A line is refused just when its lot doesn't have what it asks for, in
-  that form.
+  grams, skeins or all of it.
+- Taking from a lot, by `use`, `sell` or `discard`, is refused just when the lot doesn't have that
+  much, or has it in skeins and not grams, or the other way round.
 - A batch never makes more than it used. What's in stock, sold and written off never weighs more
   than what was bought.
 
@@ -205,8 +208,7 @@ libraries' claims as given, such as those on big numbers.
 - Reading the notes, which includes catching a lost date line and the other slips, telling unknown
   fiber from named fiber, and matching names.
 - Catching a `for` line whose lot no covered entry has.
-- That an entry under several shares bears the sum of its parts, which source bears a share that
-  covers nothing, and the counts in SHARED COSTS.
+- Which source bears a share that covers nothing, and the rows of SHARED COSTS.
 - That the same notes have the same weights and labels with their shares and without.
 - That a `group` line's limit reaches every yarn, and changes nothing in the report but Label lines.
 - The order of one day's entries, and printing the report.
@@ -224,7 +226,8 @@ that they're the best ones.
 
 Shares of fiber are exact fractions, which lengthen each time scraps go round. With one bin that's
 never emptied, 2,000 batches take under a second and about 100 MB, and 14,000 about 15 seconds and 4
-to 6 GB.
+to 6 GB. It can be more: with tenths of a gram, no `from` lines and every batch drawing on the bin,
+2,000 take about 600 MB, and 5,000 about 3 GB.
 
 A shared cost takes time for each entry in its days. Among 200,000 entries, 100,000 shares of a day
 or a month add about a second, and 1,000 that all reach back to the first day add about 11.
