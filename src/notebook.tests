@@ -341,3 +341,83 @@ test "a group line may stand just where a rate line may" {
     }
   }
 }
+
+// Unicode's default ignorable characters, less the marks that change the direction of text.
+const invisible_ranges: List<(Int, Int)> = [
+  (0xad, 0xad),
+  (0x34f, 0x34f),
+  (0x115f, 0x1160),
+  (0x17b4, 0x17b5),
+  (0x180b, 0x180f),
+  (0x200b, 0x200d),
+  (0x2060, 0x2065),
+  (0x206a, 0x206f),
+  (0x3164, 0x3164),
+  (0xfe00, 0xfe0f),
+  (0xfeff, 0xfeff),
+  (0xffa0, 0xffa0),
+  (0xfff0, 0xfff8),
+  (0x1bca0, 0x1bca3),
+  (0x1d173, 0x1d17a),
+  (0xe0000, 0xe0fff),
+]
+
+// Every kind of line, and then a purchase with these fibers.
+fn notes_with_fibers(fibers: Str) -> Text {
+  entries = Sample.all.map(sample => sample.written()).join("\r\n")
+  purchase = "2026-03-02 buy 5g Cafe\u{301} #2 # soft\npaid 1\nfiber {fibers}"
+  "rate 12\ngroup under 5%\n{entries}{fillers_text(Filler.all)}{purchase}"
+}
+
+fn reads_the_same(pasted: Str, typed: Str) -> Bool {
+  if complaint(typed) != "none" { return complaint(pasted) == complaint(typed) }
+  notebook_of(pasted) == notebook_of(typed)
+}
+
+table FiberList | written: Str {
+  twice         | "60% wool, 40% wool."
+  doubtful      | "60% wool, 40% unknown"
+  reused        | "100% recycled wool"
+  no_letters    | "60% wool, 40% -"
+  nameless      | "60% wool, 40% "
+  cut_off       | "100% wool\n\nrecycled yes"
+}
+
+test "characters that can't be seen count for nothing, wherever they stand" (
+  fibers: FiberList,
+  spacing: u8,
+  first: u8,
+  pick: u16,
+) {
+  typed = notes_with_fibers(fibers.written)
+  var pasted = ""
+  for at, char in typed.char_list() {
+    (low, high) = invisible_ranges[(at + pick) % invisible_ranges.size]
+    invisible = Char.of(u32(low + Int(pick) % (high - low + 1))) else panic("it's a character")
+    if (at + first) % (Int(spacing) + 1) == 0 {
+      pasted.add("{invisible}{char}{invisible}")
+    } else {
+      pasted.push_char(char)
+    }
+  }
+
+  expect reads_the_same(pasted, typed)
+}
+
+test "none of them hides a word in a fiber's name" {
+  for (low, high) in invisible_ranges {
+    for code in low..=high {
+      invisible = Char.of(u32(code)) else panic("it's a character")
+      expect complaint("2026-03-02 buy 5g Top\npaid 1\nfiber 100% re{invisible}used wool")
+        .starts_with("3: name just the fiber here")
+    }
+  }
+}
+
+test "a mark that changes the direction of text is refused, though it can't be seen either" {
+  marks = "\u{61c}\u{200e}\u{200f}\u{202a}\u{202b}\u{202c}\u{202d}\u{202e}"
+    + "\u{2066}\u{2067}\u{2068}\u{2069}"
+  for mark in marks.chars {
+    expect complaint("\u{ad}\nrate 1{mark}") == "2: this line has a control character"
+  }
+}
