@@ -25,6 +25,8 @@
 10. A share changes no weight or label, and notes without one give the same report as before.
 11. Grouping changes nothing in the report but the yarns' Label lines, and notes with no `group`
     line give the same report as before, apart from the space that was in the Cost column of SOURCES.
+12. A character that I can't see never changes a figure, or gets a word past the checks on a fiber's
+    name.
 
 ## Other rules
 - Money has two decimal places and one currency. Weights are in grams, down to 0.001g.
@@ -37,6 +39,7 @@
   what's noted as waste, or discarded.
 - Shares of fiber stay exact, whatever the memory.
 - A comment is a line that starts with #, or whatever follows a # that stands by itself.
+- Names print without their default ignorable characters, even a joiner in an emoji or in Persian.
 - A batch's remark can't have a digit of any script. `spin #2` has a remark, and `spin # 2` a
   comment.
 - Each figure of hours is rounded by itself, so a column of them can miss its total by 0.01.

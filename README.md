@@ -57,6 +57,9 @@ order that they're given, so name the file of purchases first.
 
 - A blank line, or one of only spaces, ends an entry, so a detail below it needs a new date line. A
   line that's only a comment doesn't end one.
+- Characters that can't be seen, which Unicode calls default ignorable, count for nothing wherever
+  they stand, so a line of only those is blank. Soft hyphens and zero-width spaces are among them.
+  A mark that changes the direction of text is a mistake, as any control character is.
 - All that one entry uses is mixed, so garments that you keep apart need an entry each. A `use` line
   below a `make`, `scrap` or `waste` line is a mistake.
 - Those two rules catch a batch whose date line is lost, with one exception. If it has lost the
@@ -205,8 +208,8 @@ libraries' claims as given, such as those on big numbers.
 
 **Only tested:**
 
-- Reading the notes, which includes catching a lost date line and the other slips, telling unknown
-  fiber from named fiber, and matching names.
+- Reading the notes, which includes catching a lost date line and the other slips, ignoring
+  characters that can't be seen, telling unknown fiber from named fiber, and matching names.
 - Catching a `for` line whose lot no covered entry has.
 - Which source bears a share that covers nothing, and the rows of SHARED COSTS.
 - That the same notes have the same weights and labels with their shares and without.

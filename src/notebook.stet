@@ -44,7 +44,7 @@ pub fn Notebook.add_file(edit self, file: Size, text: Str) {
 
 fn meaningful_lines(text: Str) -> List<Line> {
   var lines = List<Line>(), is_after_blank = false
-  for index, raw in text.trim_prefix("\u{feff}").lines() {
+  for index, raw in without_invisibles(text).lines() {
     // Names are printed as they're written, so they mustn't be able to drive the terminal.
     if raw.chars.any(char => char != '\t' and char.is_unsafe_to_print()) {
       fail Unreadable { line: index + 1, message: "this line has a control character" }
@@ -61,6 +61,20 @@ fn meaningful_lines(text: Str) -> List<Line> {
   }
 
   lines
+}
+
+// Text that's pasted from a web page can have soft hyphens, zero-width spaces and the like. Those
+// that are control characters too are left in, to be refused.
+fn without_invisibles(text: Str) -> Text {
+  if text.is_ascii() { return text }
+  var visible = ""
+  for char in text.chars {
+    if not unicode.is_default_ignorable(char) or char.is_unsafe_to_print() {
+      visible.push_char(char)
+    }
+  }
+
+  visible
 }
 
 fn starts_something(line: Line) -> Bool {
