@@ -1,6 +1,11 @@
 # Notes
 
 ## Open questions
+- **Does rule 13 cover the cost of making a yarn too?** The ticket names a sale's price and fees,
+  so each sale still takes the nearest cent of what's left of the yarn's own cost. While a yarn is
+  part sold, a source's Cost can drift by that: 0.03 after 6 of 12 single skeins, or 0.30 after 60
+  of 120. It's gone with the last skein. Ending it would change that rule for taking part of a lot,
+  and with it cents in STOCK, the Sold lines and WHERE THE MONEY WENT.
 - **May a small unknown figure go into "other fibers"?** The ticket groups every figure below the
   limit, but rules 2 and 8 keep unknown fiber unknown on every label. So it's never grouped, and
   doesn't count as one of the small figures: "92% wool, 3% unknown fiber, 5% other fibers".
@@ -27,6 +32,8 @@
     line give the same report as before, apart from the space that was in the Cost column of SOURCES.
 12. A character that I can't see never changes a figure, or gets a word past the checks on a fiber's
     name.
+13. A source's odd cents don't pile up as I sell a yarn: its part of the price, and of the fees, is
+    within a cent of its part of one sale with the same totals.
 
 ## Other rules
 - Money has two decimal places and one currency. Weights are in grams, down to 0.001g.

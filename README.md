@@ -112,6 +112,26 @@ Hours, even if you never bought there. The report lists every share after the st
     2026-03-31  40.00   2.00  2 batches
     2026-05-09  25.00   7.00  nothing, so written off
 
+### How close a source's figures are
+
+Each source gets its part, by weight, of a sale's price, fees and hours. All the sales of one yarn
+are added up and divided once, so those parts are the same however you split its skeins among sales.
+The Received column adds up to exactly what sales brought in. A source can still be out by:
+
+- Under a cent in Received, and under a cent of fees in Cost, for each yarn that it's in. A lot
+  that's sold by weight is divided at each sale, so there it's under a cent for each sale.
+- Up to a cent and a half in Cost each time that part of a lot is taken or made, and under a cent
+  for each batch or discard that pays for something.
+- What a milligram or two is worth each time that its fiber is divided, since a source's weight is
+  kept in whole milligrams. At usual prices that's far below a cent.
+
+The second of those includes the cost of making the skeins in each sale. While a yarn is part sold,
+that can reach about a quarter of a cent for each skein that was made, as with 0.03 after selling 6
+of 12 singly. It's made up by the time that the last skein goes.
+
+Hours can be out by seconds just as Cost can by cents. A source that's this close to the line
+between two verdicts may get either.
+
 ### Grouping small figures
 
 `group under 5%` shortens every yarn's Label line. The figures below the limit come off, and their
@@ -219,8 +239,9 @@ libraries' claims as given, such as those on big numbers.
   and totals that are too large.
 - How a batch's remaining money and time are split between its scraps and its waste.
 - Which fibers are rounded up to reach 100, and the order that they're listed in.
-- What a yarn's sales add up to, how each source is credited, the sources' other two verdicts, and
-  the order that sources are listed in.
+- What a yarn's sales add up to, how each source is credited, and that splitting a sale changes no
+  source's part of its price, fees or hours.
+- The sources' other two verdicts, and the order that sources are listed in.
 
 The main test compares every line of the report with a plain model, on generated notebooks that have
 hours, a rate, skeins, scraps, sales and shares, and another compares the yarns under a `group`

@@ -20,13 +20,25 @@ pub data Yarn {
   date: time.Date,
   skeins: Skeins,
   weight: Weight,
+  weight_by_source: Tally,
   cost: Effort,
   label: Label,
   sales: Sales = Sales {},
 }
 
-// `cost` includes what it took to sell them.
-pub data Sales { skeins: Amount = 0, received: Cents = 0, cost: Effort = Effort {} }
+// `selling` is what it took to sell them, and `cost` includes that.
+pub data Sales {
+  skeins: Amount = 0,
+  received: Cents = 0,
+  selling: Effort = Effort {},
+  cost: Effort = Effort {},
+}
+
+// Each source's weight in the skeins that are sold, had they all gone in one sale.
+pub fn Yarn.weight_sold(self) -> Tally {
+  weight = @weight.mul_div(@sales.skeins, @skeins, :floor) else panic("a part is at most the whole")
+  @weight_by_source.apportion(weight)
+}
 
 pub data Source { name: Name, bought: Milligrams = 0 }
 
@@ -38,12 +50,14 @@ pub data Totals {
   received: Cents = 0,
 }
 
+// A yarn's sales aren't divided among its sources as they come, or their odd cents would pile up.
+// So their prices are only in its `sales`, and `sold` has their fees and hours under no source.
 pub type Books {
   pub readonly totals: Totals = Totals {},
   pub readonly stock: Stock = Stock(),
   pub readonly sold: Holding = Holding {},
   pub readonly waste: Holding = Holding {},
-  pub readonly received: Tally = Tally(),
+  pub readonly received_for_loose: Tally = Tally(),
   pub readonly yarns: Map<Text, Yarn> = Map(),
   pub readonly sources: Map<Text, Source> = Map(),
   pub readonly shares: List<SharedCost> = [],
@@ -510,6 +524,7 @@ fn Books.shelve(edit self, line: Int, date: time.Date, take lot: Lot) {
       date,
       skeins,
       weight: lot.material.weight(),
+      weight_by_source: lot.material.holding.weight,
       cost: lot.material.holding.effort(),
       label: Label(lot.material.content, @group_limit),
     }
@@ -531,16 +546,21 @@ fn Books.sell(edit self, draw: Draw, price: Cents, effort: Effort) {
   }
 
   edit held = lot.material.holding
-  held.charge(effort)
-  @sold.add(held)
-  @received.add(held.weight.apportion(price))
   if lot.form is :yarn(skeins) {
+    held.add(Holding.weightless(no_source, effort))
     edit sales = @yarns[draw.name.key].sales
     sales.skeins += skeins
     sales.received += price
+    sales.selling.cents += effort.cents
+    sales.selling.seconds += effort.seconds
     sales.cost.cents += held.cents.total
     sales.cost.seconds += held.seconds.total
+  } else {
+    held.charge(effort)
+    @received_for_loose.add(held.weight.apportion(price))
   }
+
+  @sold.add(held)
 }
 
 fn Books.discard(edit self, draw: Draw, effort: Effort) {

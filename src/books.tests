@@ -49,8 +49,13 @@ test "the money follows the fiber into stock, sales and waste" {
 
   // The 100 that the batch lost is paid for by the 300 that came out.
   expect books.yarns["heather"].cost.cents == 600
-  expect books.yarns["heather"].sales
-    == Sales { skeins: 1, received: 2500, cost: Effort { cents: 330 } }
+  expect books.yarns["heather"].sales == Sales {
+    skeins: 1,
+    received: 2500,
+    selling: Effort { cents: 30 },
+    cost: Effort { cents: 330 },
+  }
+
   expect books.stock.holding().cents.total == 450
   expect (books.sold.cents.total, books.waste.cents.total, books.totals.spent) == (330, 350, 1130)
 }

@@ -203,7 +203,8 @@ fn Pile.content_lines(self, group_under: Int) -> List<Text> {
   lines + ["Recycled {share}"]
 }
 
-data Sale { piece: Pile, price: Int }
+// `drawn` is what came off the shelf, and `piece` is that with the sale's fees and hours.
+data Sale { drawn: Pile, piece: Pile, price: Int }
 
 // What a share goes by in an entry. A discard has no activity.
 data Noted { activity: Activity?, figure: Int = 0, source: Text = "", lot: Text = "" }
@@ -337,7 +338,7 @@ fn model_of(steps: [Step], rate: u16?, take model: Model = Model {}) -> Model {
       :sell(pick, price, work) => {
         drawn = model.draw("{model.today()} sell", pick)
         piece = model.charge(drawn, work)
-        model.sales.push(Sale { piece, price })
+        model.sales.push(Sale { drawn, piece, price })
         model.text.add("received {dollars(price)}\n")
         model.noted.push(Noted { activity: :sales, figure: price, lot: piece.name })
       }
@@ -497,13 +498,31 @@ fn Model.yarn_lines(self, group_under: Int = 0) -> List<Text> {
   if lines.is_empty() { ["None."] } else { lines }
 }
 
+// A source's part of one figure of all the sales. Those of one yarn count as a single sale.
+fn Model.part_of_sales(self, source: Str, figure: fn(Sale) -> Int) -> Int {
+  var part = 0
+  for sale in @sales.filter(sale => sale.piece.skeins == 0) {
+    part += divided(figure(sale), sale.piece.from.weight).get(source) else 0
+  }
+
+  for yarn in @yarns {
+    sales = @sales.filter(sale => sale.piece.name == yarn.name)
+    weight = yarn.weight * sales.sum(sale => sale.piece.skeins) / yarn.skeins
+    part += divided(sales.sum(figure), divided(weight, yarn.from.weight)).get(source) else 0
+  }
+
+  part
+}
+
 // Returns the source's place in the table, and its row.
 fn Model.source_row(self, source: Str) -> ((Int, Int), Text) {
-  gone = @sales.map(sale => sale.piece) + @wasted
+  gone = @sales.map(sale => sale.drawn) + @wasted
   sold = @sales.sum(sale => sale.piece.from.weight.get(source) else 0)
-  received = @sales.sum(sale => divided(sale.price, sale.piece.from.weight).get(source) else 0)
+  received = @part_of_sales(source, sale => sale.price)
   cents = gone.sum(pile => pile.from.cents.get(source) else 0)
+    + @part_of_sales(source, sale => sale.piece.cents - sale.drawn.cents)
   seconds = gone.sum(pile => pile.from.seconds.get(source) else 0)
+    + @part_of_sales(source, sale => sale.piece.seconds - sale.drawn.seconds)
   is_left = @piles.any(pile => (pile.from.weight.get(source) else 0) > 0)
   margin = received - cents
   (rank, verdict) = match @rate {
