@@ -1540,3 +1540,145 @@ test "a fee on each skein doesn't drift from one source to another" with scenari
     """
   with_tool(() => { expect run_on(notes) == CommandResult { stdout: printed } })
 }
+
+test "a label whose small figures add up a point too low is grouped, and rounded again"
+    with scenarios {
+  notes = """
+    group under 5%
+
+    2026-03-02 buy 500g Lot Slate
+      paid 6.00
+      fiber 49.7% wool, 29.7% alpaca, 16.4% cotton, 1.4% silk, 1.4% nylon, 1.4% linen
+
+    2026-03-09 spin
+      use all Lot Slate
+      make 400g Slate, 4 skeins
+
+    2026-03-02 buy 500g Lot Ink
+      paid 6.00
+      fiber 60.4% wool, 32.9% alpaca, 3.35% silk, 3.35% nylon
+
+    2026-03-10 spin
+      use all Lot Ink
+      make 400g Ink, 4 skeins
+
+    2026-03-02 buy 500g Lot Dove
+      paid 6.00
+      fiber 94% wool, 3% silk, 3% unknown
+
+    2026-03-11 spin
+      use all Lot Dove
+      make 400g Dove, 4 skeins
+    """
+  printed = """
+    YARNS
+
+    Slate (2026-03-09): 4 skeins, 400g in all
+      Cost per skein  1.50 paid, and 0.00 hours that have no rate
+      Label           50% wool, 30% alpaca, 16% cotton, 4% other fibers
+      Recycled        at least 0% (at most 100%)
+
+    Ink (2026-03-10): 4 skeins, 400g in all
+      Cost per skein  1.50 paid, and 0.00 hours that have no rate
+      Label           61% wool, 33% alpaca, 6% other fibers
+      Recycled        at least 0% (at most 100%)
+
+    Dove (2026-03-11): 4 skeins, 400g in all
+      Cost per skein  1.50 paid, and 0.00 hours that have no rate
+      Label           94% wool, 3% silk, 3% unknown fiber
+      Fiber ranges    wool 94-97%, silk 3-6%
+      Recycled        at least 0% (at most 100%)
+
+    SOURCES
+
+    Source     Bought  Sold  Received  Cost  Hours  Per hour  Verdict
+    Lot Slate    500g    0g      0.00  0.00   0.00         -  nothing sold yet
+    Lot Ink      500g    0g      0.00  0.00   0.00         -  nothing sold yet
+    Lot Dove     500g    0g      0.00  0.00   0.00         -  nothing sold yet
+
+    Cost and hours are for what was sold or written off.
+    Add a line such as "rate 15.00" to see which sources repay your time.
+
+    STOCK
+
+    Lot    Skeins  Weight  Paid  Hours  Recycled  Fiber
+    Dove        4    400g  6.00   0.00        0%  94% wool, 3% silk, 3% unknown fiber
+    Ink         4    400g  6.00   0.00        0%  61% wool, 33% alpaca, 3% nylon, 3% silk
+    Slate       4    400g  6.00   0.00        0%  50% wool, 30% alpaca, 17% cotton, 1% linen, 1% nylon, 1% silk
+
+    WHERE THE MONEY WENT
+
+                  Paid  Hours
+    In stock     18.00   0.00
+    Sold          0.00   0.00
+    Written off   0.00   0.00
+    Total        18.00   0.00
+
+    Sales brought in 0.00.
+
+    """
+  with_tool(() => { expect run_on(notes) == CommandResult { stdout: printed } })
+}
+
+test "a fiber that was to stay keeps its place when its label is rounded again" with scenarios {
+  notes = """
+    group under 5%
+
+    2026-03-02 buy 500g Lot Ember
+      paid 6.00
+      fiber 88.45% wool, 4.35% alpaca, 1.3% silk, 1.3% nylon, 1.3% linen, 1.3% mohair, 2% unknown
+
+    2026-03-09 spin
+      use all Lot Ember
+      make 400g Ember, 4 skeins
+
+    2026-03-02 buy 500g Lot Moss
+      paid 6.00
+      fiber 68.4% wool, 30.4% alpaca, 0.3% silk, 0.3% nylon, 0.3% linen, 0.3% mohair
+
+    2026-03-10 spin
+      use all Lot Moss
+      make 400g Moss, 4 skeins
+    """
+  printed = """
+    YARNS
+
+    Ember (2026-03-09): 4 skeins, 400g in all
+      Cost per skein  1.50 paid, and 0.00 hours that have no rate
+      Label           89% wool, 4% alpaca, 2% unknown fiber, 5% other fibers
+      Fiber ranges    wool 88.4-90.5%, alpaca 4.3-6.4%, linen 1.3-3.3%, mohair 1.3-3.3%, nylon 1.3-3.3%, silk 1.3-3.3%
+      Recycled        at least 0% (at most 100%)
+
+    Moss (2026-03-10): 4 skeins, 400g in all
+      Cost per skein  1.50 paid, and 0.00 hours that have no rate
+      Label           69% wool, 30% alpaca, 1% other fibers
+      Recycled        at least 0% (at most 100%)
+
+    SOURCES
+
+    Source     Bought  Sold  Received  Cost  Hours  Per hour  Verdict
+    Lot Ember    500g    0g      0.00  0.00   0.00         -  nothing sold yet
+    Lot Moss     500g    0g      0.00  0.00   0.00         -  nothing sold yet
+
+    Cost and hours are for what was sold or written off.
+    Add a line such as "rate 15.00" to see which sources repay your time.
+
+    STOCK
+
+    Lot    Skeins  Weight  Paid  Hours  Recycled  Fiber
+    Ember       4    400g  6.00   0.00        0%  89% wool, 5% alpaca, 1% linen, 1% mohair, 1% nylon, 1% silk, 2% unknown fiber
+    Moss        4    400g  6.00   0.00        0%  69% wool, 31% alpaca, <1% linen, <1% mohair, <1% nylon, <1% silk
+
+    WHERE THE MONEY WENT
+
+                  Paid  Hours
+    In stock     12.00   0.00
+    Sold          0.00   0.00
+    Written off   0.00   0.00
+    Total        12.00   0.00
+
+    Sales brought in 0.00.
+
+    """
+  with_tool(() => { expect run_on(notes) == CommandResult { stdout: printed } })
+}
