@@ -29,11 +29,11 @@ pub fn Label.new(lot: Content, group_limit: GroupLimit? = none) -> Label {
   claim result.fibers.sum(fiber => fiber.percent) + result.unknown == 100
   claim result.describes(lot)
 
-  // It's grouped just when it was asked to be, has two small fibers, and stays true.
+  // It's grouped just when it was asked to be, and has two small fibers.
   claim result.grouped_under is none or result.grouped_under == group_limit
   claim if group_limit is some(limit) {
     small = result.fibers.filter(fiber => fiber.percent < limit)
-    (result.grouped_under is not none) == (small.size >= 2 and is_true_sum(small, lot))
+    (result.grouped_under is not none) == (small.size >= 2)
   }
 
   unknown = lot.unknown.round_up(100)

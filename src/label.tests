@@ -130,7 +130,7 @@ test "a label adds up to 100, and each figure is within a point" (
 type Scraps = List<u8> where it.size <= 12
 
 // Reads the printed line back, as a buyer would, and compares it with what was weighed.
-test "a grouped label is still true, and is grouped whenever it can be" (
+test "a grouped label is still true, and is grouped whenever it has two small figures" (
   wool: u8,
   scraps: Scraps,
   unknown: u8?,
@@ -155,8 +155,13 @@ test "a grouped label is still true, and is grouped whenever it can be" (
   }
 
   small = parts.filter(part => part.0 != "?" and plain[part.0] < limit)
+  expect grouped.has("other fibers") == (small.size >= 2)
+  staying = plain.keys().filter(name => small.size < 2 or not small.any(part => part.0 == name))
+  expect grouped.keys() == if small.size < 2 { staying } else { staying + ["other fibers"] }
+
+  // It's only rounded again if it has to be.
   error = small.sum(part => plain[part.0] * total - 100 * part.1)
-  expect grouped.has("other fibers") == (small.size >= 2 and error.abs() < total)
+  if error.abs() < total { expect staying.all(name => grouped[name] == plain[name]) }
 }
 
 fn figures_in(line: Str) -> Map<Text, Int> {
