@@ -6,13 +6,6 @@
   part sold, a source's Cost can drift by that: 0.03 after 6 of 12 single skeins, or 0.30 after 60
   of 120. It's gone with the last skein. Ending it would change that rule for taking part of a lot,
   and with it cents in STOCK, the Sold lines and WHERE THE MONEY WENT.
-- **May a small unknown figure go into "other fibers"?** The ticket groups every figure below the
-  limit, but rules 2 and 8 keep unknown fiber unknown on every label. So it's never grouped, and
-  doesn't count as one of the small figures: "92% wool, 3% unknown fiber, 5% other fibers".
-- **May "other fibers" be a point or more from the truth?** The ticket adds up the printed figures,
-  and their roundings add up too. Three fibers of 1.4% can each print as 1%, and "3% other fibers"
-  for 4.2% would break rule 5. So such a label stays as it is, with every fiber named. If it should
-  be grouped anyway, rule 5 needs an exception, or the other figures need rounding again.
 
 ## Rules that must always hold
 1. Every cent that I spent, shared or not, is in my stock, in yarn that I sold, or written off.
@@ -34,6 +27,8 @@
     name.
 13. A source's odd cents don't pile up as I sell a yarn: its part of the price, and of the fees, is
     within a cent of its part of one sale with the same totals.
+14. Under a `group` line, every label with two or more small figures is grouped. It still adds up to
+    100, with each figure within a point of the truth.
 
 ## Other rules
 - Money has two decimal places and one currency. Weights are in grams, down to 0.001g.
@@ -70,6 +65,7 @@
 - A `group` line takes the named fibers whose printed figures are below its limit off each yarn's
   Label line, if there are two or more, and ends the line with their sum as "other fibers". "<1%"
   counts as 0, and a sum of 0 reads "<1%". If all are below it, that's "100% other fibers".
+- When a label is rounded again, the group ranks in a tie by its size and the name "other fibers".
 - A `group` line stands wherever `rate` may, so it ends the entry above it. There's at most one in
   all the files. Its limit is from 1% to 15%, in digits alone, so "5.0%" and "5 %" are mistakes.
 - The cost per skein is the cost of making it. A sale's fees and hours, its own or from a share,

@@ -145,8 +145,10 @@ sum ends the line:
 - It goes by the printed figures, so 4.6% that prints as 5% stays, and "<1%" counts as 0. A sum of 0
   reads "<1% other fibers".
 - Unknown fiber keeps its own figure, however small: "92% wool, 3% unknown fiber, 5% other fibers".
-- A label stays as it is if only one named fiber is below the limit. It also stays if the sum would
-  be a point or more from the truth, as when three fibers of 1.4% each print as 1%.
+- A label stays as it is if only one named fiber is below the limit.
+- If the sum would be a point or more from the truth, as when three fibers of 1.4% each print as 1%,
+  the same fibers come off, and the label is rounded again with "other fibers" as one fiber. A fiber
+  that was to stay keeps its name and place, even if it now prints below the limit.
 - The Fiber ranges line and STOCK still name every fiber.
 
 [NOTES.md](NOTES.md) has the finer rules.
@@ -208,10 +210,12 @@ That each part then reaches its own entry's cost is only tested, for one share a
   outward.
 - Its recycled figure is the surely recycled share, rounded down to a whole percent. No run of
   batches raises that above the best purchase's.
-- Given a limit, a label is grouped just when two or more named fibers have figures below it, and
-  the sum of those figures is less than a point from their true share.
-- Just those fibers come off, and their sum becomes "other fibers", so the label still adds up to
-  100. Its unknown figure, its other figures and its ranges don't change.
+- Given a limit, a label is grouped just when two or more named fibers have figures below it. Just
+  those fibers come off, and the rest keep their order.
+- A grouped label still adds up to 100, with each figure less than a point from the true share, that
+  of "other fibers" included. Its unknown figure and its ranges don't change.
+- If the sum of the small figures is less than a point from their true share, it's the figure for
+  "other fibers", and no other figure changes.
 
 **Weight.** Proved:
 

@@ -238,7 +238,7 @@ pub proof fn names_cover_fibers(fibers: SpecMap<Text, Share>, names: [Text]) {
   }
 }
 
-fn Content.share_of(self, fiber: Str) -> Share {
+pub fn Content.share_of(self, fiber: Str) -> Share {
   claim result.whole == @unknown.whole and result.part.value() == @part_of(fiber)
   claim result.is_zero() == not @fibers.has(fiber)
 

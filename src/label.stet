@@ -1,6 +1,7 @@
 // Rounds a lot's exact content to the figures that go on a ball band.
 import ./content { Content, is_distinct, names_cover_fibers }
-import ./share { is_rounded_down, is_rounded_up }
+import ./parts { is_near }
+import ./share { Share, is_rounded_down, is_rounded_up }
 
 // `low` and `high` are in tenths of a percent. They're rounded outward, so the truth is between
 // them.
@@ -9,11 +10,17 @@ pub data Fiber { name: Text, percent: Int, low: Int, high: Int }
 // A whole percent, below which a fiber's figure is small enough to group.
 pub type GroupLimit = Int where 1 <= it <= 15
 
+// The fibers that keep a figure of their own, and the figure for the rest of them. The unknown is
+// never part of that, however small.
+pub data Grouping { named: List<Fiber>, others: Int }
+
+const group_name = "other fibers"
+
 // The fibers come largest first, and one whose percent is 0 is a trace. With `unknown`, they add up
-// to 100. `grouped_under` is none if the label names them all.
+// to 100. `grouping` is none if the label names them all.
 pub data Label {
   fibers: List<Fiber>,
-  grouped_under: GroupLimit?,
+  grouping: Grouping?,
   unknown: Int,
   recycled: Int,
   recycled_at_most: Int,
@@ -30,18 +37,19 @@ pub fn Label.new(lot: Content, group_limit: GroupLimit? = none) -> Label {
   claim result.describes(lot)
 
   // It's grouped just when it was asked to be, and has two small fibers.
-  claim result.grouped_under is none or result.grouped_under == group_limit
-  claim if group_limit is some(limit) {
-    small = result.fibers.filter(fiber => fiber.percent < limit)
-    (result.grouped_under is not none) == (small.size >= 2)
+  claim (result.grouping is not none)
+    == (group_limit is some(limit)
+      and result.fibers.filter(fiber => fiber.percent < limit).size >= 2)
+  claim if result.grouping is some(grouping) and group_limit is some(limit) {
+    grouping.follows_from(result.fibers, limit, lot)
   }
 
   unknown = lot.unknown.round_up(100)
   fibers = round_fibers(lot, 100 - unknown)
-  is_grouped = group_limit is some(limit) and can_group(fibers, limit, lot)
+  grouping = if group_limit is some(limit) { group(fibers, limit, lot) } else { none }
   Label {
     fibers,
-    grouped_under: if is_grouped { group_limit } else { none },
+    grouping,
     unknown,
     recycled: lot.surely_recycled.round_down(100),
     recycled_at_most: lot.possibly_recycled.round_up(100),
@@ -56,8 +64,29 @@ pub spec fn Label.describes(self, lot: Content) -> Bool {
     and @fibers.sum(fiber => fiber.percent) + @unknown == 100
     and lists_each_fiber(@fibers.map(fiber => fiber.name), lot)
     and every fiber in @fibers { fiber.is_within_a_point(lot) and fiber.has_true_range(lot) }
-    and if @grouped_under is some(limit) {
-      is_true_sum(@fibers.filter(fiber => fiber.percent < limit), lot)
+    and if @grouping is some(grouping) { grouping.describes(lot, 100 - @unknown) }
+}
+
+// Whether the figures add up to `total`, each fiber's is within a point of its share, and the one
+// for other fibers is within a point of all the known fiber that's left.
+pub spec fn Grouping.describes(self, lot: Content, total: Int) -> Bool {
+  whole = lot.unknown.whole.value()
+  names = @named.map(fiber => fiber.name)
+  left = whole - lot.unknown.part.value() - lot.parts_named(names)
+  @named.sum(fiber => fiber.percent) + @others == total
+    and is_distinct(names)
+    and (@others - 1) * whole < 100 * left < (@others + 1) * whole
+    and every fiber in @named { fiber.is_within_a_point(lot) }
+}
+
+// Whether just the fibers below the limit have come off, and the rest are in their places. If the
+// sum of the small figures is true, it's the group's, and no other figure has changed.
+pub spec fn Grouping.follows_from(self, fibers: [Fiber], limit: Int, lot: Content) -> Bool {
+  small = fibers.filter(fiber => fiber.percent < limit)
+  staying = fibers.filter(fiber => fiber.percent >= limit)
+  @named.map(fiber => fiber.name) == staying.map(fiber => fiber.name)
+    and if is_true_sum(small, lot) {
+      @named == staying and @others == small.sum(fiber => fiber.percent)
     }
 }
 
@@ -87,63 +116,109 @@ pub spec fn Fiber.has_true_range(self, lot: Content) -> Bool {
     and (@high - 1) * whole < 1000 * (known + lot.unknown.part.value()) <= @high * whole
 }
 
-// Rounds each fiber down, and then rounds up the nearest ones until they reach `total`.
 fn round_fibers(lot: Content, total: Int) -> List<Fiber> {
   proved require is_rounded_up(100 - total, lot.unknown, 100)
   claim result.sum(fiber => fiber.percent) == total
   claim lists_each_fiber(result.map(fiber => fiber.name), lot)
   claim every fiber in result { fiber.is_within_a_point(lot) and fiber.has_true_range(lot) }
 
-  spec whole = lot.unknown.whole.value()
   names = names_by_share(lot)
-  var fibers = List<Fiber>(), between_percents = List<(Int, Size)>()
-  for done, name in names {
-    invariant fibers.size == done and every at in 0..done { fibers[at].name == names[at] }
-    invariant every fiber in fibers { fiber.is_within_a_point(lot) and fiber.has_true_range(lot) }
-    invariant every each in between_percents { each.1 < done and fibers[each.1].is_short(lot) }
-    invariant has_distinct_indexes(between_percents)
-    invariant fibers.sum(fiber => fiber.percent) * whole <= 100 * lot.parts_named(names[..done])
-    invariant 100 * lot.parts_named(names[..done])
-      <= (fibers.sum(fiber => fiber.percent) + between_percents.size) * whole
-
-    known = lot.fibers[name]
-    percent = known.round_down(100)
-    if known.round_up(100) > percent {
-      excess = known.round_down(ranking_scale) % (ranking_scale / 100)
-      between_percents.push((excess, fibers.size))
-    }
-
-    high = known.plus(lot.unknown).round_up(1000)
-    fibers.push(Fiber { name, percent, low: known.round_down(1000), high })
-  }
-
-  missing = total - fibers.sum(fiber => fiber.percent)
-
-  // The fibers and the unknown make up the whole, so there are always enough to round up.
   proof names_cover_fibers(SpecMap.of(lot.fibers), names)
-  prove 0 <= missing <= between_percents.size
+  percents = round_shares(names, shares_of(names, lot), lot.unknown, total)
+  with_figures(names, percents, lot)
+}
 
-  between_percents.sort_by(((excess, _)) => -excess)
-  prove has_distinct_indexes(between_percents)
-  for done, (_, index) in between_percents[..missing] {
-    invariant fibers.size == names.size
-      and every at in 0..names.size { fibers[at].name == names[at] }
-    invariant every fiber in fibers { fiber.is_within_a_point(lot) and fiber.has_true_range(lot) }
-    invariant every at in done..between_percents.size {
-      between_percents[at].1 < fibers.size and fibers[between_percents[at].1].is_short(lot)
-    }
-
-    invariant fibers.sum(fiber => fiber.percent) == total - missing + done
-
-    fibers[index].percent += 1
+fn shares_of(names: [Text], lot: Content) -> List<Share> {
+  claim result.size == names.size
+  claim every at in 0..names.size {
+    result[at].whole == lot.unknown.whole and result[at].part.value() == lot.part_of(names[at])
   }
 
-  prove fibers.map(fiber => fiber.name) == names
+  claim result.sum(known => known.part.value()) == lot.parts_named(names)
+
+  names.map(name => lot.share_of(name))
+}
+
+fn with_figures(names: [Text], percents: [Int], lot: Content) -> List<Fiber> {
+  proved require names.size == percents.size
+  claim result.map(fiber => fiber.name) == names
+  claim result.sum(fiber => fiber.percent) == percents.sum()
+  claim every at in 0..names.size { result[at].percent == percents[at] }
+  claim every fiber in result { fiber.has_true_range(lot) }
+
+  var fibers = List<Fiber>()
+  for done, name in names {
+    invariant fibers.size == done
+    invariant every at in 0..done {
+      fibers[at].name == names[at] and fibers[at].percent == percents[at]
+    }
+
+    invariant fibers.sum(fiber => fiber.percent) == percents[..done].sum()
+    invariant every fiber in fibers { fiber.has_true_range(lot) }
+
+    known = lot.share_of(name)
+    high = known.plus(lot.unknown).round_up(1000)
+    fibers.push(Fiber { name, percent: percents[done], low: known.round_down(1000), high })
+  }
+
   fibers
 }
 
-spec fn Fiber.is_short(self, lot: Content) -> Bool {
-  @percent * lot.unknown.whole.value() < 100 * lot.part_of(@name)
+// Rounds each share down to a whole percent, and then rounds up the nearest ones until they reach
+// `total`. A tie goes to the larger, and then by name.
+fn round_shares(names: [Text], shares: [Share], unknown: Share, total: Int) -> List<Int> {
+  spec whole = unknown.whole.value()
+  proved require names.size == shares.size and is_rounded_up(100 - total, unknown, 100)
+  proved require every known in shares { known.whole == unknown.whole }
+  proved require shares.sum(known => known.part.value()) + unknown.part.value() == whole
+  claim result.size == shares.size and result.sum() == total
+  claim every at in 0..shares.size { is_near(result[at], 100, shares[at].part.value(), whole) }
+
+  var percents = List<Int>(), between_percents = List<(Int, Size)>()
+  for done, known in shares {
+    invariant percents.size == done
+    invariant every at in 0..done { is_near(percents[at], 100, shares[at].part.value(), whole) }
+    invariant every each in between_percents {
+      each.1 < done and percents[each.1] * whole < 100 * shares[each.1].part.value()
+    }
+
+    invariant has_distinct_indexes(between_percents)
+    invariant percents.sum() * whole
+      <= 100 * shares[..done].sum(each => each.part.value())
+      <= (percents.sum() + between_percents.size) * whole
+
+    percent = known.round_down(100)
+    if known.round_up(100) > percent {
+      between_percents.push((known.round_down(ranking_scale), done))
+    }
+
+    percents.push(percent)
+  }
+
+  missing = total - percents.sum()
+
+  // The shares and the unknown make up the whole, so there are always enough to round up.
+  prove 0 <= missing <= between_percents.size
+
+  between_percents.sort_by(
+    ((steps, at)) => (-(steps % (ranking_scale / 100)), -steps, names[at][..])
+  )
+  prove has_distinct_indexes(between_percents)
+  for done, (_, index) in between_percents[..missing] {
+    invariant percents.size == shares.size and percents.sum() == total - missing + done
+    invariant every at in 0..shares.size {
+      is_near(percents[at], 100, shares[at].part.value(), whole)
+    }
+
+    invariant every at in done..between_percents.size {
+      short = between_percents[at].1
+      short < percents.size and percents[short] * whole < 100 * shares[short].part.value()
+    }
+
+    percents[index] += 1
+  }
+
+  percents
 }
 
 spec fn has_distinct_indexes(items: [(Int, Size)]) -> Bool {
@@ -161,56 +236,43 @@ fn names_by_share(lot: Content) -> List<Text> {
     .map(((_, name)) => name)
 }
 
-fn fibers_under(fibers: [Fiber], limit: GroupLimit) -> List<Fiber> {
-  fibers.filter(fiber => fiber.percent < limit)
-}
+// Returns none if fewer than two figures are below the limit, since grouping would save nothing.
+fn group(fibers: [Fiber], limit: GroupLimit, lot: Content) -> Grouping? {
+  proved require lists_each_fiber(fibers.map(fiber => fiber.name), lot)
+  proved require every fiber in fibers { fiber.is_within_a_point(lot) }
+  proved require is_rounded_up(100 - fibers.sum(fiber => fiber.percent), lot.unknown, 100)
+  claim (result is not none) == (fibers.filter(fiber => fiber.percent < limit).size >= 2)
+  claim if result is some(grouping) { grouping.describes(lot, fibers.sum(fiber => fiber.percent)) }
+  claim if result is some(grouping) { grouping.follows_from(fibers, limit, lot) }
 
-// Grouping one fiber would save nothing. And the roundings of several add up, so their sum may not
-// be within a point of the truth, as every figure on a label has to be.
-fn can_group(fibers: [Fiber], limit: GroupLimit, lot: Content) -> Bool {
-  proved require is_distinct(fibers.map(fiber => fiber.name))
-  spec below = fibers.filter(fiber => fiber.percent < limit)
-  claim result == (below.size >= 2 and is_true_sum(below, lot))
-
-  small = fibers_under(fibers, limit)
-  if small.size < 2 { return false }
+  small = fibers.filter(fiber => fiber.percent < limit)
+  if small.size < 2 { return none }
+  named = fibers.filter(fiber => fiber.percent >= limit)
+  others = small.sum(fiber => fiber.percent)
   together = lot.share_of_all(small.map(fiber => fiber.name))
-  together.may_round_to(small.sum(fiber => fiber.percent), 100)
+  proof names_cover_fibers(SpecMap.of(lot.fibers), fibers.map(fiber => fiber.name))
+  proof grouping_loses_nothing(fibers, limit, lot)
+  prove is_distinct(named.map(fiber => fiber.name))
+  prove every fiber in named { fiber.is_within_a_point(lot) }
+  is_sum_true = together.may_round_to(others, 100)
+  prove is_sum_true == is_true_sum(small, lot)
+  if is_sum_true { return Grouping { named, others } }
+
+  // The roundings of the small figures have added up to a point or more.
+  round_again(named.map(fiber => fiber.name), together, lot, fibers.sum(fiber => fiber.percent))
 }
 
-// The fibers that keep a figure of their own.
-fn Label.named_fibers(self) -> List<Fiber> {
-  limit = @grouped_under else return @fibers
-  @fibers.filter(fiber => fiber.percent >= limit)
-}
+// Rounds the named fibers along with the group, which counts as one more.
+fn round_again(names: [Text], together: Share, lot: Content, total: Int) -> Grouping {
+  proved require is_distinct(names) and is_rounded_up(100 - total, lot.unknown, 100)
+  proved require together.whole == lot.unknown.whole
+  proved require lot.parts_named(names) + together.part.value() + lot.unknown.part.value()
+    == lot.unknown.whole.value()
+  claim result.describes(lot, total) and result.named.map(fiber => fiber.name) == names
 
-// The figure for the rest of them. The unknown is never part of it, however small.
-fn Label.other_fibers(self) -> Int? {
-  fibers_under(@fibers, try @grouped_under).sum(fiber => fiber.percent)
-}
-
-// The figures that are printed add up to 100, with the unknown's among them. Each fiber either
-// keeps its own or is below the limit, and the one for other fibers is within a point of what's
-// left.
-pub proof fn printed_figures_are_true(label: Label, lot: Content) {
-  require label.describes(lot)
-  claim label.named_fibers().sum(fiber => fiber.percent)
-      + label.unknown
-      + (label.other_fibers() else 0)
-    == 100
-  claim label.named_fibers() == label.fibers.filter(
-    fiber => not (label.grouped_under is some(limit) and fiber.percent < limit)
-  )
-  claim (label.other_fibers() is none) == (label.grouped_under is none)
-  claim if label.other_fibers() is some(percent) {
-    whole = lot.unknown.whole.value()
-    named = lot.parts_named(label.named_fibers().map(fiber => fiber.name))
-    left = whole - lot.unknown.part.value() - named
-    (percent - 1) * whole < 100 * left < (percent + 1) * whole
-  }
-
-  names_cover_fibers(SpecMap.of(lot.fibers), label.fibers.map(fiber => fiber.name))
-  if label.grouped_under is some(limit) { grouping_loses_nothing(label.fibers, limit, lot) }
+  percents =
+    round_shares(names + [group_name], shares_of(names, lot) + [together], lot.unknown, total)
+  Grouping { named: with_figures(names, percents[..names.size], lot), others: percents[names.size] }
 }
 
 proof fn grouping_loses_nothing(fibers: [Fiber], limit: Int, lot: Content) {
@@ -231,14 +293,15 @@ proof fn grouping_loses_nothing(fibers: [Fiber], limit: Int, lot: Content) {
 
 pub proof fn grouping_changes_no_figure(lot: Content, limit: GroupLimit) {
   claim if Label.new(lot, limit) returns grouped and Label.new(lot, none) returns plain {
-    Label { ..grouped, grouped_under: none } == plain
+    Label { ..grouped, grouping: none } == plain
   }
 }
 
 pub fn Label.fiber_text(self) -> Text {
-  var parts = @named_fibers().map(fiber => figure_text(fiber.percent, fiber.name))
+  named = if @grouping is some(grouping) { grouping.named } else { @fibers }
+  var parts = named.map(fiber => figure_text(fiber.percent, fiber.name))
   if @unknown > 0 { parts.push(figure_text(@unknown, "unknown fiber")) }
-  if @other_fibers() is some(percent) { parts.push(figure_text(percent, "other fibers")) }
+  if @grouping is some(grouping) { parts.push(figure_text(grouping.others, group_name)) }
   parts.join(", ")
 }
 

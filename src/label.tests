@@ -78,7 +78,7 @@ test "unknown fiber is never grouped, and doesn't count as a small figure" {
     == "95% wool, 3% silk, 2% unknown fiber"
 }
 
-test "a label stays as it is if the sum would be a point or more from the truth" {
+test "a label is rounded again if the sum would be a point or more from the truth" {
   // The sum would be 3%, for 4.2%.
   low: Parts = [
     ("wool", 6090),
@@ -88,18 +88,34 @@ test "a label stays as it is if the sum would be a point or more from the truth"
     ("b", 140),
     ("c", 140),
   ]
-  expect label_of(low, 5).fiber_text() == "61% wool, 21% alpaca, 15% mohair, 1% a, 1% b, 1% c"
+  expect label_of(low, 5).fiber_text() == "61% wool, 21% alpaca, 14% mohair, 4% other fibers"
 
   // The sum would be 6%, for 4.8%.
   high: Parts = [("wool", 604), ("alpaca", 204), ("mohair", 144), ("a", 16), ("b", 16), ("c", 16)]
-  expect label_of(high, 5).fiber_text() == "60% wool, 20% alpaca, 14% mohair, 2% a, 2% b, 2% c"
+  expect label_of(high, 5).fiber_text() == "61% wool, 20% alpaca, 14% mohair, 5% other fibers"
 }
 
 test "traces that make up a whole percent aren't called less than one" {
   expect label_of([("wool", 6050), ("silk", 3850), ("a", 50), ("b", 50)], 5).fiber_text()
-    == "61% wool, 39% silk, <1% a, <1% b"
+    == "61% wool, 38% silk, 1% other fibers"
   expect label_of([("wool", 6050), ("silk", 3852), ("a", 49), ("b", 49)], 5).fiber_text()
     == "61% wool, 39% silk, <1% other fibers"
+}
+
+test "in a tie, the group is ranked by its size and its name as a fiber is, but still comes last" {
+  (name, weight, line) = each(
+    ("nylon", 650, "87% wool, 7% nylon, 6% other fibers"),
+    ("silk", 650, "87% wool, 6% silk, 7% other fibers"),
+    ("nylon", 550, "88% wool, 5% nylon, 7% other fibers"),
+    ("silk", 750, "86% wool, 8% silk, 6% other fibers"),
+  )
+
+  lot = Content(Description {
+    fibers: Map.of_pairs([("wool", 9350 - weight), (name, weight), ("a", 325), ("b", 325)]),
+  })
+
+  grouping = round_again(["wool", name], lot.share_of_all(["a", "b"]), lot, 100)
+  expect Label { ..Label(lot), grouping }.fiber_text() == line
 }
 
 type Kind = wool | silk | alpaca | nylon | unlabeled

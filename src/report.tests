@@ -154,41 +154,44 @@ fn Pile.fibers(self) -> List<Text> {
 }
 
 // Hands out one point at a time, to the fiber that's the furthest below its share.
-fn Pile.label(self, group_under: Int = 0) -> Text {
-  unknown = @bounds(["unknown"], 100).1
-  names = @fibers()
-  var percents = names.map(name => @bounds([name], 100).0)
-  while percents.sum() + unknown < 100 {
+fn Pile.percents(self, fibers: [Text]) -> Map<Text, Int> {
+  names = fibers.sorted().sorted_by(name => -@billionths(name))
+  var percents = Map.of(names, name => (name, @bounds([name], 100).0))
+  while percents.values().sum() + @bounds(["unknown"], 100).1 < 100 {
     var best = -1, most = -1
     for at, name in names {
-      short = @billionths(name) - percents[at] * 10_000_000
-      if percents[at] < @bounds([name], 100).1 and short > most { (best, most) = (at, short) }
+      short = @billionths(name) - percents[name] * 10_000_000
+      if percents[name] < @bounds([name], 100).1 and short > most { (best, most) = (at, short) }
     }
 
-    percents[best] += 1
+    percents[names[best]] += 1
   }
 
-  var small = List<Str>(), sum = 0
-  for at, name in names {
-    if percents[at] >= group_under { continue }
-    small.push(name)
-    sum += percents[at]
+  percents
+}
+
+fn Pile.label(self, group_under: Int = 0) -> Text {
+  var names = @fibers(), percents = @percents(names)
+  small = names.filter(name => percents[name] < group_under)
+  if small.size > 1 {
+    names.retain(name => not small.has(name))
+    var merged = copy self
+    for name in small {
+      merged.parts["other fibers"] = merged.part("other fibers").add(@part(name))
+    }
+
+    sum = small.sum(name => percents[name])
+    (least, most) = merged.bounds(["other fibers"], 100)
+    percents["other fibers"] = sum
+    if sum != least and sum != most { percents = merged.percents(names + ["other fibers"]) }
   }
 
-  (least, most) = @bounds(small, 100)
-  is_grouped = small.size > 1 and (sum == least or sum == most)
-  var words = List<Text>()
-  for at, name in names {
-    if is_grouped and small.has(name) { continue }
-    words.push(if percents[at] == 0 { "<1% {name}" } else { "{percents[at]}% {name}" })
-  }
-
-  if unknown > 0 { words.push("{unknown}% unknown fiber") }
-  if is_grouped {
-    words.push(if sum == 0 { "<1% other fibers" } else { "{sum}% other fibers" })
-  }
-
-  words.join(", ")
+  percents["unknown fiber"] = @bounds(["unknown"], 100).1
+  if percents["unknown fiber"] > 0 { names.push("unknown fiber") }
+  if small.size > 1 { names.push("other fibers") }
+  names
+    .map(name => if percents[name] == 0 { "<1% {name}" } else { "{percents[name]}% {name}" })
+    .join(", ")
 }
 
 fn Pile.content_lines(self, group_under: Int) -> List<Text> {
