@@ -79,6 +79,7 @@
   none.
 - A source is spelled as its first purchase has it, even if a share names it earlier. One that only
   a share names comes after the others that it ties with.
+- If a fiber's earliest purchase names it twice, the first spelling is used. Even 0% of it counts.
 - The Cost column of SOURCES is just as wide as its title and its figures need.
 - A count in SHARED COSTS is written as a count of skeins is, as in "3,000 batches".
 - A `for` line is checked once all the files have been read. So any other mistake is reported before

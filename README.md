@@ -80,7 +80,8 @@ order that they're given, so name the file of purchases first.
 - A fiber's name can't contain recycled, reclaimed, reused, salvaged or upcycled. Give that share on
   the `recycled` line.
 - Any other name is taken at your word, less any full stops at its end. There's no fixed list of
-  fibers.
+  fibers. The report spells a fiber as its earliest purchase has it, in lower case, and "WEISSES"
+  and "weißes" are one fiber.
 - A purchase with no `recycled` line adds nothing to the recycled claim.
 - Money and time follow the weight. Whatever a batch loses is paid for by what comes out of it.
 
@@ -238,7 +239,7 @@ libraries' claims as given, such as those on big numbers.
 - Which source bears a share that covers nothing, and the rows of SHARED COSTS.
 - That the same notes have the same weights and labels with their shares and without.
 - That a `group` line's limit reaches every yarn, and changes nothing in the report but Label lines.
-- The order of one day's entries, and printing the report.
+- The order of one day's entries, how fibers are spelled, and printing the report.
 - That good notes are accepted as a whole, and the refusals about names, skeins that weigh nothing
   and totals that are too large.
 - How a batch's remaining money and time are split between its scraps and its waste.

@@ -2,7 +2,7 @@
 part outcomes
 
 import time
-import ./content { Content, Kind, Percentage }
+import ./content { Content, Kind, Percentage, Spellings }
 import ./entry { Batch, Draw, Entry, Name, Output, Purchase, Skeins }
 import ./fraction { Fraction, collect, substitute }
 import ./holding { Effort, Holding }
@@ -60,6 +60,7 @@ pub type Books {
   pub readonly received_for_loose: Tally = Tally(),
   pub readonly yarns: Map<Text, Yarn> = Map(),
   pub readonly sources: Map<Text, Source> = Map(),
+  pub readonly spellings: Spellings = Map(),
   pub readonly shares: List<SharedCost> = [],
   group_limit: GroupLimit? = none,
 }
@@ -250,6 +251,9 @@ fn Books.buy(edit self, next: Entry, purchase: Purchase, effort: Effort) {
   @shelve(next.line, next.date, Lot { name: purchase.name, form: :loose, material })
   edit source = @sources.get_or_insert(purchase.source.key, Source { name: purchase.source })
   source.bought += purchase.weight
+  for fiber, spelling in purchase.description.spellings {
+    if not @spellings.has(fiber) { @spellings[fiber] = spelling }
+  }
 }
 
 fn Books.work(edit self, next: Entry, batch: Batch, effort: Effort) {

@@ -8,9 +8,14 @@ pub const hundred_percent = 10_000
 pub type Percentage = Int where 0 <= it <= hundred_percent
 pub data PercentRange { low: Percentage, high: Percentage } where low <= high
 
+// Fibers are matched and ordered by the keys of their names, and a key can misspell a name, as
+// "weisses" does "weißes". This has what to print for each key.
+pub type Spellings = Map<Text, Text>
+
 // What the spinner knew of a purchase. Whatever the named fibers don't cover is unknown.
 pub data Description {
   fibers: Map<Text, Percentage> = Map(),
+  spellings: Spellings = Map(),
   recycled: PercentRange = PercentRange { low: 0, high: hundred_percent },
 }
 

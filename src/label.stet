@@ -1,10 +1,10 @@
 // Rounds a lot's exact content to the figures that go on a ball band.
-import ./content { Content, is_distinct, names_cover_fibers }
+import ./content { Content, Spellings, is_distinct, names_cover_fibers }
 import ./parts { is_near }
 import ./share { Share, is_rounded_down, is_rounded_up }
 
-// `low` and `high` are in tenths of a percent. They're rounded outward, so the truth is between
-// them.
+// `name` is a key, and isn't for printing. `low` and `high` are in tenths of a percent. They're
+// rounded outward, so the truth is between them.
 pub data Fiber { name: Text, percent: Int, low: Int, high: Int }
 
 // A whole percent, below which a fiber's figure is small enough to group.
@@ -297,9 +297,9 @@ pub proof fn grouping_changes_no_figure(lot: Content, limit: GroupLimit) {
   }
 }
 
-pub fn Label.fiber_text(self) -> Text {
+pub fn Label.fiber_text(self, spellings: Spellings) -> Text {
   named = if @grouping is some(grouping) { grouping.named } else { @fibers }
-  var parts = named.map(fiber => figure_text(fiber.percent, fiber.name))
+  var parts = named.map(fiber => figure_text(fiber.percent, spellings[fiber.name]))
   if @unknown > 0 { parts.push(figure_text(@unknown, "unknown fiber")) }
   if @grouping is some(grouping) { parts.push(figure_text(grouping.others, group_name)) }
   parts.join(", ")
@@ -310,10 +310,10 @@ fn figure_text(percent: Int, name: Str) -> Text {
 }
 
 // Returns none if no fiber is unknown, or if all of it is.
-pub fn Label.range_text(self) -> Text? {
+pub fn Label.range_text(self, spellings: Spellings) -> Text? {
   if @unknown == 0 or @fibers.is_empty() { return none }
   @fibers
-    .map(fiber => "{fiber.name} {tenths_text(fiber.low)}-{tenths_text(fiber.high)}%")
+    .map(fiber => "{spellings[fiber.name]} {tenths_text(fiber.low)}-{tenths_text(fiber.high)}%")
     .join(", ")
 }
 

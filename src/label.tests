@@ -23,58 +23,64 @@ fn pure(name: Str) -> Content {
   })
 }
 
+fn Label.plain_spellings(self) -> Spellings { Map.of(@fibers, fiber => (fiber.name, fiber.name)) }
+
+fn Label.line(self) -> Text { @fiber_text(@plain_spellings()) }
+
+fn Label.ranges(self) -> Text? { @range_text(@plain_spellings()) }
+
 test "three equal fibers still add up to 100" {
   thirds = label_of([("wool", 1), ("silk", 1), ("alpaca", 1)])
-  expect thirds.fiber_text() == "34% alpaca, 33% silk, 33% wool"
-  expect thirds.range_text() is none
+  expect thirds.line() == "34% alpaca, 33% silk, 33% wool"
+  expect thirds.ranges() is none
 }
 
 test "a fiber may be rounded up, but the recycled share never is" {
   nearly_all = label_of([("wool", 999), ("silk", 1)])
-  expect nearly_all.fiber_text() == "100% wool, <1% silk"
+  expect nearly_all.line() == "100% wool, <1% silk"
   expect nearly_all.recycled_text() == "at least 99% (at most 100%)"
   expect label_of([("wool", 1), ("silk", 1)]).recycled_text() == "50%"
 }
 
 test "unknown fiber is rounded up, and widens every range" {
   mixed = label_of([("wool", 600), ("silk", 299), ("?", 1)])
-  expect mixed.fiber_text() == "66% wool, 33% silk, 1% unknown fiber"
-  expect mixed.range_text() == "wool 66.6-66.8%, silk 33.2-33.4%"
+  expect mixed.line() == "66% wool, 33% silk, 1% unknown fiber"
+  expect mixed.ranges() == "wool 66.6-66.8%, silk 33.2-33.4%"
 }
 
 test "a lot with no label at all claims nothing" {
   unlabeled = label_of([("?", 1)])
-  expect unlabeled.fiber_text() == "100% unknown fiber"
-  expect unlabeled.range_text() is none
+  expect unlabeled.line() == "100% unknown fiber"
+  expect unlabeled.ranges() is none
   expect unlabeled.recycled_text() == "at least 0% (at most 100%)"
 }
 
 test "the figures below the limit come off the label, and their sum ends it" {
   parts: Parts = [("wool", 854), ("alpaca", 50), ("nylon", 46), ("silk", 30), ("linen", 20)]
-  expect label_of(parts, 5).fiber_text() == "85% wool, 5% alpaca, 5% nylon, 5% other fibers"
-  expect label_of(parts, 6).fiber_text() == "85% wool, 15% other fibers"
+  expect label_of(parts, 5).line() == "85% wool, 5% alpaca, 5% nylon, 5% other fibers"
+  expect label_of(parts, 6).line() == "85% wool, 15% other fibers"
 }
 
 test "one figure below the limit stays as it is, and so does a label with none" {
   parts: Parts = [("wool", 94), ("silk", 4), ("linen", 2)]
-  expect label_of(parts, each(1..=4)).fiber_text() == "94% wool, 4% silk, 2% linen"
+  expect label_of(parts, each(1..=4)).line() == "94% wool, 4% silk, 2% linen"
 }
 
 test "traces count as 0" {
-  expect label_of([("wool", 996), ("silk", 2), ("linen", 2)], 1).fiber_text()
+  expect label_of([("wool", 996), ("silk", 2), ("linen", 2)], 1).line()
     == "100% wool, <1% other fibers"
 }
 
 test "a label may have nothing but other fibers" {
   eighths: Parts = ["a", "b", "c", "d", "e", "f", "g", "h"].map(name => (name, 1))
-  expect label_of(eighths, 15).fiber_text() == "100% other fibers"
+  expect label_of(eighths, 15).line() == "100% other fibers"
 }
 
 test "unknown fiber is never grouped, and doesn't count as a small figure" {
   grouped = label_of([("wool", 92), ("silk", 3), ("linen", 2), ("?", 3)], 5)
-  expect grouped.fiber_text() == "92% wool, 3% unknown fiber, 5% other fibers"
-  expect grouped.range_text() == "wool 92-95%, silk 3-6%, linen 2-5%"
-  expect label_of([("wool", 95), ("silk", 3), ("?", 2)], 5).fiber_text()
+  expect grouped.line() == "92% wool, 3% unknown fiber, 5% other fibers"
+  expect grouped.ranges() == "wool 92-95%, silk 3-6%, linen 2-5%"
+  expect label_of([("wool", 95), ("silk", 3), ("?", 2)], 5).line()
     == "95% wool, 3% silk, 2% unknown fiber"
 }
 
@@ -88,17 +94,17 @@ test "a label is rounded again if the sum would be a point or more from the trut
     ("b", 140),
     ("c", 140),
   ]
-  expect label_of(low, 5).fiber_text() == "61% wool, 21% alpaca, 14% mohair, 4% other fibers"
+  expect label_of(low, 5).line() == "61% wool, 21% alpaca, 14% mohair, 4% other fibers"
 
   // The sum would be 6%, for 4.8%.
   high: Parts = [("wool", 604), ("alpaca", 204), ("mohair", 144), ("a", 16), ("b", 16), ("c", 16)]
-  expect label_of(high, 5).fiber_text() == "61% wool, 20% alpaca, 14% mohair, 5% other fibers"
+  expect label_of(high, 5).line() == "61% wool, 20% alpaca, 14% mohair, 5% other fibers"
 }
 
 test "traces that make up a whole percent aren't called less than one" {
-  expect label_of([("wool", 6050), ("silk", 3850), ("a", 50), ("b", 50)], 5).fiber_text()
+  expect label_of([("wool", 6050), ("silk", 3850), ("a", 50), ("b", 50)], 5).line()
     == "61% wool, 38% silk, 1% other fibers"
-  expect label_of([("wool", 6050), ("silk", 3852), ("a", 49), ("b", 49)], 5).fiber_text()
+  expect label_of([("wool", 6050), ("silk", 3852), ("a", 49), ("b", 49)], 5).line()
     == "61% wool, 39% silk, <1% other fibers"
 }
 
@@ -115,7 +121,7 @@ test "in a tie, the group is ranked by its size and its name as a fiber is, but 
   })
 
   grouping = round_again(["wool", name], lot.share_of_all(["a", "b"]), lot, 100)
-  expect Label { ..Label(lot), grouping }.fiber_text() == line
+  expect Label { ..Label(lot), grouping }.line() == line
 }
 
 type Kind = wool | silk | alpaca | nylon | unlabeled
@@ -156,8 +162,8 @@ test "a grouped label is still true, and is grouped whenever it has two small fi
   for at, weight in scraps { parts.push(("abcdefghijkl"[at..at + 1], Int(weight) + 1)) }
   if unknown is some(weight) { parts.push(("?", Int(weight) + 1)) }
   total = parts.sum(part => part.1)
-  plain = figures_in(label_of(parts).fiber_text())
-  grouped = figures_in(label_of(parts, limit).fiber_text())
+  plain = figures_in(label_of(parts).line())
+  grouped = figures_in(label_of(parts, limit).line())
 
   expect grouped.values().sum() == 100
   expect grouped.get("unknown fiber") == plain.get("unknown fiber")

@@ -135,7 +135,7 @@ fn read_purchase(heading: Line, details: [Line]) -> Purchase {
 
   var source = name, description = Description {}
   if at_most_one("from", details) is some(line) { source = line.parse(phrases.name) }
-  if at_most_one("fiber", details) is some(line) { description.fibers = line.parse(phrases.fibers) }
+  if at_most_one("fiber", details) is some(line) { description = line.parse(phrases.fibers) }
   if at_most_one("recycled", details) is some(line) {
     description.recycled = line.parse(phrases.recycled)
   }

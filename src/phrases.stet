@@ -1,7 +1,7 @@
 // Reads the phrases that follow a line's first word. Their words are one space apart by now.
 import time
 import unicode
-import ./content { PercentRange, Percentage, hundred_percent }
+import ./content { Description, PercentRange, Percentage, hundred_percent }
 import ./entry { Name, Quantity, Skeins }
 import ./label { GroupLimit }
 import ./units { Cents, Seconds, Weight, parse_hours, parse_hundredths, parse_money, parse_weight }
@@ -89,30 +89,33 @@ pub fn ends_in_skeins(lot: Name) -> Bool {
   amount.bytes.all(byte => byte.is_digit()) and is_skein_word(unit)
 }
 
-// Reads "60% wool, 40% unknown", and returns the fibers that are known.
-pub fn fibers(text: Str) -> Map<Text, Percentage> {
+// Reads "60% wool, 40% unknown", and describes the fibers that are known.
+pub fn fibers(text: Str) -> Description {
   // Content.new needs this, and would panic without it.
-  claim if succeeds { result.values().sum() <= hundred_percent }
+  claim if succeeds { result.fibers.values().sum() <= hundred_percent }
 
-  var known = Map<Text, Percentage>(), total = 0
-  if is_lone_fiber(text) and is_unknown(unicode.name_key(text)) { return known }
+  var known = Map<Text, Percentage>(), spellings = Map<Text, Text>(), total = 0
+  if is_lone_fiber(text) and is_unknown(unicode.name_key(text)) { return Description {} }
   for part in text.split(',') {
     invariant known.values().sum() <= total <= hundred_percent
 
     (amount, words) = first_word(part.trim())
     percentage = parse_percentage(amount) else fail Mistake.bad_fiber
-    fiber = unicode.name_key(words.trim_end_chars(ascii_set(". ")))
+    written = words.trim_end_chars(ascii_set(". "))
+    fiber = unicode.name_key(written)
     if words.is_empty() or fiber.has('%') { fail Mistake.bad_fiber }
 
     // A fiber's name goes on the label, where it would be a claim that nothing had checked.
     if recycled_words.any(word => fiber.contains(word)) { fail Mistake.recycled_fiber }
     total += percentage
     if total > hundred_percent { fail Mistake.fiber_total }
-    if not is_unknown(fiber) { known.get_or_insert(fiber, 0) += percentage }
+    if is_unknown(fiber) { continue }
+    known.get_or_insert(fiber, 0) += percentage
+    if not spellings.has(fiber) { spellings[fiber] = unicode.lower(written) }
   }
 
   if total < hundred_percent { fail Mistake.fiber_total }
-  known
+  Description { fibers: known, spellings }
 }
 
 // Whether the text is one fiber with no percentage, as in "fiber unknown".

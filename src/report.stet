@@ -1,6 +1,7 @@
 // Lays the books out for the spinner to read.
 import unicode
 import ./books { Books, Yarn }
+import ./content { Spellings }
 import ./holding { Holding }
 import ./label { Label }
 import ./payback { paybacks }
@@ -8,8 +9,9 @@ import ./pricing { cost_per_skein, true_cost }
 import ./units { Cents, Milligrams, hours_text, money_text, weight_text, whole_grams }
 
 pub fn report(played: Books, hourly_rate: Cents?) -> Text {
+  yarns = played.yarns.map((_, yarn) => yarn_text(yarn, hourly_rate, played.spellings))
   var sections: List<Text> = [
-    section("YARNS", played.yarns.values().map(yarn => yarn_text(yarn, hourly_rate)).join("\n")),
+    section("YARNS", yarns.join("\n")),
     section("SOURCES", sources_text(played, hourly_rate)),
     section("STOCK", stock_text(played)),
   ]
@@ -23,13 +25,13 @@ fn section(title: Str, body: Str) -> Text {
   "{title}\n\n{if body.is_empty() { "None.\n" } else { body }}"
 }
 
-fn yarn_text(yarn: Yarn, hourly_rate: Cents?) -> Text {
+fn yarn_text(yarn: Yarn, hourly_rate: Cents?, spellings: Spellings) -> Text {
   var rows: List<List<Text>> = [
     ["  Cost per skein", skein_cost_text(yarn, hourly_rate)],
-    ["  Label", yarn.label.fiber_text()],
+    ["  Label", yarn.label.fiber_text(spellings)],
   ]
 
-  if yarn.label.range_text() is some(ranges) { rows.push(["  Fiber ranges", ranges]) }
+  if yarn.label.range_text(spellings) is some(ranges) { rows.push(["  Fiber ranges", ranges]) }
   rows.push(["  Recycled", yarn.label.recycled_text()])
   if yarn.sales.skeins > 0 { rows.push(["  Sold", sales_text(yarn, hourly_rate)]) }
   size = "{yarn.skeins.with_noun("skein", "skeins")}, {weight_text(yarn.weight)} in all"
@@ -99,7 +101,7 @@ fn stock_text(played: Books) -> Text {
       money_text(held.cents.total),
       hours_text(held.seconds.total),
       "{figures.recycled}%",
-      figures.fiber_text(),
+      figures.fiber_text(played.spellings),
     ])
   }
 
