@@ -48,6 +48,10 @@ fn mistake_at(file: cli.File, line: Int, message: Str) -> Failure {
 }
 
 fn read_notebook(files: [cli.File]) -> Notebook {
+  // It goes to the disk just to look at each file once and read it once, however many there are.
+  claim never uses files except [io.stat, io.read_text]
+  claim io.stat.calls.size <= files.size and io.read_text.calls.size <= files.size
+
   var found = Notebook {}
   for index, file in files {
     // A file that was read twice could count its sales twice.
