@@ -21,7 +21,8 @@ wrong command line or an unreadable file exits with 2, and a report that can't b
 ## Writing the notes
 
 Notes are plain text, in one file or several. Entries are taken by date, and those of one day in the
-order that they're given, so name the file of purchases first.
+order that they're given, so name the file of purchases first. Thousands of files are fine, but one
+that's named twice is refused, even through a link.
 
     rate 12.00                   # what an hour of your time is worth
     group under 5%               # leave this out to name every fiber on a label
@@ -235,6 +236,7 @@ libraries' claims as given, such as those on big numbers.
 
 - Reading the notes, which includes catching a lost date line and the other slips, ignoring
   characters that can't be seen, telling unknown fiber from named fiber, and matching names.
+- Refusing a file that's named twice, and the time that many files take.
 - Catching a `for` line whose lot no covered entry has.
 - Which source bears a share that covers nothing, and the rows of SHARED COSTS.
 - That the same notes have the same weights and labels with their shares and without.

@@ -52,10 +52,10 @@ fn read_notebook(files: [cli.File]) -> Notebook {
   claim never uses files except [io.stat, io.read_text]
   claim io.stat.calls.size <= files.size and io.read_text.calls.size <= files.size
 
-  var found = Notebook {}
+  var found = Notebook {}, seen = Set<(Int, Int)>()
   for index, file in files {
     // A file that was read twice could count its sales twice.
-    if files[..index].any(earlier => io.is_same_file(earlier.path(), file.path())) {
+    if io.stat(file.path()) is some(stat) and not seen.add((stat.device, stat.inode)) {
       fail Failure { exit_code: 2, message: "{file.text()}: this file is named twice" }
     }
 
