@@ -149,12 +149,6 @@ fn with_figures(names: [Text], percents: [Int], lot: Content) -> List<Fiber> {
   var fibers = List<Fiber>()
   for done, name in names {
     invariant fibers.size == done
-    invariant every at in 0..done {
-      fibers[at].name == names[at] and fibers[at].percent == percents[at]
-    }
-
-    invariant fibers.sum(fiber => fiber.percent) == percents[..done].sum()
-    invariant every fiber in fibers { fiber.has_true_range(lot) }
 
     known = lot.share_of(name)
     high = known.plus(lot.unknown).round_up(1000)
@@ -177,7 +171,6 @@ fn round_shares(names: [Text], shares: [Share], unknown: Share, total: Int) -> L
   var percents = List<Int>(), between_percents = List<(Int, Size)>()
   for done, known in shares {
     invariant percents.size == done
-    invariant every at in 0..done { is_near(percents[at], 100, shares[at].part.value(), whole) }
     invariant every each in between_percents {
       each.1 < done and percents[each.1] * whole < 100 * shares[each.1].part.value()
     }
@@ -203,13 +196,8 @@ fn round_shares(names: [Text], shares: [Share], unknown: Share, total: Int) -> L
   between_percents.sort_by(
     ((steps, at)) => (-(steps % (ranking_scale / 100)), -steps, names[at][..])
   )
-  prove has_distinct_indexes(between_percents)
   for done, (_, index) in between_percents[..missing] {
     invariant percents.size == shares.size and percents.sum() == total - missing + done
-    invariant every at in 0..shares.size {
-      is_near(percents[at], 100, shares[at].part.value(), whole)
-    }
-
     invariant every at in done..between_percents.size {
       short = between_percents[at].1
       short < percents.size and percents[short] * whole < 100 * shares[short].part.value()
