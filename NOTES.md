@@ -65,13 +65,15 @@
 - A `group` line takes the named fibers whose printed figures are below its limit off each yarn's
   Label line, if there are two or more, and ends the line with their sum as "other fibers". "<1%"
   counts as 0, and a sum of 0 reads "<1%". If all are below it, that's "100% other fibers".
-- When a label is rounded again, the group ranks in a tie by its size and the name "other fibers".
+  A label whose sum would be a point or more from the truth is rounded again, and in a tie the group
+  then ranks by its size and the name "other fibers".
 - A `group` line stands wherever `rate` may, so it ends the entry above it. There's at most one in
   all the files. Its limit is from 1% to 15%, in digits alone, so "5.0%" and "5 %" are mistakes.
 - The cost per skein is the cost of making it. A sale's fees and hours, its own or from a share,
   count only toward whether it sold above cost, and toward its sources.
 - A sale's price, and an entry's money and time, are divided among its sources by weight. Which one
-  gets an odd cent depends on the order that they were mixed in.
+  gets an odd cent depends on the order that they were mixed in. A yarn's sales are divided as one,
+  by the weights that it was made with.
 - A share is divided by its entries' own figures, and never by their parts of another share. Each
   part then counts as if it were on that entry's `paid` and `hours` lines, even if the entry is
   earlier than the share.

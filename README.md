@@ -128,8 +128,8 @@ The Received column adds up to exactly what sales brought in. A source can still
   kept in whole milligrams. At usual prices that's far below a cent.
 
 The second of those includes the cost of making the skeins in each sale. While a yarn is part sold,
-that can reach about a quarter of a cent for each skein that was made, as with 0.03 after selling 6
-of 12 singly. It's made up by the time that the last skein goes.
+that can reach about a third of a cent for each skein that was made, as with 0.03 after selling 6
+of 12 singly. It's made up once every skein is sold or discarded.
 
 Hours can be out by seconds just as Cost can by cents. A source that's this close to the line
 between two verdicts may get either.
@@ -258,7 +258,7 @@ that they're the best ones.
 Shares of fiber are exact fractions, which lengthen each time scraps go round. With one bin that's
 never emptied, 2,000 batches take under a second and about 100 MB, and 14,000 about 15 seconds and 4
 to 6 GB. It can be more: with tenths of a gram, no `from` lines and every batch drawing on the bin,
-2,000 take about 600 MB, and 5,000 about 3 GB.
+2,000 can take about 700 MB, and 5,000 from 1.5 to 4 GB.
 
 A shared cost takes time for each entry in its days. Among 200,000 entries, 100,000 shares of a day
 or a month add about a second, and 1,000 that all reach back to the first day add about 11.
