@@ -1,10 +1,5 @@
 import ./entry { Destination, Name }
-
-fn notebook_of(text: Str) -> Notebook {
-  var notebook = Notebook {}
-  notebook.add_file(0, text)
-  notebook
-}
+import ./helpers { notebook_of }
 
 fn complaint(text: Str) -> Text {
   _ = notebook_of(text) catch problem { return "{problem.line}: {problem.message}" }

@@ -1,5 +1,5 @@
 import ./entry { Name }
-import ./notebook { Notebook }
+import ./helpers { books_of }
 
 fn sold_for(received: Cents, cents: Cents, seconds: Size) -> Payback {
   source = Source { name: Name("Shop"), bought: 10_000 }
@@ -23,8 +23,7 @@ test "a source with no sales is judged only when none of it is left" {
 }
 
 test "sources share a sale by weight, and each bears its own cost and unraveling" {
-  var notes = Notebook {}
-  notes.add_file(0, """
+  played = books_of("""
     2026-01-01 buy 300g Sweater
       from Thrift
       paid 3
@@ -43,7 +42,7 @@ test "sources share a sale by weight, and each bears its own cost and unraveling
     2026-01-03 sell all Slate
       received 100
     """)
-  found = paybacks(books.replay(notes.entries), 1000)
+  found = paybacks(played, 1000)
   expect found.map(each => (each.source.name.text, each.source.bought, each.received, each.cost))
     == [
       ("Farm", 200_000, 2500, Effort { cents: 800, seconds: 3600 }),

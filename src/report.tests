@@ -2,8 +2,8 @@
 import big { Nat }
 import tasks
 import ./entry { Activity }
+import ./helpers { books_of, lines_of, report_of }
 import ./label { GroupLimit }
-import ./notebook { Notebook }
 import ./refusal
 
 type Garment = labeled | unlabeled | mill_end | new_wool | mystery | tweed
@@ -586,17 +586,6 @@ fn effort_cells(piles: [Pile]) -> Text {
   "{dollars(piles.sum(pile => pile.cents))} {hours(piles.sum(pile => pile.seconds))}"
 }
 
-fn report_of(text: Str) -> Text {
-  var notes = Notebook {}
-  notes.add_file(0, text)
-  report(books.replay(notes.entries, notes.group_limit), notes.hourly_rate)
-}
-
-// The report's lines, with their words one space apart.
-fn lines_of(text: Str) -> List<Text> {
-  report_of(text).lines().map(line => line.words().list().join(" "))
-}
-
 fn dollars(cents: Int) -> Text { "{cents / 100}.{(cents % 100).zero_pad(2)}" }
 
 fn tenths(count: Int) -> Text { "{count / 10}.{count % 10}".trim_suffix(".0") }
@@ -672,9 +661,7 @@ test "grouping changes nothing but the Label lines" (
 
 // All of the books' weights and labels, and none of their money or time.
 fn weights_and_labels(text: Str) -> List<Text> {
-  var notes = Notebook {}
-  notes.add_file(0, text)
-  played = books.replay(notes.entries)
+  played = books_of(text)
   yarns = played.yarns.map((key, yarn) => "{key} {yarn.weight} {yarn.skeins} {yarn.label}")
   lots = played.stock.lots.map(
     (key, lot) => "{key} {lot.material.weight()} {lot.form} {Label(lot.material.content)}"

@@ -1,16 +1,9 @@
-import ./books
-import ./notebook { Notebook }
+import ./helpers { books_of, notebook_of }
 
 // The notes have to be in order of date.
-fn entries_of(text: Str) -> List<Entry> {
-  var notes = Notebook {}
-  notes.add_file(0, text)
-  notes.entries
-}
+fn efforts_borne(text: Str) -> List<Effort> { spread(notebook_of(text).entries).efforts }
 
-fn cents_borne(text: Str) -> List<Int> {
-  spread(entries_of(text)).efforts.map(each => Int(each.cents))
-}
+fn cents_borne(text: Str) -> List<Int> { efforts_borne(text).map(each => Int(each.cents)) }
 
 const one_day = """
   2026-03-02 buy 300g Vest
@@ -43,7 +36,7 @@ test "purchases share by weight, batches by their hours, and sales by what they 
 }
 
 test "a batch's part of one share's time doesn't count toward its part of the next" {
-  efforts = spread(entries_of("""
+  efforts = efforts_borne("""
     2026-03-02 spin
       use 1g Top
       waste 1g
@@ -64,13 +57,13 @@ test "a batch's part of one share's time doesn't count toward its part of the ne
       waste 1g
     2026-03-02 share batches
       paid 50
-    """)).efforts
+    """)
   expect efforts.map(each => each.seconds) == [8, 7, 0, 7, 7, 7, 0]
   expect efforts.map(each => each.cents) == [1001, 1000, 0, 1000, 1000, 1000, 0]
 }
 
 test "a share that covers nothing is written off, against no source" {
-  played = books.replay(entries_of("{one_day}2026-03-03 share sales\npaid 25\nhours 7"))
+  played = books_of("{one_day}2026-03-03 share sales\npaid 25\nhours 7")
   expect played.waste.effort() == Effort { cents: 2500, seconds: 7 * 3600 + 720 }
   expect played.sources.keys().map(key => played.waste.cents.from(key)) == [0, 0]
 }
@@ -78,7 +71,7 @@ test "a share that covers nothing is written off, against no source" {
 test "a part that's too much for its entry to count is refused at the share's line" {
   most = each("paid 92233720368547758.07", "hours 2562047788015215")
   notes = "2026-03-02 buy 1g Top\npaid 1\nhours 1\n2026-03-02 share purchases\n{most}"
-  expect spread(entries_of(notes)) fails Refused {
+  expect efforts_borne(notes) fails Refused {
     file: 0,
     refusal: Refusal { line: 4, reason: :total_too_large },
   }
@@ -108,7 +101,7 @@ test "for keeps the entries that buy, make or sell one of its lots, and counts e
 }
 
 fn stray_in(text: Str) -> Text {
-  _ = books.replay(entries_of(text)) catch StrayLot(stray) {
+  _ = books_of(text) catch StrayLot(stray) {
     return "{stray.mention.line - one_day.count("\n")}: {stray.message()}"
   }
 
