@@ -1,5 +1,7 @@
 // These tests run the real main on a simulated machine.
+import tasks
 import server/scenarios { CommandResult, run_command, start_command, write_file }
+import ./helpers { report_of }
 
 const purchases: [u8] = embed "../example/purchases.txt"
 const batches: [u8] = embed "../example/batches.txt"
@@ -75,6 +77,16 @@ test "a reader that goes away ends the tool with 141" with scenarios {
     process.close_output()
     expect process.wait_for_exit(1m) == 141
   })
+}
+
+test "a damaged notebook is reported on or refused, and never crashes" (position: u16, byte: u8?) {
+  var input = concat([purchases, batches])
+  index = Int(position) % input.size
+  if byte is some(new) { input[index] = new } else { input.truncate(index) }
+  _ = tasks.isolated(
+    limits: tasks.Limits { cpu: :total(1s), memory: 1 << 28 },
+    () => report_of(input.utf8_lossy()).size catch _ { 0 },
+  )
 }
 
 test "a refusal says what's wrong" with scenarios {

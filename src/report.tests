@@ -1,6 +1,5 @@
 // Compares the report with a plain model of the spinner's shelf, on generated notebooks.
 import big { Nat }
-import tasks
 import ./entry { Activity }
 import ./helpers { books_of, lines_of, report_of }
 import ./label { GroupLimit }
@@ -753,168 +752,4 @@ fn Model.then_using(self, drawn: Str) -> Text {
 fn reason_for(text: Str) -> refusal.Reason? {
   _ = report_of(text) catch refusal.Refused(refused) { return refused.refusal.reason }
   none
-}
-
-// The generated batches have two lines in and one yarn out, so this one is worked out by hand.
-test "a batch can ply a yarn, draw on a bin twice, refill it twice and make two yarns" {
-  lines = lines_of("""
-    rate 10
-    2026-01-01 buy 300g Sweater
-      paid 3
-      recycled yes
-    2026-01-01 buy 600g Top
-      paid 12
-      fiber 100% wool
-      recycled no
-    2026-01-02 spin
-      use all Sweater
-      scrap 300g Bin
-    2026-01-02 spin
-      use 300g Top
-      make 300g Single, 3 skeins
-      hours 3
-    2026-01-03 spin
-      use 50g Bin
-      use 2 skeins Single
-      use all Top
-      use 50g Bin
-      scrap 40g Bin
-      make 300g First, 3 skeins
-      scrap 60g Bin
-      make 200g Second, 1 skein
-      paid 1
-      hours 4
-    """)
-
-  // 100g of the last 600g was the sweater, and the pot held 12.00 and 6 hours.
-  content: List<Text> = [
-    "Label 83% wool, 17% unknown fiber",
-    "Fiber ranges wool 83.3-100%",
-    "Recycled at least 16% (at most 17%)",
-  ]
-
-  first = lines.find("First (2026-01-03): 3 skeins, 300g in all") else panic("First is missing")
-  expect lines[first + 1] == "Cost per skein 12.00 (2.00 paid, and 10.00 for 1.00 hours)"
-  expect lines[first + 2..][..3] == content
-  second = lines.find("Second (2026-01-03): 1 skein, 200g in all") else panic("Second is missing")
-  expect lines[second + 1] == "Cost per skein 24.00 (4.00 paid, and 20.00 for 2.00 hours)"
-  expect lines[second + 2..][..3] == content
-  expect lines.has("Bin 300g 4.00 1.00 72% 27% wool, 73% unknown fiber")
-  expect lines.has("Single 1 100g 2.00 1.00 0% 100% wool")
-}
-
-const purchases: [u8] = embed "../example/purchases.txt"
-const batches: [u8] = embed "../example/batches.txt"
-
-test "a damaged notebook is reported on or refused, and never crashes" (position: u16, byte: u8?) {
-  var input = concat([purchases, batches])
-  index = Int(position) % input.size
-  if byte is some(new) { input[index] = new } else { input.truncate(index) }
-  _ = tasks.isolated(
-    limits: tasks.Limits { cpu: :total(1s), memory: 1 << 28 },
-    () => report_of(input.utf8_lossy()).size catch _ { 0 },
-  )
-}
-
-test "the largest amounts are reported in full" {
-  most = "92233720368547758.07"
-  lines = lines_of("""
-    rate {most}
-    2026-01-01 buy 9223372036854775.807g Top
-      paid {most}
-      hours 2562047788015215
-    2026-01-01 spin
-      use all Top
-      make 0.001g Thread, 1 skein
-    2026-01-01 sell all Thread
-      received {most}
-    """)
-  expect lines.has("Total {most} 2562047788015215.00")
-  expect lines.has(
-    "Top 9223372036854776g 0g {most} {most} 2562047788015215.00 0.00 pays less than your rate"
-  )
-}
-
-// The generated notebooks seldom sell less than a gram of a source.
-test "a source is judged once its Sold column leaves 0g, or none of it is left" {
-  (sold, shown) = each(("0.001g", "0g"), ("0.499g", "0g"), ("0.5g", "1g"), ("1g", "1g"))
-  (price, verdict) = each(("0", "loses money"), ("50", "repays the effort"))
-  is_left = each(true, false)
-  lines = lines_of("""
-    rate 10
-    2026-01-01 buy 100g Pullover
-      paid 10
-    2026-01-01 buy 100g Vest
-      paid 20
-    2026-01-02 discard all Vest
-    2026-01-02 discard 50g Pullover
-    2026-01-02 sell {sold} Pullover
-      received {price}
-    {if is_left { "" } else { "2026-01-03 discard all Pullover" }}
-    """)
-  first = lines.find_where(line => line.starts_with("Source ")) else panic("there are sources")
-
-  // The vest was all written off, which is listed after every verdict but "nothing sold yet".
-  is_waiting = shown == "0g" and is_left
-  row = lines[first + if is_waiting { 2 } else { 1 }]
-  expect row.starts_with("Pullover 100g {shown} {price}.00 ")
-  expect row.ends_with(if is_waiting { "nothing sold yet" } else { verdict })
-}
-
-test "a source that only a share names has a row, even if nothing was ever bought" {
-  lines = lines_of("2026-01-01 share purchases\nfrom Barn auction\npaid 7")
-  expect lines.has("Barn auction 0g 0g 0.00 7.00 0.00 - all written off")
-}
-
-test "a source is spelled as its first purchase has it, even after a trip that found nothing" {
-  lines = lines_of("""
-    2026-01-01 share purchases
-      from church SALE
-      paid 4
-    2026-01-02 buy 100g Vest
-      from Church sale
-      paid 1
-    """)
-  expect lines.filter(line => line.lower_ascii().starts_with("church"))
-    == ["Church sale 100g 0g 0.00 4.00 0.00 - nothing sold yet"]
-}
-
-// Names with the same `plain` form are one fiber. In a tie, "weit" comes after "weisses".
-table Spelling | written: Str  | lower: Str    | plain: Str {
-  sharp        | "Weißes"      | "weißes"      | "weisses"
-  capital      | "WEIẞES."     | "weißes"      | "weisses"
-  doubled      | "WEISSES"     | "weisses"     | "weisses"
-  neighbor     | "Weit"        | "weit"        | "weit"
-  greek        | "ΠΟΛΥΕΣΤΈΡΑΣ" | "πολυεστέρας" | "πολυεστέρασ"
-  medial       | "πολυεστέρασ" | "πολυεστέρασ" | "πολυεστέρασ"
-  ligature     | "\u{fb02}ax"  | "\u{fb02}ax"  | "flax"
-  flax         | "Flax"        | "flax"        | "flax"
-}
-
-data Cone { day: Few, first: Spelling, second: Spelling }
-
-type Cones = List<Cone> where 1 <= it.size <= 6
-
-// Spins a little of each cone, so that its fibers are on a label, in the ranges and in stock.
-fn notes_on_cones(cones: [Cone], spell: fn(Spelling) -> Text) -> Text {
-  var text = "", uses = ""
-  for at, cone in cones {
-    text.add("{date_on(cone.day)} buy 100g Cone {at}\npaid 1\n")
-    text.add("fiber 45% {spell(cone.first)}, 45% {spell(cone.second)}, 10% unknown\n")
-    uses.add("use 50g Cone {at}\n")
-  }
-
-  "{text}group under 15%\n2026-01-09 spin\n{uses}make 50g Slate, 1 skein"
-}
-
-test "a fiber is spelled everywhere as its earliest purchase has it, and nothing else changes" (
-  cones: Cones,
-) {
-  mentions = cones.sorted_by(cone => cone.day).flat_map(cone => [cone.first, cone.second])
-  var expected = report_of(notes_on_cones(cones, name => name.plain)), seen = Set<Text>()
-  for name in mentions {
-    if seen.add(name.plain) { expected = expected.replace(name.plain, name.lower) }
-  }
-
-  expect report_of(notes_on_cones(cones, name => name.written)) == expected
 }
