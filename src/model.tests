@@ -542,7 +542,7 @@ fn Model.source_row(self, source: Str) -> ((Int, Int), Text) {
   ((rank, -earned), "{source} {weights} {figures} {verdict}")
 }
 
-pub fn Model.source_lines(self) -> List<Text> {
+fn Model.source_lines(self) -> List<Text> {
   if @bought.is_empty() { return ["None."] }
   var lines: List<Text> = ["Source Bought Sold Received Cost Hours Per hour Verdict"]
   rows = @bought.keys().map(source => @source_row(source))
@@ -556,7 +556,7 @@ pub fn Model.source_lines(self) -> List<Text> {
   lines
 }
 
-pub fn Model.stock_lines(self) -> List<Text> {
+fn Model.stock_lines(self) -> List<Text> {
   if @piles.is_empty() { return ["None."] }
   var lines: List<Text> = ["Lot Skeins Weight Paid Hours Recycled Fiber"]
   for pile in @piles.sorted_by(pile => pile.name) {
@@ -568,7 +568,7 @@ pub fn Model.stock_lines(self) -> List<Text> {
   lines
 }
 
-pub fn Model.money_lines(self) -> List<Text> {
+fn Model.money_lines(self) -> List<Text> {
   [
     "Paid Hours",
     "In stock {effort_cells(@piles)}",
@@ -578,6 +578,20 @@ pub fn Model.money_lines(self) -> List<Text> {
     "Sales brought in {dollars(@sales.sum(sale => sale.price))}.",
   ]
 }
+
+// Every line of the report that isn't blank, with its words one space apart.
+pub fn Model.report_lines(self) -> List<Text> {
+  var lines = section("YARNS", @yarn_lines())
+  lines += section("SOURCES", @source_lines())
+  lines += section("STOCK", @stock_lines())
+  if not @share_rows.is_empty() {
+    lines += section("SHARED COSTS", ["Date Paid Hours Shared among"]) + @share_rows
+  }
+
+  lines + section("WHERE THE MONEY WENT", @money_lines())
+}
+
+fn section(title: Text, lines: [Text]) -> List<Text> { [title] + lines }
 
 fn effort_cells(piles: [Pile]) -> Text {
   "{dollars(piles.sum(pile => pile.cents))} {hours(piles.sum(pile => pile.seconds))}"

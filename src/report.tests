@@ -4,36 +4,15 @@ import ./label { GroupLimit }
 import ./model { Model, Sharing, Sharings, Steps, grams, model_of, model_with_shares }
 import ./refusal
 
-test "the report agrees with the model" (steps: Steps, rate: u16?) {
-  model = model_of(steps, rate)
-  [_, yarns, sources, stock, money] = lines_of(model.text)
-      .filter(line => not line.is_empty())
-      .split_where(line => line is "YARNS" | "SOURCES" | "STOCK" | "WHERE THE MONEY WENT")
-    else panic("a report has four sections")
-  expect yarns == model.yarn_lines()
-  expect sources == model.source_lines()
-  expect stock == model.stock_lines()
-  expect money == model.money_lines()
-}
-
-test "the report on notes with shares agrees with the model" (
+test "the report agrees with the model, with shares and without" (
   steps: Steps,
   rate: u16?,
   first: Sharing,
   more: Sharings,
 ) {
-  model = model_with_shares(steps, rate, [first] + more)
-  [_, yarns, sources, stock, shared, money] = lines_of(model.text)
-      .filter(line => not line.is_empty())
-      .split_where(
-        line => line is "YARNS" | "SOURCES" | "STOCK" | "SHARED COSTS" | "WHERE THE MONEY WENT"
-      )
-    else panic("a report with shares has five sections")
-  expect yarns == model.yarn_lines()
-  expect sources == model.source_lines()
-  expect stock == model.stock_lines()
-  expect shared[0] == "Date Paid Hours Shared among" and shared[1..] == model.share_rows
-  expect money == model.money_lines()
+  for model in [model_of(steps, rate), model_with_shares(steps, rate, [first] + more)] {
+    expect lines_of(model.text).filter(line => not line.is_empty()) == model.report_lines()
+  }
 }
 
 test "the yarns in notes with a group line agree with the model" (
