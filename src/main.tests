@@ -1,4 +1,5 @@
-// These tests run the real main on a simulated machine.
+// These tests run the real main on a simulated machine. They cover the command line and its files.
+// Those in end_to_end/ use the same helpers, and cover what the notes may say, a subject to a file.
 import tasks
 import server/scenarios { CommandResult, run_command, start_command, write_file }
 import ./helpers { report_of }
@@ -16,12 +17,27 @@ const small = """
     hours 2
   """
 
-fn with_tool(scene: fn()) {
+pub fn with_tool(scene: fn()) {
   scenarios.run(main, autostart: false, files: [("small", small)], scene)
 }
 
-fn refusal(exit_code: u8, message: Str) -> CommandResult {
-  CommandResult { exit_code, stderr: "skein: {message}\n" }
+pub fn run_on(notes: Str) -> CommandResult {
+  write_file("notes.txt", notes)
+  run_command("notes.txt")
+}
+
+// A line of the notes that's written wrongly. `place` is its file and line, as in "notes.txt:3".
+pub fn mistake(place: Str, message: Str) -> CommandResult {
+  CommandResult { exit_code: 1, stderr: "skein: {place}: {message}\n" }
+}
+
+// An entry that can't be true, given the ones before it.
+pub fn refusal(place: Str, message: Str) -> CommandResult {
+  CommandResult { exit_code: 1, stderr: "skein: {place}: refused: {message}\n" }
+}
+
+fn wrong_command_line(message: Str) -> CommandResult {
+  CommandResult { exit_code: 2, stderr: "skein: {message}\n" }
 }
 
 test "the example gives its report, whichever file comes first" with scenarios {
@@ -53,17 +69,17 @@ test "a refusal or a mistake names its file and line, and nothing is reported" w
   with_tool(() => {
     write_file("more", "2026-03-02 blend\n  use 100.5g Top\n  make 1g Batt")
     expect run_command("small more")
-      == refusal(1, `more:2: refused: this takes 100.5g of "Top", but there's only 100g`)
+      == refusal("more:2", `this takes 100.5g of "Top", but there's only 100g`)
     write_file("more", "\nrate lots")
     expect run_command("small more")
-      == refusal(1, "more:2: expected an amount of money, such as 6.50")
+      == mistake("more:2", "expected an amount of money, such as 6.50")
   })
 }
 
 test "a wrong command line exits with 2" with scenarios {
   with_tool(() => {
-    expect run_command("missing") == refusal(2, "missing: no such file or folder")
-    expect run_command("small ./small") == refusal(2, "./small: this file is named twice")
+    expect run_command("missing") == wrong_command_line("missing: no such file or folder")
+    expect run_command("small ./small") == wrong_command_line("./small: this file is named twice")
     expect run_command("").exit_code == 2
     expect run_command("--help").stdout.contains("usage")
     expect run_command("--help").stdout.contains("share batches\n")
@@ -87,49 +103,6 @@ test "a damaged notebook is reported on or refused, and never crashes" (position
     limits: tasks.Limits { cpu: :total(1s), memory: 1 << 28 },
     () => report_of(input.utf8_lossy()).size catch _ { 0 },
   )
-}
-
-test "a refusal says what's wrong" with scenarios {
-  (entry, message) = each(
-    ("discard all Top", `"Top" is used up, or hasn't been bought or made yet`),
-    ("discard 2 skeins Slate", `this takes 2 skeins of "Slate", but there's only 1`),
-    ("discard 5g Slate", `"Slate" is in skeins, so take it by the skein`),
-    ("buy 5g slate\npaid 1", `an earlier yarn is called "slate", so this needs another name`),
-  )
-
-  with_tool(() => {
-    write_file("more", "2026-03-04 {entry}")
-    expect run_command("small more") == refusal(1, "more:1: refused: {message}")
-  })
-}
-
-test "a refusal of what's shelved, or of too much, says what's wrong" with scenarios {
-  (entry, line, message) = each(
-    ("discard 1 skein Ends", 1, `"Ends" isn't in skeins, so take it by weight`),
-    ("buy 5g ends\npaid 1", 1, `there's still some "ends" in stock, so this needs another name`),
-    (
-      "spin\nuse 1g Ends\nscrap 1g Ends",
-      3,
-      `"Ends" isn't a scrap bin, so scraps can't be added to it`,
-    ),
-    (
-      "spin\nuse 1g Ends\nmake 0.002g Fine, 3 skeins",
-      3,
-      "each skein would weigh less than a milligram",
-    ),
-    (
-      "spin\nuse 2g Ends\nmake 1g A\nwaste 1.001g",
-      4,
-      "more comes out of this batch than the 2g that went in",
-    ),
-    ("buy 5g Gold\npaid 92233720368547758.07", 1, "the totals have grown too large to count"),
-  )
-
-  with_tool(() => {
-    write_file("ends", "2026-03-02 buy 10g Ends\npaid 1")
-    write_file("more", "2026-03-04 {entry}")
-    expect run_command("ends more") == refusal(1, "more:{line}: refused: {message}")
-  })
 }
 
 test "fiber that's written as unknown, with a remark, is still unknown on the label"
@@ -157,74 +130,6 @@ test "fiber that's written as unknown, with a remark, is still unknown on the la
   })
 }
 
-fn run_on(notes: Str) -> CommandResult {
-  write_file("notes.txt", notes)
-  run_command("notes.txt")
-}
-
-// What follows these starts at line 11.
-const cardigan_and_top = """
-  2026-03-02 buy 200g Cardigan
-    paid 4.00
-    fiber 100% cotton
-    recycled yes
-
-  2026-03-02 buy 200g Top
-    paid 10.00
-    fiber 100% wool
-    recycled no
-
-
-  """
-
-const after_blank =
-  "a blank line ends an entry, so put a date line above this, or take out the blank line"
-
-test "a batch whose date line is commented out doesn't join the batch above" with scenarios {
-  batches_text = """
-    2026-03-07 spin
-      use all Cardigan
-      make 200g Slate, 2 skeins
-
-    # 2026-03-08 spin
-      use all Top
-      make 200g Cream, 2 skeins
-    """
-  with_tool(() => {
-    expect run_on(cardigan_and_top + batches_text) == refusal(1, "notes.txt:16: {after_blank}")
-  })
-}
-
-test "a purchase whose date line is commented out doesn't label the one above" with scenarios {
-  notes = """
-    2026-03-02 buy 400g Red pullover
-      paid 9.00
-
-    # 2026-03-02 buy 300g Green vest
-      paid 5.00
-      fiber 100% wool
-      recycled yes
-    """
-  with_tool(() => {
-    expect run_on(notes) == refusal(1, "notes.txt:5: {after_blank}")
-  })
-}
-
-test "two garments that are unraveled in one entry aren't taken for a blend" with scenarios {
-  entry = """
-    2026-03-07 unravel
-      use all Cardigan
-      make 180g Cotton strands
-      use all Top
-      make 190g Wool strands
-    """
-  message = "all that one entry uses is mixed, so start a new entry here with a date line, or "
-    + "move this above the make, scrap and waste lines"
-  with_tool(() => {
-    expect run_on(cardigan_and_top + entry) == refusal(1, "notes.txt:14: {message}")
-  })
-}
-
 test "mixed and unidentified fibers are unknown on the label" with scenarios {
   notes = """
     2026-03-02 buy 200g Cardigan
@@ -240,16 +145,6 @@ test "mixed and unidentified fibers are unknown on the label" with scenarios {
     expect printed.contains("Label           50% wool, 50% unknown fiber\n")
     expect printed.contains("Fiber ranges    wool 50-100%\n")
   })
-}
-
-test "reclaimed wool doesn't go on the label of a lot that isn't recycled" with scenarios {
-  notes = """
-    2026-03-02 buy 200g Mill ends
-      paid 4.00
-      fiber 60% Reclaimed wool, 40% nylon
-    """
-  message = "name just the fiber here, and give the recycled share on a recycled line"
-  with_tool(() => { expect run_on(notes) == refusal(1, "notes.txt:3: {message}") })
 }
 
 test "nylon with a full stop is listed with nylon" with scenarios {
@@ -308,32 +203,6 @@ test "nylon with a full stop is listed with nylon" with scenarios {
 
     """
   with_tool(() => { expect run_on(notes) == CommandResult { stdout: printed } })
-}
-
-test "a count of skeins with no comma doesn't make a loose lot" with scenarios {
-  entry = """
-    2026-03-07 spin
-      use 100g Top
-      make 100g Slate 2 skeins
-    """
-  message =
-    "a name can't end in a count of skeins, so put a comma between them, " + "as in Slate, 2 skeins"
-  with_tool(() => {
-    expect run_on(cardigan_and_top + entry) == refusal(1, "notes.txt:13: {message}")
-  })
-}
-
-test "hours that are written on a batch's date line aren't lost" with scenarios {
-  entry = """
-    2026-03-07 spin hours 5
-      use 100g Top
-      make 100g Slate, 2 skeins
-    """
-  message = "a remark can't have a digit, so put a figure on a line of its own, such as hours 5, "
-    + "or make it a comment, after a # with a space on each side"
-  with_tool(() => {
-    expect run_on(cardigan_and_top + entry) == refusal(1, "notes.txt:11: {message}")
-  })
 }
 
 test "a source isn't judged on a trace that was sold by way of the scrap bin" with scenarios {
@@ -498,33 +367,6 @@ test "a stall fee is shared among that day's sales, whichever file comes first" 
   })
 }
 
-// What follows these starts at line 15.
-const cardigan_and_slate = """
-  rate 12.00
-
-  2026-03-02 buy 500g Grey cardigan
-    from Church sale
-    fiber 100% wool
-    recycled yes
-    paid 6.00
-
-  2026-03-07 spin
-    use all Grey cardigan
-    make 400g Slate, 4 skeins
-    scrap 40g Scrap bin
-    hours 5:00
-
-
-  """
-
-test "a source on a share's date line isn't taken for a remark" with scenarios {
-  entry = "2026-03-02 share purchases from Church sale\n  paid 8.00\n"
-  message = "expected purchases, batches or sales after share, and nothing else"
-  with_tool(() => {
-    expect run_on(cardigan_and_slate + entry) == refusal(1, "notes.txt:15: {message}")
-  })
-}
-
 test "batches with no hours share equally, and the odd cent goes to the earliest" with scenarios {
   notes = """
     rate 12.00
@@ -602,14 +444,6 @@ test "batches with no hours share equally, and the odd cent goes to the earliest
 
     """
   with_tool(() => { expect run_on(notes) == CommandResult { stdout: printed } })
-}
-
-test "a share can't start after its own date" with scenarios {
-  entry = "2026-03-31 share batches\n  paid 40.00\n  since 2026-04-01\n"
-  message = "this is later than the share's own date"
-  with_tool(() => {
-    expect run_on(cardigan_and_slate + entry) == refusal(1, "notes.txt:17: {message}")
-  })
 }
 
 test "a share that covers nothing is written off, against its source if it has one" with scenarios {
@@ -916,17 +750,6 @@ test "a month's rent raises the cost of yarn that was made and sold before it" w
 
     """
   with_tool(() => { expect run_on(notes) == CommandResult { stdout: printed } })
-}
-
-test "a share can't be for a bin that a batch only added scraps to" with scenarios {
-  entry = "2026-03-07 share batches\n  for Slate\n  for Scrap bin\n  paid 3.00\n"
-  message = `no batch that this share covers makes "Scrap bin"`
-  with_tool(() => {
-    expect run_on(cardigan_and_slate + entry) == refusal(1, "notes.txt:17: {message}")
-    write_file("notes", cardigan_and_slate)
-    write_file("costs", entry)
-    expect run_command("notes costs") == refusal(1, "costs:3: {message}")
-  })
 }
 
 test "small figures are grouped on a yarn's label, but not in stock, and not if there's just one"
@@ -1255,47 +1078,6 @@ test "the lowest limit groups just the traces" with scenarios {
 
     """
   with_tool(() => { expect run_on(notes) == CommandResult { stdout: printed } })
-}
-
-const cone = """
-  2026-03-02 buy 400g Cone
-    from Church sale
-    fiber 100% wool
-    recycled yes
-    paid 8.00
-
-
-  """
-
-test "a limit that isn't whole, or is too high, is a mistake at its line" with scenarios {
-  message = "expected under and a whole percent from 1% to 15%, as in group under 5%"
-  with_tool(() => {
-    expect run_on("rate 12.00\ngroup under 2.5%\n\n{cone}") == refusal(1, "notes.txt:2: {message}")
-    expect run_on("rate 12.00\n\n{cone}group under 16%\n") == refusal(1, "notes.txt:9: {message}")
-  })
-}
-
-test "a second group line is a mistake in another file too" with scenarios {
-  with_tool(() => {
-    write_file("notes.txt", "group under 5%\n\n{cone}")
-    write_file("labels.txt", "rate 12.00\n\ngroup under 5%\n")
-    expect run_command("notes.txt labels.txt")
-      == refusal(1, "labels.txt:3: a group line has already been given")
-  })
-}
-
-test "a soft hyphen doesn't get recycled wool onto a label" with scenarios {
-  notes = """
-    2026-03-02 buy 500g Pullover
-      paid 6.00
-      fiber 100% recy\u{ad}cled wool
-
-    2026-03-09 spin
-      use all Pullover
-      make 400g Slate, 4 skeins
-    """
-  message = "name just the fiber here, and give the recycled share on a recycled line"
-  with_tool(() => { expect run_on(notes) == refusal(1, "notes.txt:3: {message}") })
 }
 
 test "characters that can't be seen don't hide unknown fiber, or make two names of one"
