@@ -19,7 +19,9 @@ pub fn report_of(text: Str) -> Text {
   report.report(replay(notes.entries, notes.group_limit), notes.hourly_rate)
 }
 
-// The report's lines, with their words one space apart.
-pub fn lines_of(text: Str) -> List<Text> {
-  report_of(text).lines().map(line => line.words().list().join(" "))
+pub fn lines_of(text: Str) -> List<Text> { squeezed_lines(report_of(text)) }
+
+// A report's lines, with their words one space apart.
+pub fn squeezed_lines(printed: Str) -> List<Text> {
+  printed.lines().map(line => line.words().list().join(" "))
 }

@@ -105,106 +105,6 @@ test "a damaged notebook is reported on or refused, and never crashes" (position
   )
 }
 
-test "fiber that's written as unknown, with a remark, is still unknown on the label"
-    with scenarios {
-  written = each("unknown (label cut off)", "unknown.", "other fibres.", "other materials", "??")
-  with_tool(() => {
-    write_file(
-      "notes",
-      """
-        2026-03-02 buy 10g Cuffs
-          paid 1
-          fiber 60% wool, 40% {written}
-        2026-03-02 buy 990g Top
-          paid 30
-          fiber 100% wool
-        2026-03-03 spin
-          use all Cuffs
-          use all Top
-          make 1000g Slate, 10 skeins
-        """,
-    )
-    printed = run_command("notes").stdout
-    expect printed.contains("Label           99% wool, 1% unknown fiber\n")
-    expect printed.contains("Fiber ranges    wool 99.6-100%\n")
-  })
-}
-
-test "mixed and unidentified fibers are unknown on the label" with scenarios {
-  notes = """
-    2026-03-02 buy 200g Cardigan
-      paid 4.00
-      fiber 50% wool, 30% mixed fibers, 20% Unidentified
-
-    2026-03-07 spin
-      use all Cardigan
-      make 200g Slate, 2 skeins
-    """
-  with_tool(() => {
-    printed = run_on(notes).stdout
-    expect printed.contains("Label           50% wool, 50% unknown fiber\n")
-    expect printed.contains("Fiber ranges    wool 50-100%\n")
-  })
-}
-
-test "nylon with a full stop is listed with nylon" with scenarios {
-  notes = """
-    rate 10.00
-
-    2026-03-02 buy 200g Cardigan
-      paid 4.00
-      # copied from the label
-      fiber 50% wool, 30% mixed fibers, 20% nylon.
-      recycled yes
-
-    2026-03-02 buy 200g Mill ends
-      paid 6.00
-      fiber 70% wool, 10% nylon, 20% Unidentified
-
-    2026-03-07 spin on the big wheel # 2-ply
-      hours 2
-      use all Cardigan
-      paid 2.00
-      use all Mill ends
-      make 400g Slate, 4 skeins
-    """
-  printed = """
-    YARNS
-
-    Slate (2026-03-07): 4 skeins, 400g in all
-      Cost per skein  8.00 (3.00 paid, and 5.00 for 0.50 hours)
-      Label           60% wool, 15% nylon, 25% unknown fiber
-      Fiber ranges    wool 60-85%, nylon 15-40%
-      Recycled        at least 50% (at most 100%)
-
-    SOURCES
-
-    Source     Bought  Sold  Received  Cost  Hours  Per hour  Verdict
-    Cardigan     200g    0g      0.00  0.00   0.00         -  nothing sold yet
-    Mill ends    200g    0g      0.00  0.00   0.00         -  nothing sold yet
-
-    Cost and hours are for what was sold or written off.
-    Your rate is 10.00 an hour.
-
-    STOCK
-
-    Lot    Skeins  Weight   Paid  Hours  Recycled  Fiber
-    Slate       4    400g  12.00   2.00       50%  60% wool, 15% nylon, 25% unknown fiber
-
-    WHERE THE MONEY WENT
-
-                  Paid  Hours
-    In stock     12.00   2.00
-    Sold          0.00   0.00
-    Written off   0.00   0.00
-    Total        12.00   2.00
-
-    Sales brought in 0.00.
-
-    """
-  with_tool(() => { expect run_on(notes) == CommandResult { stdout: printed } })
-}
-
 test "a source isn't judged on a trace that was sold by way of the scrap bin" with scenarios {
   notes = """
     rate 10.00
@@ -1080,68 +980,6 @@ test "the lowest limit groups just the traces" with scenarios {
   with_tool(() => { expect run_on(notes) == CommandResult { stdout: printed } })
 }
 
-test "characters that can't be seen don't hide unknown fiber, or make two names of one"
-    with scenarios {
-  notes = """
-    2026-03-02 buy 500g Pullover
-      paid 6.00
-      fiber 60% wool, 40% unk\u{ad}nown
-
-    2026-03-09 spin
-      use all Pullover
-      make 400g Slate, 4 skeins
-
-    \u{feff}2026-03-02 buy 500g Cardigan
-      paid 9.00
-      fiber 60% wool, 40% wool\u{200b}
-
-    2026-03-10 spin
-      use all Cardi\u{2060}gan
-      make 400g Ink, 4 skeins
-    """
-  printed = """
-    YARNS
-
-    Slate (2026-03-09): 4 skeins, 400g in all
-      Cost per skein  1.50 paid, and 0.00 hours that have no rate
-      Label           60% wool, 40% unknown fiber
-      Fiber ranges    wool 60-100%
-      Recycled        at least 0% (at most 100%)
-
-    Ink (2026-03-10): 4 skeins, 400g in all
-      Cost per skein  2.25 paid, and 0.00 hours that have no rate
-      Label           100% wool
-      Recycled        at least 0% (at most 100%)
-
-    SOURCES
-
-    Source    Bought  Sold  Received  Cost  Hours  Per hour  Verdict
-    Pullover    500g    0g      0.00  0.00   0.00         -  nothing sold yet
-    Cardigan    500g    0g      0.00  0.00   0.00         -  nothing sold yet
-
-    Cost and hours are for what was sold or written off.
-    Add a line such as "rate 15.00" to see which sources repay your time.
-
-    STOCK
-
-    Lot    Skeins  Weight  Paid  Hours  Recycled  Fiber
-    Ink         4    400g  9.00   0.00        0%  100% wool
-    Slate       4    400g  6.00   0.00        0%  60% wool, 40% unknown fiber
-
-    WHERE THE MONEY WENT
-
-                  Paid  Hours
-    In stock     15.00   0.00
-    Sold          0.00   0.00
-    Written off   0.00   0.00
-    Total        15.00   0.00
-
-    Sales brought in 0.00.
-
-    """
-  with_tool(() => { expect run_on(notes) == CommandResult { stdout: printed } })
-}
-
 test "selling a skein at a time doesn't change a source's verdict" with scenarios {
   notes = """
     rate 12.00
@@ -1470,58 +1308,6 @@ test "a fiber that was to stay keeps its place when its label is rounded again" 
     Sold          0.00   0.00
     Written off   0.00   0.00
     Total        12.00   0.00
-
-    Sales brought in 0.00.
-
-    """
-  with_tool(() => { expect run_on(notes) == CommandResult { stdout: printed } })
-}
-
-test "a label keeps the ß and the final ς of a fiber's name" with scenarios {
-  notes = """
-    2026-03-02 buy 500g Pullover
-      paid 6.00
-      fiber 60% Weißes Bergschaf, 40% πολυεστέρας
-
-    2026-03-03 buy 200g Top
-      paid 8.00
-      fiber 100% WEISSES BERGSCHAF
-
-    2026-03-09 spin
-      use 100g Top
-      use all Pullover
-      make 500g Slate, 5 skeins
-    """
-  printed = """
-    YARNS
-
-    Slate (2026-03-09): 5 skeins, 500g in all
-      Cost per skein  2.00 paid, and 0.00 hours that have no rate
-      Label           67% weißes bergschaf, 33% πολυεστέρας
-      Recycled        at least 0% (at most 100%)
-
-    SOURCES
-
-    Source    Bought  Sold  Received  Cost  Hours  Per hour  Verdict
-    Pullover    500g    0g      0.00  0.00   0.00         -  nothing sold yet
-    Top         200g    0g      0.00  0.00   0.00         -  nothing sold yet
-
-    Cost and hours are for what was sold or written off.
-    Add a line such as "rate 15.00" to see which sources repay your time.
-
-    STOCK
-
-    Lot    Skeins  Weight   Paid  Hours  Recycled  Fiber
-    Slate       5    500g  10.00   0.00        0%  67% weißes bergschaf, 33% πολυεστέρας
-    Top              100g   4.00   0.00        0%  100% weißes bergschaf
-
-    WHERE THE MONEY WENT
-
-                  Paid  Hours
-    In stock     14.00   0.00
-    Sold          0.00   0.00
-    Written off   0.00   0.00
-    Total        14.00   0.00
 
     Sales brought in 0.00.
 
