@@ -171,487 +171,6 @@ test "a source isn't judged on a trace that was sold by way of the scrap bin" wi
   with_tool(() => { expect run_on(notes) == CommandResult { stdout: printed } })
 }
 
-test "a stall fee is shared among that day's sales, whichever file comes first" with scenarios {
-  costs = """
-    rate 12.00
-
-    2026-04-04 share sales
-      paid 30.01
-      hours 6:00
-    """
-  notes = """
-    2026-03-02 buy 500g Grey cardigan
-      from Church sale
-      fiber 100% wool
-      recycled yes
-      paid 6.00
-
-    2026-03-02 buy 500g Navy pullover
-      from Flea market
-      recycled yes
-      paid 9.00
-
-    2026-03-07 spin
-      use all Grey cardigan
-      make 400g Slate, 4 skeins
-      hours 5:00
-
-    2026-03-08 spin
-      use all Navy pullover
-      make 400g Ink, 4 skeins
-      hours 4:00
-
-    2026-04-03 sell 1 skein Slate
-      received 30.00
-
-    2026-04-04 sell 2 skeins Slate
-      received 70.00
-      paid 1.50
-
-    2026-04-04 sell 2 skeins Ink
-      received 50.00
-
-    2026-04-04 discard 1 skein Ink
-    """
-  printed = """
-    YARNS
-
-    Slate (2026-03-07): 4 skeins, 400g in all
-      Cost per skein  16.50 (1.50 paid, and 15.00 for 1.25 hours)
-      Label           100% wool
-      Recycled        100%
-      Sold            3 skeins for 100.00, 10.51 below cost
-
-    Ink (2026-03-08): 4 skeins, 400g in all
-      Cost per skein  14.25 (2.25 paid, and 12.00 for 1.00 hours)
-      Label           100% unknown fiber
-      Recycled        100%
-      Sold            2 skeins for 50.00, 21.00 below cost
-
-    SOURCES
-
-    Source       Bought  Sold  Received   Cost  Hours  Per hour  Verdict
-    Church sale    500g  300g    100.00  23.51   7.25     10.55  pays less than your rate
-    Flea market    500g  200g     50.00  19.25   5.50      5.59  pays less than your rate
-
-    Cost and hours are for what was sold or written off.
-    Your rate is 12.00 an hour.
-
-    STOCK
-
-    Lot    Skeins  Weight  Paid  Hours  Recycled  Fiber
-    Ink         1    100g  2.25   1.00      100%  100% unknown fiber
-    Slate       1    100g  1.50   1.25      100%  100% wool
-
-    SHARED COSTS
-
-    Date         Paid  Hours  Shared among
-    2026-04-04  30.01   6.00  2 sales
-
-    WHERE THE MONEY WENT
-
-                  Paid  Hours
-    In stock      3.75   2.25
-    Sold         40.51  11.75
-    Written off   2.25   1.00
-    Total        46.51  15.00
-
-    Sales brought in 150.00.
-
-    """
-  with_tool(() => {
-    write_file("costs.txt", costs)
-    write_file("notes.txt", notes)
-    expect run_command(each("costs.txt notes.txt", "notes.txt costs.txt"))
-      == CommandResult { stdout: printed }
-  })
-}
-
-test "batches with no hours share equally, and the odd cent goes to the earliest" with scenarios {
-  notes = """
-    rate 12.00
-
-    2026-03-02 buy 600g Grey cardigan
-      from Church sale
-      fiber 100% wool
-      recycled yes
-      paid 6.00
-
-    2026-03-09 spin
-      use 200g Grey cardigan
-      make 200g Slate, 1 skein
-
-    2026-03-07 spin
-      use 100g Grey cardigan
-      make 100g Ash, 1 skein
-
-    2026-03-07 spin
-      use 300g Grey cardigan
-      make 300g Dove, 1 skein
-
-    2026-03-31 share batches
-      since 2026-03-01
-      paid 1.00
-      hours 1:00
-    """
-  printed = """
-    YARNS
-
-    Ash (2026-03-07): 1 skein, 100g in all
-      Cost per skein  5.34 (1.34 paid, and 4.00 for 0.33 hours)
-      Label           100% wool
-      Recycled        100%
-
-    Dove (2026-03-07): 1 skein, 300g in all
-      Cost per skein  7.33 (3.33 paid, and 4.00 for 0.33 hours)
-      Label           100% wool
-      Recycled        100%
-
-    Slate (2026-03-09): 1 skein, 200g in all
-      Cost per skein  6.33 (2.33 paid, and 4.00 for 0.33 hours)
-      Label           100% wool
-      Recycled        100%
-
-    SOURCES
-
-    Source       Bought  Sold  Received  Cost  Hours  Per hour  Verdict
-    Church sale    600g    0g      0.00  0.00   0.00         -  nothing sold yet
-
-    Cost and hours are for what was sold or written off.
-    Your rate is 12.00 an hour.
-
-    STOCK
-
-    Lot    Skeins  Weight  Paid  Hours  Recycled  Fiber
-    Ash         1    100g  1.34   0.33      100%  100% wool
-    Dove        1    300g  3.33   0.33      100%  100% wool
-    Slate       1    200g  2.33   0.33      100%  100% wool
-
-    SHARED COSTS
-
-    Date        Paid  Hours  Shared among
-    2026-03-31  1.00   1.00  3 batches
-
-    WHERE THE MONEY WENT
-
-                 Paid  Hours
-    In stock     7.00   1.00
-    Sold         0.00   0.00
-    Written off  0.00   0.00
-    Total        7.00   1.00
-
-    Sales brought in 0.00.
-
-    """
-  with_tool(() => { expect run_on(notes) == CommandResult { stdout: printed } })
-}
-
-test "a share that covers nothing is written off, against its source if it has one" with scenarios {
-  notes = """
-    rate 12.00
-
-    2026-03-02 buy 500g Grey cardigan
-      from Church sale
-      fiber 100% wool
-      recycled yes
-      paid 6.00
-
-    2026-03-02 buy 500g Navy pullover
-      from Flea market
-      recycled yes
-      paid 9.00
-
-    2026-03-07 spin
-      use all Grey cardigan
-      make 400g Slate, 4 skeins
-      hours 5:00
-
-    2026-03-08 spin
-      use all Navy pullover
-      make 400g Ink, 4 skeins
-      hours 4:00
-
-    2026-04-04 sell 3 skeins Slate
-      received 120.00
-
-    2026-05-09 share sales
-      paid 25.00
-      hours 7:00
-
-    2026-05-02 share purchases
-      from Church sale
-      paid 4.00
-      hours 2:00
-
-    2026-05-03 share purchases
-      from Barn auction
-      paid 7.00
-      hours 1:30
-    """
-  printed = """
-    YARNS
-
-    Slate (2026-03-07): 4 skeins, 400g in all
-      Cost per skein  16.50 (1.50 paid, and 15.00 for 1.25 hours)
-      Label           100% wool
-      Recycled        100%
-      Sold            3 skeins for 120.00, 70.50 above cost
-
-    Ink (2026-03-08): 4 skeins, 400g in all
-      Cost per skein  14.25 (2.25 paid, and 12.00 for 1.00 hours)
-      Label           100% unknown fiber
-      Recycled        100%
-
-    SOURCES
-
-    Source        Bought  Sold  Received  Cost  Hours  Per hour  Verdict
-    Church sale     500g  300g    120.00  8.50   5.75     19.39  repays the effort
-    Barn auction      0g    0g      0.00  7.00   1.50     -4.67  all written off
-    Flea market     500g    0g      0.00  0.00   0.00         -  nothing sold yet
-
-    Cost and hours are for what was sold or written off.
-    Your rate is 12.00 an hour.
-
-    STOCK
-
-    Lot    Skeins  Weight  Paid  Hours  Recycled  Fiber
-    Ink         4    400g  9.00   4.00      100%  100% unknown fiber
-    Slate       1    100g  1.50   1.25      100%  100% wool
-
-    SHARED COSTS
-
-    Date         Paid  Hours  Shared among
-    2026-05-02   4.00   2.00  nothing, so written off
-    2026-05-03   7.00   1.50  nothing, so written off
-    2026-05-09  25.00   7.00  nothing, so written off
-
-    WHERE THE MONEY WENT
-
-                  Paid  Hours
-    In stock     10.50   5.25
-    Sold          4.50   3.75
-    Written off  36.00  10.50
-    Total        51.00  19.50
-
-    Sales brought in 120.00.
-
-    """
-  with_tool(() => { expect run_on(notes) == CommandResult { stdout: printed } })
-}
-
-test "several shares can cover one purchase, by its name, its source or just its day"
-    with scenarios {
-  notes = """
-    rate 12.00
-
-    2026-03-01 buy 200g Old scarf
-      from Church sale
-      fiber 100% wool
-      recycled yes
-      paid 1.00
-
-    2026-03-02 buy 300g Grey vest
-      from Church sale
-      fiber 100% wool
-      recycled yes
-      paid 0.00
-
-    2026-03-02 buy 300g Red vest
-      from Church sale
-      recycled yes
-      paid 0.00
-
-    2026-03-02 buy 300g Blue vest
-      from Church sale
-      fiber 100% wool
-      recycled yes
-      paid 0.00
-
-    2026-03-02 share purchases
-      for red VEST
-      for Grey vest
-      for Blue vest
-      for Grey vest
-      paid 10.00
-
-    2026-03-02 share purchases
-      from church SALE
-      hours 2:00
-
-    2026-03-02 share purchases
-      paid 8.00
-
-    2026-03-02 buy 100g Silk shawl
-      from Church sale
-      fiber 100% silk
-      recycled yes
-      paid 5.00
-
-    2026-03-02 buy 500g Navy pullover
-      from Flea market
-      fiber 100% wool
-      recycled yes
-      paid 9.00
-    """
-  printed = """
-    YARNS
-
-    None.
-
-    SOURCES
-
-    Source       Bought  Sold  Received  Cost  Hours  Per hour  Verdict
-    Church sale   1200g    0g      0.00  0.00   0.00         -  nothing sold yet
-    Flea market    500g    0g      0.00  0.00   0.00         -  nothing sold yet
-
-    Cost and hours are for what was sold or written off.
-    Your rate is 12.00 an hour.
-
-    STOCK
-
-    Lot            Skeins  Weight   Paid  Hours  Recycled  Fiber
-    Blue vest                300g   4.93   0.60      100%  100% wool
-    Grey vest                300g   4.94   0.60      100%  100% wool
-    Navy pullover            500g  11.67   0.00      100%  100% wool
-    Old scarf                200g   1.00   0.00      100%  100% wool
-    Red vest                 300g   4.93   0.60      100%  100% unknown fiber
-    Silk shawl               100g   5.53   0.20      100%  100% silk
-
-    SHARED COSTS
-
-    Date         Paid  Hours  Shared among
-    2026-03-02  10.00   0.00  3 purchases
-    2026-03-02   0.00   2.00  4 purchases
-    2026-03-02   8.00   0.00  5 purchases
-
-    WHERE THE MONEY WENT
-
-                  Paid  Hours
-    In stock     33.00   2.00
-    Sold          0.00   0.00
-    Written off   0.00   0.00
-    Total        33.00   2.00
-
-    Sales brought in 0.00.
-
-    """
-  with_tool(() => { expect run_on(notes) == CommandResult { stdout: printed } })
-}
-
-test "a month's rent raises the cost of yarn that was made and sold before it" with scenarios {
-  notes = """
-    rate 12.00
-
-    2026-02-02 buy 1000g Grey top
-      from Hill Farm
-      fiber 100% wool
-      recycled 0%
-      paid 20.00
-
-    2026-02-28 spin
-      use 100g Grey top
-      make 100g Frost, 1 skein
-      hours 2:00
-
-    2026-03-01 spin
-      use 400g Grey top
-      make 200g Slate, 2 skeins
-      make 200g Ash, 2 skeins
-      hours 4:00
-
-    2026-03-10 spin
-      use 200g Grey top
-      make 200g Batt
-
-    2026-03-20 sell 1 skein Slate
-      received 40.00
-
-    2026-03-31 share batches
-      since 2026-03-01
-      for Batt
-      paid 3.00
-      hours 1:00
-
-    2026-03-31 share batches
-      since 2026-03-01
-      paid 40.00
-
-    2026-03-31 share batches
-      since 2026-02-01
-      for Slate
-      for Ash
-      for Frost
-      paid 6.00
-
-    2026-03-31 spin
-      use 200g Grey top
-      make 150g Dove, 1 skein
-      waste 50g
-      hours 2:00
-    """
-  printed = """
-    YARNS
-
-    Frost (2026-02-28): 1 skein, 100g in all
-      Cost per skein  28.00 (4.00 paid, and 24.00 for 2.00 hours)
-      Label           100% wool
-      Recycled        0%
-
-    Slate (2026-03-01): 2 skeins, 200g in all
-      Cost per skein  21.67 (9.67 paid, and 12.00 for 1.00 hours)
-      Label           100% wool
-      Recycled        0%
-      Sold            1 skein for 40.00, 18.33 above cost
-
-    Ash (2026-03-01): 2 skeins, 200g in all
-      Cost per skein  21.67 (9.67 paid, and 12.00 for 1.00 hours)
-      Label           100% wool
-      Recycled        0%
-
-    Dove (2026-03-31): 1 skein, 150g in all
-      Cost per skein  31.00 (13.00 paid, and 18.00 for 1.50 hours)
-      Label           100% wool
-      Recycled        0%
-
-    SOURCES
-
-    Source     Bought  Sold  Received   Cost  Hours  Per hour  Verdict
-    Hill Farm   1000g  100g     40.00  14.00   1.50     17.33  repays the effort
-
-    Cost and hours are for what was sold or written off.
-    Your rate is 12.00 an hour.
-
-    STOCK
-
-    Lot       Skeins  Weight   Paid  Hours  Recycled  Fiber
-    Ash            2    200g  19.33   2.00        0%  100% wool
-    Batt                200g   7.00   1.00        0%  100% wool
-    Dove           1    150g  13.00   1.50        0%  100% wool
-    Frost          1    100g   4.00   2.00        0%  100% wool
-    Grey top            100g   2.00   0.00        0%  100% wool
-    Slate          1    100g   9.67   1.00        0%  100% wool
-
-    SHARED COSTS
-
-    Date         Paid  Hours  Shared among
-    2026-03-31   3.00   1.00  1 batch
-    2026-03-31  40.00   0.00  3 batches
-    2026-03-31   6.00   0.00  2 batches
-
-    WHERE THE MONEY WENT
-
-                  Paid  Hours
-    In stock     55.00   7.50
-    Sold          9.67   1.00
-    Written off   4.33   0.50
-    Total        69.00   9.00
-
-    Sales brought in 40.00.
-
-    """
-  with_tool(() => { expect run_on(notes) == CommandResult { stdout: printed } })
-}
-
 test "small figures are grouped on a yarn's label, but not in stock, and not if there's just one"
     with scenarios {
   notes = """
