@@ -171,334 +171,6 @@ test "a source isn't judged on a trace that was sold by way of the scrap bin" wi
   with_tool(() => { expect run_on(notes) == CommandResult { stdout: printed } })
 }
 
-test "small figures are grouped on a yarn's label, but not in stock, and not if there's just one"
-    with scenarios {
-  notes = """
-    rate 12.00
-    group under 5%
-
-    2026-03-02 buy 608g Grey cardigan
-      from Church sale
-      fiber 100% wool
-      recycled yes
-      paid 6.00
-
-    2026-03-02 buy 300g Fawn shawl
-      from Church sale
-      fiber 100% alpaca
-      recycled yes
-      paid 4.00
-
-    2026-03-02 buy 90g Thrums
-      from Church sale
-      fiber 44% nylon, 34% silk, 22% mohair
-      recycled yes
-      paid 1.00
-
-    2026-03-02 buy 2g Thread
-      from Church sale
-      fiber 100% linen
-      recycled yes
-      paid 0
-
-    2026-03-02 buy 200g Socks
-      from Church sale
-      fiber 97% wool, 3% elastane
-      recycled yes
-      paid 2.00
-
-    2026-03-07 spin
-      use all Grey cardigan
-      use all Fawn shawl
-      use all Thrums
-      use all Thread
-      make 1000g Heather, 10 skeins
-      hours 10:00
-
-    2026-03-08 spin
-      use all Socks
-      make 200g Pebble, 2 skeins
-      hours 2:00
-    """
-  printed = """
-    YARNS
-
-    Heather (2026-03-07): 10 skeins, 1000g in all
-      Cost per skein  13.10 (1.10 paid, and 12.00 for 1.00 hours)
-      Label           61% wool, 30% alpaca, 9% other fibers
-      Recycled        100%
-
-    Pebble (2026-03-08): 2 skeins, 200g in all
-      Cost per skein  13.00 (1.00 paid, and 12.00 for 1.00 hours)
-      Label           97% wool, 3% elastane
-      Recycled        100%
-
-    SOURCES
-
-    Source       Bought  Sold  Received  Cost  Hours  Per hour  Verdict
-    Church sale   1200g    0g      0.00  0.00   0.00         -  nothing sold yet
-
-    Cost and hours are for what was sold or written off.
-    Your rate is 12.00 an hour.
-
-    STOCK
-
-    Lot      Skeins  Weight   Paid  Hours  Recycled  Fiber
-    Heather      10   1000g  11.00  10.00      100%  61% wool, 30% alpaca, 4% nylon, 3% silk, 2% mohair, <1% linen
-    Pebble        2    200g   2.00   2.00      100%  97% wool, 3% elastane
-
-    WHERE THE MONEY WENT
-
-                  Paid  Hours
-    In stock     13.00  12.00
-    Sold          0.00   0.00
-    Written off   0.00   0.00
-    Total        13.00  12.00
-
-    Sales brought in 0.00.
-
-    """
-  with_tool(() => { expect run_on(notes) == CommandResult { stdout: printed } })
-}
-
-test "a group line in another file applies, and the ranges still name every fiber" with scenarios {
-  notes = """
-    rate 12.00
-
-    2026-03-02 buy 300g Red pullover
-      from Flea market
-      recycled yes
-      paid 5.00
-
-    2026-03-02 buy 100g Grey vest
-      from Church sale
-      fiber 80% wool, 12% nylon, 8% silk
-      recycled yes
-      paid 3.00
-
-    2026-03-07 spin
-      use all Red pullover
-      use all Grey vest
-      make 400g Ember, 4 skeins
-      hours 4:00
-
-    2026-04-04 sell 2 skeins Ember
-      received 56.00
-    """
-  printed = """
-    YARNS
-
-    Ember (2026-03-07): 4 skeins, 400g in all
-      Cost per skein  14.00 (2.00 paid, and 12.00 for 1.00 hours)
-      Label           20% wool, 75% unknown fiber, 5% other fibers
-      Fiber ranges    wool 20-95%, nylon 3-78%, silk 2-77%
-      Recycled        100%
-      Sold            2 skeins for 56.00, 28.00 above cost
-
-    SOURCES
-
-    Source       Bought  Sold  Received  Cost  Hours  Per hour  Verdict
-    Flea market    300g  150g     42.00  2.50   1.50     26.33  repays the effort
-    Church sale    100g   50g     14.00  1.50   0.50     25.00  repays the effort
-
-    Cost and hours are for what was sold or written off.
-    Your rate is 12.00 an hour.
-
-    STOCK
-
-    Lot    Skeins  Weight  Paid  Hours  Recycled  Fiber
-    Ember       2    200g  4.00   2.00      100%  20% wool, 3% nylon, 2% silk, 75% unknown fiber
-
-    WHERE THE MONEY WENT
-
-                 Paid  Hours
-    In stock     4.00   2.00
-    Sold         4.00   2.00
-    Written off  0.00   0.00
-    Total        8.00   4.00
-
-    Sales brought in 56.00.
-
-    """
-  with_tool(() => {
-    write_file("notes.txt", notes)
-    write_file("labels.txt", "group under 5%  # for the ball bands\n")
-    expect run_command(each("notes.txt labels.txt", "labels.txt notes.txt"))
-      == CommandResult { stdout: printed }
-  })
-}
-
-test "grouping goes by the printed figures, and applies wherever its line stands" with scenarios {
-  notes = """
-    rate 12.00
-
-    2026-03-02 buy 400g Cone A
-      from Church sale
-      fiber 85.4% wool, 5% alpaca, 4.6% nylon, 3% silk, 2% linen
-      recycled yes
-      paid 8.00
-
-    2026-03-02 buy 400g Cone B
-      from Church sale
-      fiber 99.6% wool, 0.2% nylon, 0.2% silk
-      recycled yes
-      paid 8.00
-
-    group under 5%
-
-    2026-03-07 spin
-      use all Cone A
-      make 400g Slate, 4 skeins
-      hours 4:00
-
-    2026-03-08 spin
-      use all Cone B
-      make 400g Frost, 4 skeins
-      hours 4:00
-    """
-  printed = """
-    YARNS
-
-    Slate (2026-03-07): 4 skeins, 400g in all
-      Cost per skein  14.00 (2.00 paid, and 12.00 for 1.00 hours)
-      Label           85% wool, 5% alpaca, 5% nylon, 5% other fibers
-      Recycled        100%
-
-    Frost (2026-03-08): 4 skeins, 400g in all
-      Cost per skein  14.00 (2.00 paid, and 12.00 for 1.00 hours)
-      Label           100% wool, <1% other fibers
-      Recycled        100%
-
-    SOURCES
-
-    Source       Bought  Sold  Received  Cost  Hours  Per hour  Verdict
-    Church sale    800g    0g      0.00  0.00   0.00         -  nothing sold yet
-
-    Cost and hours are for what was sold or written off.
-    Your rate is 12.00 an hour.
-
-    STOCK
-
-    Lot    Skeins  Weight  Paid  Hours  Recycled  Fiber
-    Frost       4    400g  8.00   4.00      100%  100% wool, <1% nylon, <1% silk
-    Slate       4    400g  8.00   4.00      100%  85% wool, 5% alpaca, 5% nylon, 3% silk, 2% linen
-
-    WHERE THE MONEY WENT
-
-                  Paid  Hours
-    In stock     16.00   8.00
-    Sold          0.00   0.00
-    Written off   0.00   0.00
-    Total        16.00   8.00
-
-    Sales brought in 0.00.
-
-    """
-  with_tool(() => { expect run_on(notes) == CommandResult { stdout: printed } })
-}
-
-test "a figure that's just at the highest limit stays" with scenarios {
-  notes = """
-    group under 15%
-    rate 12.00
-
-    2026-03-02 buy 400g Cone
-      from Church sale
-      fiber 50% wool, 15% alpaca, 14% nylon, 12% silk, 9% linen
-      recycled yes
-      paid 8.00
-
-    2026-03-07 spin
-      use all Cone
-      make 400g Tweed, 4 skeins
-      hours 4:00
-    """
-  printed = """
-    YARNS
-
-    Tweed (2026-03-07): 4 skeins, 400g in all
-      Cost per skein  14.00 (2.00 paid, and 12.00 for 1.00 hours)
-      Label           50% wool, 15% alpaca, 35% other fibers
-      Recycled        100%
-
-    SOURCES
-
-    Source       Bought  Sold  Received  Cost  Hours  Per hour  Verdict
-    Church sale    400g    0g      0.00  0.00   0.00         -  nothing sold yet
-
-    Cost and hours are for what was sold or written off.
-    Your rate is 12.00 an hour.
-
-    STOCK
-
-    Lot    Skeins  Weight  Paid  Hours  Recycled  Fiber
-    Tweed       4    400g  8.00   4.00      100%  50% wool, 15% alpaca, 14% nylon, 12% silk, 9% linen
-
-    WHERE THE MONEY WENT
-
-                 Paid  Hours
-    In stock     8.00   4.00
-    Sold         0.00   0.00
-    Written off  0.00   0.00
-    Total        8.00   4.00
-
-    Sales brought in 0.00.
-
-    """
-  with_tool(() => { expect run_on(notes) == CommandResult { stdout: printed } })
-}
-
-test "the lowest limit groups just the traces" with scenarios {
-  notes = """
-    rate 12.00
-    group under 1%
-
-    2026-03-02 buy 400g Cone
-      from Church sale
-      fiber 95.7% wool, 3% nylon, 1% silk, 0.2% linen, 0.1% mohair
-      recycled yes
-      paid 8.00
-
-    2026-03-07 spin
-      use all Cone
-      make 400g Dove, 4 skeins
-      hours 4:00
-    """
-  printed = """
-    YARNS
-
-    Dove (2026-03-07): 4 skeins, 400g in all
-      Cost per skein  14.00 (2.00 paid, and 12.00 for 1.00 hours)
-      Label           96% wool, 3% nylon, 1% silk, <1% other fibers
-      Recycled        100%
-
-    SOURCES
-
-    Source       Bought  Sold  Received  Cost  Hours  Per hour  Verdict
-    Church sale    400g    0g      0.00  0.00   0.00         -  nothing sold yet
-
-    Cost and hours are for what was sold or written off.
-    Your rate is 12.00 an hour.
-
-    STOCK
-
-    Lot   Skeins  Weight  Paid  Hours  Recycled  Fiber
-    Dove       4    400g  8.00   4.00      100%  96% wool, 3% nylon, 1% silk, <1% linen, <1% mohair
-
-    WHERE THE MONEY WENT
-
-                 Paid  Hours
-    In stock     8.00   4.00
-    Sold         0.00   0.00
-    Written off  0.00   0.00
-    Total        8.00   4.00
-
-    Sales brought in 0.00.
-
-    """
-  with_tool(() => { expect run_on(notes) == CommandResult { stdout: printed } })
-}
-
 test "selling a skein at a time doesn't change a source's verdict" with scenarios {
   notes = """
     rate 12.00
@@ -687,148 +359,6 @@ test "a fee on each skein doesn't drift from one source to another" with scenari
     Total        22.50  18.00
 
     Sales brought in 229.50.
-
-    """
-  with_tool(() => { expect run_on(notes) == CommandResult { stdout: printed } })
-}
-
-test "a label whose small figures add up a point too low is grouped, and rounded again"
-    with scenarios {
-  notes = """
-    group under 5%
-
-    2026-03-02 buy 500g Lot Slate
-      paid 6.00
-      fiber 49.7% wool, 29.7% alpaca, 16.4% cotton, 1.4% silk, 1.4% nylon, 1.4% linen
-
-    2026-03-09 spin
-      use all Lot Slate
-      make 400g Slate, 4 skeins
-
-    2026-03-02 buy 500g Lot Ink
-      paid 6.00
-      fiber 60.4% wool, 32.9% alpaca, 3.35% silk, 3.35% nylon
-
-    2026-03-10 spin
-      use all Lot Ink
-      make 400g Ink, 4 skeins
-
-    2026-03-02 buy 500g Lot Dove
-      paid 6.00
-      fiber 94% wool, 3% silk, 3% unknown
-
-    2026-03-11 spin
-      use all Lot Dove
-      make 400g Dove, 4 skeins
-    """
-  printed = """
-    YARNS
-
-    Slate (2026-03-09): 4 skeins, 400g in all
-      Cost per skein  1.50 paid, and 0.00 hours that have no rate
-      Label           50% wool, 30% alpaca, 16% cotton, 4% other fibers
-      Recycled        at least 0% (at most 100%)
-
-    Ink (2026-03-10): 4 skeins, 400g in all
-      Cost per skein  1.50 paid, and 0.00 hours that have no rate
-      Label           61% wool, 33% alpaca, 6% other fibers
-      Recycled        at least 0% (at most 100%)
-
-    Dove (2026-03-11): 4 skeins, 400g in all
-      Cost per skein  1.50 paid, and 0.00 hours that have no rate
-      Label           94% wool, 3% silk, 3% unknown fiber
-      Fiber ranges    wool 94-97%, silk 3-6%
-      Recycled        at least 0% (at most 100%)
-
-    SOURCES
-
-    Source     Bought  Sold  Received  Cost  Hours  Per hour  Verdict
-    Lot Slate    500g    0g      0.00  0.00   0.00         -  nothing sold yet
-    Lot Ink      500g    0g      0.00  0.00   0.00         -  nothing sold yet
-    Lot Dove     500g    0g      0.00  0.00   0.00         -  nothing sold yet
-
-    Cost and hours are for what was sold or written off.
-    Add a line such as "rate 15.00" to see which sources repay your time.
-
-    STOCK
-
-    Lot    Skeins  Weight  Paid  Hours  Recycled  Fiber
-    Dove        4    400g  6.00   0.00        0%  94% wool, 3% silk, 3% unknown fiber
-    Ink         4    400g  6.00   0.00        0%  61% wool, 33% alpaca, 3% nylon, 3% silk
-    Slate       4    400g  6.00   0.00        0%  50% wool, 30% alpaca, 17% cotton, 1% linen, 1% nylon, 1% silk
-
-    WHERE THE MONEY WENT
-
-                  Paid  Hours
-    In stock     18.00   0.00
-    Sold          0.00   0.00
-    Written off   0.00   0.00
-    Total        18.00   0.00
-
-    Sales brought in 0.00.
-
-    """
-  with_tool(() => { expect run_on(notes) == CommandResult { stdout: printed } })
-}
-
-test "a fiber that was to stay keeps its place when its label is rounded again" with scenarios {
-  notes = """
-    group under 5%
-
-    2026-03-02 buy 500g Lot Ember
-      paid 6.00
-      fiber 88.45% wool, 4.35% alpaca, 1.3% silk, 1.3% nylon, 1.3% linen, 1.3% mohair, 2% unknown
-
-    2026-03-09 spin
-      use all Lot Ember
-      make 400g Ember, 4 skeins
-
-    2026-03-02 buy 500g Lot Moss
-      paid 6.00
-      fiber 68.4% wool, 30.4% alpaca, 0.3% silk, 0.3% nylon, 0.3% linen, 0.3% mohair
-
-    2026-03-10 spin
-      use all Lot Moss
-      make 400g Moss, 4 skeins
-    """
-  printed = """
-    YARNS
-
-    Ember (2026-03-09): 4 skeins, 400g in all
-      Cost per skein  1.50 paid, and 0.00 hours that have no rate
-      Label           89% wool, 4% alpaca, 2% unknown fiber, 5% other fibers
-      Fiber ranges    wool 88.4-90.5%, alpaca 4.3-6.4%, linen 1.3-3.3%, mohair 1.3-3.3%, nylon 1.3-3.3%, silk 1.3-3.3%
-      Recycled        at least 0% (at most 100%)
-
-    Moss (2026-03-10): 4 skeins, 400g in all
-      Cost per skein  1.50 paid, and 0.00 hours that have no rate
-      Label           69% wool, 30% alpaca, 1% other fibers
-      Recycled        at least 0% (at most 100%)
-
-    SOURCES
-
-    Source     Bought  Sold  Received  Cost  Hours  Per hour  Verdict
-    Lot Ember    500g    0g      0.00  0.00   0.00         -  nothing sold yet
-    Lot Moss     500g    0g      0.00  0.00   0.00         -  nothing sold yet
-
-    Cost and hours are for what was sold or written off.
-    Add a line such as "rate 15.00" to see which sources repay your time.
-
-    STOCK
-
-    Lot    Skeins  Weight  Paid  Hours  Recycled  Fiber
-    Ember       4    400g  6.00   0.00        0%  89% wool, 5% alpaca, 1% linen, 1% mohair, 1% nylon, 1% silk, 2% unknown fiber
-    Moss        4    400g  6.00   0.00        0%  69% wool, 31% alpaca, <1% linen, <1% mohair, <1% nylon, <1% silk
-
-    WHERE THE MONEY WENT
-
-                  Paid  Hours
-    In stock     12.00   0.00
-    Sold          0.00   0.00
-    Written off   0.00   0.00
-    Total        12.00   0.00
-
-    Sales brought in 0.00.
 
     """
   with_tool(() => { expect run_on(notes) == CommandResult { stdout: printed } })

@@ -1,0 +1,29 @@
+YARNS
+
+Tweed (2026-03-07): 4 skeins, 400g in all
+  Cost per skein  14.00 (2.00 paid, and 12.00 for 1.00 hours)
+  Label           50% wool, 15% alpaca, 35% other fibers
+  Recycled        100%
+
+SOURCES
+
+Source       Bought  Sold  Received  Cost  Hours  Per hour  Verdict
+Church sale    400g    0g      0.00  0.00   0.00         -  nothing sold yet
+
+Cost and hours are for what was sold or written off.
+Your rate is 12.00 an hour.
+
+STOCK
+
+Lot    Skeins  Weight  Paid  Hours  Recycled  Fiber
+Tweed       4    400g  8.00   4.00      100%  50% wool, 15% alpaca, 14% nylon, 12% silk, 9% linen
+
+WHERE THE MONEY WENT
+
+             Paid  Hours
+In stock     8.00   4.00
+Sold         0.00   0.00
+Written off  0.00   0.00
+Total        8.00   4.00
+
+Sales brought in 0.00.

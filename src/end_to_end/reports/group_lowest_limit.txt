@@ -1,0 +1,29 @@
+YARNS
+
+Dove (2026-03-07): 4 skeins, 400g in all
+  Cost per skein  14.00 (2.00 paid, and 12.00 for 1.00 hours)
+  Label           96% wool, 3% nylon, 1% silk, <1% other fibers
+  Recycled        100%
+
+SOURCES
+
+Source       Bought  Sold  Received  Cost  Hours  Per hour  Verdict
+Church sale    400g    0g      0.00  0.00   0.00         -  nothing sold yet
+
+Cost and hours are for what was sold or written off.
+Your rate is 12.00 an hour.
+
+STOCK
+
+Lot   Skeins  Weight  Paid  Hours  Recycled  Fiber
+Dove       4    400g  8.00   4.00      100%  96% wool, 3% nylon, 1% silk, <1% linen, <1% mohair
+
+WHERE THE MONEY WENT
+
+             Paid  Hours
+In stock     8.00   4.00
+Sold         0.00   0.00
+Written off  0.00   0.00
+Total        8.00   4.00
+
+Sales brought in 0.00.
