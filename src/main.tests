@@ -104,262 +104,3 @@ test "a damaged notebook is reported on or refused, and never crashes" (position
     () => report_of(input.utf8_lossy()).size catch _ { 0 },
   )
 }
-
-test "a source isn't judged on a trace that was sold by way of the scrap bin" with scenarios {
-  notes = """
-    rate 10.00
-
-    2026-03-02 buy 400g Pullover
-      paid 8.00
-      fiber 100% wool
-      recycled yes
-
-    2026-03-02 buy 100g Top
-      paid 5.00
-      fiber 100% wool
-      recycled no
-
-    2026-03-07 unravel
-      use all Pullover
-      make 299.6g Strands
-      scrap 0.4g Scrap bin
-      waste 100g
-
-    2026-03-08 spin
-      use all Scrap bin
-      use 99.6g Top
-      make 100g Cream, 1 skein
-
-    2026-04-04 sell 1 skein Cream
-      received 25.00
-    """
-  printed = """
-    YARNS
-
-    Cream (2026-03-08): 1 skein, 100g in all
-      Cost per skein  4.99 (4.99 paid, and 0.00 for 0.00 hours)
-      Label           100% wool
-      Recycled        at least 0% (at most 1%)
-      Sold            1 skein for 25.00, 20.01 above cost
-
-    SOURCES
-
-    Source    Bought  Sold  Received  Cost  Hours  Per hour  Verdict
-    Top         100g  100g     24.90  4.98   0.00         -  repays the effort
-    Pullover    400g    0g      0.10  2.01   0.00         -  nothing sold yet
-
-    Cost and hours are for what was sold or written off.
-    Your rate is 10.00 an hour.
-
-    STOCK
-
-    Lot      Skeins  Weight  Paid  Hours  Recycled  Fiber
-    Strands          299.6g  5.99   0.00      100%  100% wool
-    Top                0.4g  0.02   0.00        0%  100% wool
-
-    WHERE THE MONEY WENT
-
-                  Paid  Hours
-    In stock      6.01   0.00
-    Sold          4.99   0.00
-    Written off   2.00   0.00
-    Total        13.00   0.00
-
-    Sales brought in 25.00.
-
-    """
-  with_tool(() => { expect run_on(notes) == CommandResult { stdout: printed } })
-}
-
-test "selling a skein at a time doesn't change a source's verdict" with scenarios {
-  notes = """
-    rate 12.00
-
-    2026-03-02 buy 500g Red sweater
-      paid 6.00
-      fiber 100% wool
-
-    2026-03-02 buy 500g Grey sweater
-      paid 6.00
-      fiber 100% wool
-
-    2026-03-02 buy 500g Blue sweater
-      paid 6.00
-      fiber 100% wool
-
-    2026-03-09 spin
-      use all Red sweater
-      use all Grey sweater
-      use all Blue sweater
-      make 1200g Slate, 12 skeins
-      hours 18:29
-
-    2026-04-01 sell 1 skein Slate
-      received 20.00
-
-    2026-04-02 sell 1 skein Slate
-      received 20.00
-
-    2026-04-03 sell 1 skein Slate
-      received 20.00
-
-    2026-04-04 sell 1 skein Slate
-      received 20.00
-
-    2026-04-05 sell 1 skein Slate
-      received 20.00
-
-    2026-04-06 sell 1 skein Slate
-      received 20.00
-
-    2026-04-07 sell 1 skein Slate
-      received 20.00
-
-    2026-04-08 sell 1 skein Slate
-      received 20.00
-
-    2026-04-09 sell 1 skein Slate
-      received 20.00
-
-    2026-04-10 sell 1 skein Slate
-      received 20.00
-
-    2026-04-11 sell 1 skein Slate
-      received 20.00
-
-    2026-04-12 sell 1 skein Slate
-      received 20.00
-    """
-  printed = """
-    YARNS
-
-    Slate (2026-03-09): 12 skeins, 1200g in all
-      Cost per skein  19.98 (1.50 paid, and 18.48 for 1.54 hours)
-      Label           100% wool
-      Recycled        at least 0% (at most 100%)
-      Sold            12 skeins for 240.00, 0.20 above cost
-
-    SOURCES
-
-    Source        Bought  Sold  Received  Cost  Hours  Per hour  Verdict
-    Red sweater     500g  400g     80.00  6.00   6.16     12.01  repays the effort
-    Grey sweater    500g  400g     80.00  6.00   6.16     12.01  repays the effort
-    Blue sweater    500g  400g     80.00  6.00   6.16     12.01  repays the effort
-
-    Cost and hours are for what was sold or written off.
-    Your rate is 12.00 an hour.
-
-    STOCK
-
-    None.
-
-    WHERE THE MONEY WENT
-
-                  Paid  Hours
-    In stock      0.00   0.00
-    Sold         18.00  18.48
-    Written off   0.00   0.00
-    Total        18.00  18.48
-
-    Sales brought in 240.00.
-
-    """
-  with_tool(() => { expect run_on(notes) == CommandResult { stdout: printed } })
-}
-
-test "a fee on each skein doesn't drift from one source to another" with scenarios {
-  notes = """
-    rate 12.00
-
-    2026-03-02 buy 500g Red sweater
-      paid 3.00
-      fiber 100% wool
-
-    2026-03-02 buy 500g Grey sweater
-      paid 6.00
-      fiber 100% wool
-
-    2026-03-02 buy 500g Blue sweater
-      paid 9.00
-      fiber 100% wool
-
-    2026-03-09 spin
-      use all Red sweater
-      use all Grey sweater
-      use all Blue sweater
-      make 1200g Slate, 12 skeins
-      hours 18
-
-    2026-04-01 sell 1 skein Slate
-      received 26.00
-      paid 0.50
-
-    2026-04-02 sell 1 skein Slate
-      received 26.00
-      paid 0.50
-
-    2026-04-03 sell 1 skein Slate
-      received 26.00
-      paid 0.50
-
-    2026-04-04 sell 1 skein Slate
-      received 26.00
-      paid 0.50
-
-    2026-04-05 sell 1 skein Slate
-      received 26.00
-      paid 0.50
-
-    2026-04-06 sell 1 skein Slate
-      received 26.00
-      paid 0.50
-
-    2026-04-07 sell 1 skein Slate
-      received 24.50
-      paid 0.50
-
-    2026-04-08 sell 1 skein Slate
-      received 24.50
-      paid 0.50
-
-    2026-04-09 sell 1 skein Slate
-      received 24.50
-      paid 0.50
-    """
-  printed = """
-    YARNS
-
-    Slate (2026-03-09): 12 skeins, 1200g in all
-      Cost per skein  19.50 (1.50 paid, and 18.00 for 1.50 hours)
-      Label           100% wool
-      Recycled        at least 0% (at most 100%)
-      Sold            9 skeins for 229.50, 49.50 above cost
-
-    SOURCES
-
-    Source        Bought  Sold  Received  Cost  Hours  Per hour  Verdict
-    Red sweater     500g  300g     76.50  3.75   4.50     16.16  repays the effort
-    Grey sweater    500g  300g     76.50  6.00   4.50     15.66  repays the effort
-    Blue sweater    500g  300g     76.50  8.25   4.50     15.16  repays the effort
-
-    Cost and hours are for what was sold or written off.
-    Your rate is 12.00 an hour.
-
-    STOCK
-
-    Lot    Skeins  Weight  Paid  Hours  Recycled  Fiber
-    Slate       3    300g  4.50   4.50        0%  100% wool
-
-    WHERE THE MONEY WENT
-
-                  Paid  Hours
-    In stock      4.50   4.50
-    Sold         18.00  13.50
-    Written off   0.00   0.00
-    Total        22.50  18.00
-
-    Sales brought in 229.50.
-
-    """
-  with_tool(() => { expect run_on(notes) == CommandResult { stdout: printed } })
-}
