@@ -78,6 +78,19 @@ test "a count of skeins with no comma doesn't make a loose lot" with scenarios {
   })
 }
 
+test "scraps can't be counted in skeins" with scenarios {
+  notes = """
+    2026-03-02 buy 300g Top
+      paid 6.00
+
+    2026-03-09 spin
+      use all Top
+      scrap 200g Bin, 2 skeins
+    """
+  message = "a lot's name can't have a comma"
+  with_tool(() => { expect run_on(notes) == mistake("notes.txt:6", message) })
+}
+
 test "hours that are written on a batch's date line aren't lost" with scenarios {
   entry = """
     2026-03-07 spin hours 5
@@ -113,6 +126,15 @@ test "a soft hyphen doesn't get recycled wool onto a label" with scenarios {
     """
   message = "name just the fiber here, and give the recycled share on a recycled line"
   with_tool(() => { expect run_on(notes) == mistake("notes.txt:3", message) })
+}
+
+test "a control character is a mistake in a comment too" with scenarios {
+  notes = """
+    2026-03-02 buy 300g Top
+      paid 6.00 # from the\u{200f} fair
+    """
+  message = "this line has a control character"
+  with_tool(() => { expect run_on(notes) == mistake("notes.txt:2", message) })
 }
 
 // What follows these starts at line 15.

@@ -1,6 +1,6 @@
 // Entries that can't be true, given the ones before them.
 import server/scenarios { run_command, write_file }
-import /src/main { refusal, with_tool }
+import /src/main { refusal, run_on, with_tool }
 
 test "a refusal says what's wrong" with scenarios {
   (entry, message) = each(
@@ -43,4 +43,38 @@ test "a refusal of what's shelved, or of too much, says what's wrong" with scena
     write_file("more", "2026-03-04 {entry}")
     expect run_command("ends more") == refusal("more:{line}", message)
   })
+}
+
+test "a batch is refused at the line that takes more than its others have left" with scenarios {
+  notes = """
+    2026-03-02 buy 300g Top
+      paid 6.00
+
+    2026-03-09 spin
+      use 200g Top
+      use 100.5g Top
+      make 300g Slate, 3 skeins
+    """
+  message = `this takes 100.5g of "Top", but there's only 100g`
+  with_tool(() => { expect run_on(notes) == refusal("notes.txt:6", message) })
+}
+
+test "a yarn's name is still taken once it's all sold" with scenarios {
+  notes = """
+    2026-03-02 buy 300g Top
+      paid 6.00
+
+    2026-03-09 spin
+      use 100g Top
+      make 100g Slate, 1 skein
+
+    2026-04-04 sell all Slate
+      received 20.00
+
+    2026-04-09 spin
+      use 100g Top
+      make 100g SLATE, 1 skein
+    """
+  message = `an earlier yarn is called "SLATE", so this needs another name`
+  with_tool(() => { expect run_on(notes) == refusal("notes.txt:13", message) })
 }

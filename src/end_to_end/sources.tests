@@ -159,3 +159,97 @@ test "a fee on each skein doesn't drift from one source to another" with scenari
     expect outcome == saved_report("fee_on_each_skein.txt")
   })
 }
+
+test "a lot that's sold by weight is divided at each sale, and a yarn's sales just once"
+    with scenarios {
+  notes = """
+    rate 12.00
+
+    2026-03-02 buy 200g Red vest
+      paid 6.00
+      fiber 100% wool
+      recycled yes
+
+    2026-03-02 buy 200g Grey vest
+      paid 6.00
+      fiber 100% wool
+      recycled yes
+
+    2026-03-02 buy 200g Blue vest
+      paid 6.00
+      fiber 100% wool
+      recycled yes
+
+    2026-03-09 spin
+      use all Red vest
+      use all Grey vest
+      use all Blue vest
+      make 300g Batt
+      make 300g Slate, 3 skeins
+      hours 6
+
+    2026-04-01 sell 100g Batt
+      received 10.00
+      paid 0.10
+
+    2026-04-01 sell 1 skein Slate
+      received 10.00
+      paid 0.10
+
+    2026-04-02 sell 100g Batt
+      received 10.00
+      paid 0.10
+
+    2026-04-02 sell 1 skein Slate
+      received 10.00
+      paid 0.10
+
+    2026-04-03 sell 100g Batt
+      received 10.00
+      paid 0.10
+
+    2026-04-03 sell 1 skein Slate
+      received 10.00
+      paid 0.10
+
+    2026-04-09 share sales
+      paid 5.00
+    """
+  with_tool(() => {
+    outcome = run_on(notes)
+    expect shows(outcome, "Red vest 200g 200g 19.99 6.19 2.00 6.90 pays less than your rate")
+    expect shows(outcome, "Grey vest 200g 200g 20.02 6.22 2.00 6.90 pays less than your rate")
+    expect shows(outcome, "Sold 18.60 6.00")
+    expect outcome == saved_report("loose_and_yarn.txt")
+  })
+}
+
+test "a price is divided by weight, so a dear fiber can lose money in a yarn that gains"
+    with scenarios {
+  notes = """
+    2026-03-02 buy 100g Scarf
+      paid 30.00
+      fiber 100% cashmere
+      recycled yes
+
+    2026-03-02 buy 900g Top
+      paid 9.00
+      fiber 100% wool
+      recycled no
+
+    2026-03-09 spin
+      use all Scarf
+      use all Top
+      make 1000g Dove, 10 skeins
+      hours 10
+
+    2026-04-04 sell all Dove
+      received 250.00
+    """
+  with_tool(() => {
+    outcome = run_on(notes)
+    expect shows(outcome, "Sold 10 skeins for 250.00, 211.00 above cost")
+    expect shows(outcome, "Scarf 100g 100g 25.00 30.00 1.00 -5.00 loses money")
+    expect outcome == saved_report("dear_fiber.txt")
+  })
+}
