@@ -3,42 +3,17 @@ part outcomes
 
 import time
 import ./content { Content, Kind, Percentage, Spellings }
-import ./entry { Batch, Draw, Entry, Name, Output, Purchase, Skeins }
+import ./entry { Batch, Draw, Entry, Name, Output, Purchase }
 import ./fraction { Fraction, collect, substitute }
 import ./holding { Effort, Holding }
 import ./label { GroupLimit, Label }
 import ./refusal { Refusal, Refused }
+import ./sales { Sales }
 import ./sharing { SharedCost, Spread, is_covered, keeps_what_it_should }
 import ./stock { Lot, Material, Stock }
-import ./supply { Supply, cutting_is_fair }
-import ./tally { Tally }
-import ./units { Amount, Cents, Milligrams, Seconds, Weight }
-
-// A yarn as it was when it was made, and how it has sold since.
-pub data Yarn {
-  name: Name,
-  date: time.Date,
-  skeins: Skeins,
-  weight: Weight,
-  weight_by_source: Tally,
-  cost: Effort,
-  label: Label,
-  sales: Sales = Sales {},
-}
-
-// `selling` is what it took to sell them, and `cost` includes that.
-pub data Sales {
-  skeins: Amount = 0,
-  received: Cents = 0,
-  selling: Effort = Effort {},
-  cost: Effort = Effort {},
-}
-
-// Each source's weight in the skeins that are sold, had they all gone in one sale.
-pub fn Yarn.weight_sold(self) -> Tally {
-  weight = @weight.mul_div(@sales.skeins, @skeins, :floor) else panic("a part is at most the whole")
-  @weight_by_source.apportion(weight)
-}
+import ./supply { Supply, cutting_is_fair, supply_in }
+import ./units { Cents, Milligrams, Seconds }
+import ./yarn { Yarn }
 
 pub data Source { name: Name, bought: Milligrams = 0 }
 
@@ -50,20 +25,18 @@ pub data Totals {
   received: Cents = 0,
 }
 
-// A yarn's sales aren't divided among its sources as they come, or their odd cents would pile up.
-// So their prices are only in its `sales`, and `sold` has their fees and hours under no source.
 pub type Books {
   pub readonly totals: Totals = Totals {},
   pub readonly stock: Stock = Stock(),
-  pub readonly sold: Holding = Holding {},
+  pub readonly sold: Sales = Sales(),
   pub readonly waste: Holding = Holding {},
-  pub readonly received_for_loose: Tally = Tally(),
   pub readonly yarns: Map<Text, Yarn> = Map(),
   pub readonly sources: Map<Text, Source> = Map(),
   pub readonly spellings: Spellings = Map(),
   pub readonly shares: List<SharedCost> = [],
   group_limit: GroupLimit? = none,
 }
+  claim @sold.agrees_with(@yarns)
   // Yarn on the shelf has a label under its name, which is true of it.
   claim every key, lot in @stock.lots {
     if lot.form is :yarn(_) {
@@ -71,7 +44,7 @@ pub type Books {
     }
   }
 
-// Stands for the source of what belongs to none. No name is empty, so no row of the report has it.
+// Bears a share that covers nothing and names no source. No name is empty, so it has no row.
 const no_source = ""
 
 // Takes the entries by date, and those of one day in the order given. One refusal refuses them all,
@@ -151,13 +124,15 @@ pub fn Books.named_sources(self) -> Map<Text, Source> {
   named
 }
 
-pub spec fn Books.cents(self) -> Int { @stock.cents() + @sold.cents.total + @waste.cents.total }
+pub spec fn Books.cents(self) -> Int { @stock.cents() + @sold.supply().cents + @waste.cents.total }
 
 pub spec fn Books.seconds(self) -> Int {
-  @stock.seconds() + @sold.seconds.total + @waste.seconds.total
+  @stock.seconds() + @sold.supply().seconds + @waste.seconds.total
 }
 
-pub spec fn Books.weight(self) -> Int { @stock.weight() + @sold.weight.total + @waste.weight.total }
+pub spec fn Books.weight(self) -> Int {
+  @stock.weight() + @sold.supply().weight + @waste.weight.total
+}
 
 pub spec fn weight_bought(next: Entry) -> Int {
   if next.event is :purchase(purchase) { purchase.weight } else { 0 }
@@ -182,11 +157,11 @@ fn Books.record(edit self, next: Entry, effort: Effort) {
   claim if succeeds and next.event is :purchase(_) | :sale(_, _) { identical(@waste, old @waste) }
 
   claim if succeeds and next.event is :sale(draw, _) {
-    has_received(@sold, old @sold, old @stock, draw, effort)
+    has_received(@sold.supply(), (old @sold).supply(), old @stock, draw, effort)
   }
 
   claim if succeeds and next.event is :discard(draw) {
-    has_received(@waste, old @waste, old @stock, draw, effort)
+    has_received(supply_in(@waste), supply_in(old @waste), old @stock, draw, effort)
   }
 
   // What's left with a share is written off, and it touches no lot, no label and no weight.
@@ -540,7 +515,7 @@ fn Books.shelve(edit self, line: Int, date: time.Date, take lot: Lot) {
 fn Books.sell(edit self, draw: Draw, price: Cents, effort: Effort) {
   claim if succeeds { @has_gained(old self, effort.cents, effort.seconds) }
 
-  var lot = @stock.remove(draw)
+  lot = @stock.remove(draw)
 
   // What's left of a yarn is still the yarn that was labeled.
   prove every key, left in @stock.lots {
@@ -549,22 +524,7 @@ fn Books.sell(edit self, draw: Draw, price: Cents, effort: Effort) {
     }
   }
 
-  edit held = lot.material.holding
-  if lot.form is :yarn(skeins) {
-    held.add(Holding.weightless(no_source, effort))
-    edit sales = @yarns[draw.name.key].sales
-    sales.skeins += skeins
-    sales.received += price
-    sales.selling.cents += effort.cents
-    sales.selling.seconds += effort.seconds
-    sales.cost.cents += held.cents.total
-    sales.cost.seconds += held.seconds.total
-  } else {
-    held.charge(effort)
-    @received_for_loose.add(held.weight.apportion(price))
-  }
-
-  @sold.add(held)
+  @sold.record(edit @yarns, lot, price, effort)
 }
 
 fn Books.discard(edit self, draw: Draw, effort: Effort) {

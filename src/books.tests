@@ -1,5 +1,7 @@
 import ./content { Description }
 import ./entry { Destination, Event, Quantity }
+import ./sales { Sale }
+import ./units { Weight }
 
 fn on_day(day: Int, event: Event, cents: Cents = 0) -> Entry {
   date = time.Date.of(2026, 3, day) else panic("a day in March")
@@ -49,15 +51,16 @@ test "the money follows the fiber into stock, sales and waste" {
 
   // The 100 that the batch lost is paid for by the 300 that came out.
   expect books.yarns["heather"].cost.cents == 600
-  expect books.yarns["heather"].sales == Sales {
+  expect books.yarns["heather"].sale == Sale {
     skeins: 1,
     received: 2500,
+    making: Effort { cents: 300 },
     selling: Effort { cents: 30 },
-    cost: Effort { cents: 330 },
   }
 
+  expect books.yarns["heather"].sale.cost() == Effort { cents: 330 }
   expect books.stock.holding().cents.total == 450
-  expect (books.sold.cents.total, books.waste.cents.total, books.totals.spent) == (330, 350, 1130)
+  expect (books.sold.cost().cents, books.waste.cents.total, books.totals.spent) == (330, 350, 1130)
 }
 
 test "entries are taken by date" {

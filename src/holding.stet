@@ -7,8 +7,12 @@ pub data Holding { weight: Tally = Tally(), cents: Tally = Tally(), seconds: Tal
 // Money paid and time worked.
 pub data Effort { cents: Cents = 0, seconds: Seconds = 0 }
 
+pub fn Effort.plus(self, other: Effort) -> Effort {
+  Effort { cents: @cents + other.cents, seconds: @seconds + other.seconds }
+}
+
 // Returns none if that's too much to count.
-pub fn Effort.plus(self, other: Effort) -> Effort? {
+pub fn Effort.checked_plus(self, other: Effort) -> Effort? {
   Effort {
     cents: try @cents.checked_add(other.cents),
     seconds: try @seconds.checked_add(other.seconds),
@@ -80,4 +84,8 @@ pub fn Holding.effort(self) -> Effort {
   claim result.cents == @cents.total and result.seconds == @seconds.total
 
   Effort { cents: @cents.total, seconds: @seconds.total }
+}
+
+pub fn Holding.effort_from(self, source: Str) -> Effort {
+  Effort { cents: @cents.from(source), seconds: @seconds.from(source) }
 }

@@ -17,7 +17,7 @@ spec fn has_bought(shelf: Stock, before: Stock, purchase: Purchase, effort: Effo
 // Whether each earlier yarn still has its label, its size and its cost.
 spec fn Books.keeps_yarns(self, before: Books) -> Bool {
   every key, was in before.yarns {
-    @yarns.get(key) is some(yarn) and identical(Yarn { ..yarn, sales: was.sales }, was)
+    @yarns.get(key) is some(yarn) and identical(Yarn { ..yarn, sale: was.sale }, was)
   }
 }
 
@@ -52,16 +52,16 @@ spec fn pot_for(before: Stock, batch: Batch, effort: Effort) -> Supply {
 // Whether an account has grown by just what a line takes from the shelf, and the entry's own
 // effort.
 spec fn has_received(
-  account: Holding,
-  was: Holding,
+  account: Supply,
+  was: Supply,
   shelf: Stock,
   draw: Draw,
   effort: Effort,
 ) -> Bool {
   taken = shelf.supply(draw.name.key).asked(draw.quantity)
-  account.weight.total == was.weight.total + taken.weight
-    and account.cents.total == was.cents.total + taken.cents + effort.cents
-    and account.seconds.total == was.seconds.total + taken.seconds + effort.seconds
+  account.weight == was.weight + taken.weight
+    and account.cents == was.cents + taken.cents + effort.cents
+    and account.seconds == was.seconds + taken.seconds + effort.seconds
 }
 
 // Whether no lot and no label claims more than `limit` recycled, in hundredths of a percent.

@@ -25,25 +25,14 @@ pub table Verdict | text: Str {
 
 // Returns the best first.
 pub fn paybacks(played: Books, hourly_rate: Cents?) -> List<Payback> {
-  var received = copy played.received_for_loose, gone = copy played.sold
-  gone.add(played.waste)
-
-  // All of a yarn's sales are divided as one, so each source's part of them is rounded just once.
-  for _, yarn in played.yarns {
-    if yarn.sales.skeins == 0 { continue }
-    weight = yarn.weight_sold()
-    received.add(weight.apportion(yarn.sales.received))
-    gone.cents.add(weight.apportion(yarn.sales.selling.cents))
-    gone.seconds.add(weight.apportion(yarn.sales.selling.seconds))
-  }
-
+  earnings = played.sold.earnings(played.yarns)
   on_shelf = played.stock.holding()
   var found = played.named_sources().map((key, source) => Payback {
     source,
-    sold: played.sold.weight.from(key),
+    sold: earnings.outlay.weight.from(key),
     in_stock: on_shelf.weight.from(key),
-    received: received.from(key),
-    cost: Effort { cents: gone.cents.from(key), seconds: gone.seconds.from(key) },
+    received: earnings.received.from(key),
+    cost: earnings.outlay.effort_from(key).plus(played.waste.effort_from(key)),
   })
 
   found.sort_by(each => (Int(each.verdict(hourly_rate)), -(each.per_hour() else each.margin())))

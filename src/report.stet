@@ -1,12 +1,14 @@
 // Lays the books out for the spinner to read.
 import unicode
-import ./books { Books, Yarn }
+import ./books { Books }
 import ./content { Spellings }
-import ./holding { Holding }
+import ./holding { Effort }
 import ./label { Label }
 import ./payback { paybacks }
 import ./pricing { cost_per_skein, true_cost }
+import ./sales { Sale }
 import ./units { Cents, Milligrams, hours_text, money_text, weight_text, whole_grams }
+import ./yarn { Yarn }
 
 pub fn report(played: Books, hourly_rate: Cents?) -> Text {
   yarns = played.yarns.map((_, yarn) => yarn_text(yarn, hourly_rate, played.spellings))
@@ -33,7 +35,7 @@ fn yarn_text(yarn: Yarn, hourly_rate: Cents?, spellings: Spellings) -> Text {
 
   if yarn.label.range_text(spellings) is some(ranges) { rows.push(["  Fiber ranges", ranges]) }
   rows.push(["  Recycled", yarn.label.recycled_text()])
-  if yarn.sales.skeins > 0 { rows.push(["  Sold", sales_text(yarn, hourly_rate)]) }
+  if yarn.sale.skeins > 0 { rows.push(["  Sold", sale_text(yarn.sale, hourly_rate)]) }
   size = "{yarn.skeins.with_noun("skein", "skeins")}, {weight_text(yarn.weight)} in all"
   "{yarn.name.text} ({yarn.date}): {size}\n{unicode.format_table(rows, [])}"
 }
@@ -47,11 +49,10 @@ fn skein_cost_text(yarn: Yarn, hourly_rate: Cents?) -> Text {
   "{money_text(cost.paid + cost.labor)} ({paid} paid, and {labor} for {hours} hours)"
 }
 
-fn sales_text(yarn: Yarn, hourly_rate: Cents?) -> Text {
-  sales = yarn.sales
-  gain = sales.received - true_cost(sales.cost, hourly_rate else 0)
+fn sale_text(sale: Sale, hourly_rate: Cents?) -> Text {
+  gain = sale.received - true_cost(sale.cost(), hourly_rate else 0)
   outcome = if gain < 0 { "{money_text(-gain)} below" } else { "{money_text(gain)} above" }
-  "{sales.skeins.with_noun("skein", "skeins")} for {money_text(sales.received)}, {outcome} cost"
+  "{sale.skeins.with_noun("skein", "skeins")} for {money_text(sale.received)}, {outcome} cost"
 }
 
 fn sources_text(played: Books, hourly_rate: Cents?) -> Text {
@@ -131,9 +132,9 @@ fn money_went_text(played: Books) -> Text {
   totals = played.totals
   rows: List<List<Text>> = [
     ["", "Paid", "Hours"],
-    account_row("In stock", played.stock.holding()),
-    account_row("Sold", played.sold),
-    account_row("Written off", played.waste),
+    account_row("In stock", played.stock.holding().effort()),
+    account_row("Sold", played.sold.cost()),
+    account_row("Written off", played.waste.effort()),
     ["Total", money_text(totals.spent), hours_text(totals.worked)],
   ]
 
@@ -141,6 +142,6 @@ fn money_went_text(played: Books) -> Text {
   "{columns}\nSales brought in {money_text(totals.received)}.\n"
 }
 
-fn account_row(title: Str, held: Holding) -> List<Text> {
-  [title, money_text(held.cents.total), hours_text(held.seconds.total)]
+fn account_row(title: Str, effort: Effort) -> List<Text> {
+  [title, money_text(effort.cents), hours_text(effort.seconds)]
 }

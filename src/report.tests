@@ -51,8 +51,9 @@ fn weights_and_labels(text: Str) -> List<Text> {
   lots = played.stock.lots.map(
     (key, lot) => "{key} {lot.material.weight()} {lot.form} {Label(lot.material.content)}"
   )
+  sold = played.sold.earnings(played.yarns).outlay
   sources = played.sources.map(
-    (key, source) => "{source} {played.sold.weight.from(key)} {played.waste.weight.from(key)}"
+    (key, source) => "{source} {sold.weight.from(key)} {played.waste.weight.from(key)}"
   )
   yarns + lots + sources
 }

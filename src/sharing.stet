@@ -221,7 +221,7 @@ fn hand_out(edit efforts: List<Effort>, entries: [Entry], share: Entry, covered:
       covered[..done].has(other) or efforts[other] == (old efforts)[other]
     }
 
-    efforts[at] = efforts[at].plus(Effort { cents: cents[done], seconds: seconds[done] })
+    efforts[at] = efforts[at].checked_plus(Effort { cents: cents[done], seconds: seconds[done] })
       else fail Refused {
         file: share.file,
         refusal: Refusal { line: share.line, reason: :total_too_large },

@@ -4,7 +4,7 @@ import ./entry { Draw, Form, Name }
 import ./fraction { Fraction }
 import ./holding { Holding }
 import ./refusal { Reason, Refusal }
-import ./supply { Supply, skeins_in }
+import ./supply { Supply, skeins_in, supply_in }
 import ./units { Weight }
 
 // Fiber that's taken to be evenly mixed, so any piece of it has the content of the whole.
@@ -14,13 +14,7 @@ pub fn Material.weight(self) -> Int { @holding.weight.total }
 pub fn Material.cents(self) -> Int { @holding.cents.total }
 pub fn Material.seconds(self) -> Int { @holding.seconds.total }
 
-pub spec fn Material.supply(self) -> Supply {
-  Supply {
-    weight: @holding.weight.total,
-    cents: @holding.cents.total,
-    seconds: @holding.seconds.total,
-  }
-}
+pub spec fn Material.supply(self) -> Supply { supply_in(@holding) }
 
 // How much of the weight is of one kind.
 pub spec fn Material.weight_of(self, kind: Kind) -> Fraction {

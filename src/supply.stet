@@ -1,9 +1,14 @@
 // For claims: what a line asks of a lot, and whether the lot has it.
 import ./entry { Form, Quantity }
+import ./holding { Holding }
 import ./tally { nearest }
 
 // How much there is of one lot. It has no skeins unless it's yarn, and nothing once it's used up.
 pub spec data Supply { weight: Int = 0, skeins: Int = 0, cents: Int = 0, seconds: Int = 0 }
+
+pub spec fn supply_in(held: Holding) -> Supply {
+  Supply { weight: held.weight.total, cents: held.cents.total, seconds: held.seconds.total }
+}
 
 pub spec fn skeins_in(form: Form) -> Int {
   if form is :yarn(skeins) { skeins } else { 0 }

@@ -253,3 +253,20 @@ test "a price is divided by weight, so a dear fiber can lose money in a yarn tha
     expect outcome == saved_report("dear_fiber.txt")
   })
 }
+
+test "the largest fees and hours of a sale are counted once" {
+  most = "92233720368547758.07"
+  lines = lines_of("""
+    2026-01-01 buy 100g Top
+      paid 0
+    2026-01-01 spin
+      use all Top
+      make 100g Slate{each("", ", 1 skein")}
+    2026-01-01 sell all Slate
+      received {most}
+      paid {most}
+      hours 2562047788015215
+    """)
+  expect lines.has("Top 100g 100g {most} {most} 2562047788015215.00 0.00 covers its cost")
+  expect lines.has("Sold {most} 2562047788015215.00")
+}
