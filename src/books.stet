@@ -254,7 +254,7 @@ fn Books.work(edit self, next: Entry, batch: Batch, effort: Effort) {
     any mixture: Content { @has_worked(old @stock, batch, mixture) }
   }
 
-  // What it makes costs its weight's share of all that went in, to half a unit for each output.
+  // What it makes costs its weight's part of all that went in, to half a unit for each output.
   claim if succeeds {
     every output in batch.outputs {
       @has_costed(output, pot_for(old @stock, batch, effort), batch.outputs.size)
@@ -277,26 +277,26 @@ fn Books.work(edit self, next: Entry, batch: Batch, effort: Effort) {
   pot.holding.shrink_to(weight_out(batch.outputs, pot.weight()))
   spec left = @stock
   spec mixture = pot.content
-  @share_out(next.date, pot, batch.outputs)
+  @divide_pot(next.date, pot, batch.outputs)
   prove every key: Text {
     every kind: Kind {
       has_added(
         @stock,
         key,
         kind,
-        (old @stock).share(key, kind).times(left.supply(key).weight),
+        (old @stock).proportion(key, kind).times(left.supply(key).weight),
         mixture,
         weight_made(batch.outputs, key),
       )
     }
   } by {
-    was = (old @stock).share(key, kind).times(left.supply(key).weight)
+    was = (old @stock).proportion(key, kind).times(left.supply(key).weight)
     prove left.weight_of(key, kind).equals(was)
     substitute(
       @stock.weight_of(key, kind),
       left.weight_of(key, kind),
       was,
-      mixture.share(kind).times(weight_made(batch.outputs, key)),
+      mixture.proportion(kind).times(weight_made(batch.outputs, key)),
     )
   }
 
@@ -304,7 +304,7 @@ fn Books.work(edit self, next: Entry, batch: Batch, effort: Effort) {
 }
 
 // Divides the pot among a batch's outputs.
-fn Books.share_out(edit self, date: time.Date, take pot: Material, outputs: [Output]) {
+fn Books.divide_pot(edit self, date: time.Date, take pot: Material, outputs: [Output]) {
   proved require pot.weight() == outputs.sum(each => each.weight) and pot.weight() >= 1
   claim if succeeds {
     @has_gained(old self, (old pot).cents(), (old pot).seconds())
@@ -443,7 +443,7 @@ fn gather(edit shelf: Stock, draws: [Draw]) -> Material {
       pot.weight_of(kind).equals((old shelf).weight_used_of(draws[..done + 1], kind))
     } by {
       so_far = (old shelf).weight_used_of(draws[..done], kind)
-      prove (old shelf).share(draws[done].name.key, kind) == piece.content.share(kind)
+      prove (old shelf).proportion(draws[done].name.key, kind) == piece.content.proportion(kind)
       substitute(pot.weight_of(kind), before.weight_of(kind), so_far, piece.weight_of(kind))
     }
   }

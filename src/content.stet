@@ -1,6 +1,8 @@
 // What a lot is made of, as far as the records show.
 import ./fraction { Fraction }
-import ./share { Mixer, Share, is_mix, mixing_keeps_limit, mixing_keeps_order, mixing_keeps_weight }
+import ./proportion {
+  Mixer, Proportion, is_mix, mixing_keeps_limit, mixing_keeps_order, mixing_keeps_weight,
+}
 import ./units { Weight }
 
 // Hundredths of a percent, which is as finely as a purchase can be described.
@@ -19,14 +21,14 @@ pub data Description {
   recycled: PercentRange = PercentRange { low: 0, high: hundred_percent },
 }
 
-// A fiber makes up at least its share, and at most that plus all that's unknown.
+// A fiber makes up at least its proportion, and at most that plus all that's unknown.
 pub type Content {
-  pub readonly fibers: Map<Text, Share>,
-  pub readonly unknown: Share,
-  pub readonly surely_recycled: Share,
-  pub readonly possibly_recycled: Share,
+  pub readonly fibers: Map<Text, Proportion>,
+  pub readonly unknown: Proportion,
+  pub readonly surely_recycled: Proportion,
+  pub readonly possibly_recycled: Proportion,
 }
-  // The shares all have one whole, which the named fibers and the unknown make up between them.
+  // The proportions all have one whole, which the named fibers and the unknown make up.
   claim every _, known in @fibers { known.whole == @unknown.whole }
   claim @surely_recycled.whole == @unknown.whole and @possibly_recycled.whole == @unknown.whole
   claim parts_in(SpecMap.of(@fibers)) + @unknown.part.value() == @unknown.whole.value()
@@ -34,14 +36,14 @@ pub type Content {
   claim every _, known in @fibers { known.part.value() >= 1 }
   claim @surely_recycled.part.value() <= @possibly_recycled.part.value()
 
-pub spec fn parts_in(fibers: SpecMap<Text, Share>) -> Int {
+pub spec fn parts_in(fibers: SpecMap<Text, Proportion>) -> Int {
   fibers.entry_list().sum(entry => entry.value.part.value())
 }
 
-// Each thing that a lot has some share of.
+// Each thing that a lot has some proportion of.
 pub type Kind = fiber(Text) | unknown | surely_recycled | possibly_recycled
 
-pub spec fn Content.share(self, kind: Kind) -> Fraction {
+pub spec fn Content.proportion(self, kind: Kind) -> Fraction {
   claim result.top >= 0 and result.bottom >= 1
 
   top = match kind {
@@ -63,7 +65,7 @@ pub fn Content.new(description: Description) -> Content {
   require description.fibers.values().sum() <= hundred_percent
   claim result.is_as_described(description)
 
-  var fibers = Map<Text, Share>()
+  var fibers = Map<Text, Proportion>()
   for fiber, percentage in description.fibers {
     invariant parts_in(SpecMap.of(fibers)) + _rest.entry_list().sum(entry => entry.value)
       == description.fibers.values().sum()
@@ -78,14 +80,14 @@ pub fn Content.new(description: Description) -> Content {
       _rest.has(name) or part_in(SpecMap.of(fibers), name) == (description.fibers.get(name) else 0)
     }
 
-    if percentage > 0 { fibers[fiber] = Share(percentage, hundred_percent) }
+    if percentage > 0 { fibers[fiber] = Proportion(percentage, hundred_percent) }
   }
 
   Content {
     fibers,
-    unknown: Share(hundred_percent - description.fibers.values().sum(), hundred_percent),
-    surely_recycled: Share(description.recycled.low, hundred_percent),
-    possibly_recycled: Share(description.recycled.high, hundred_percent),
+    unknown: Proportion(hundred_percent - description.fibers.values().sum(), hundred_percent),
+    surely_recycled: Proportion(description.recycled.low, hundred_percent),
+    possibly_recycled: Proportion(description.recycled.high, hundred_percent),
   }
 }
 
@@ -97,7 +99,7 @@ pub spec fn Content.is_as_described(self, description: Description) -> Bool {
     and every fiber: Text { @part_of(fiber) == (description.fibers.get(fiber) else 0) }
 }
 
-spec fn is_percentage(actual: Share, percentage: Int) -> Bool {
+spec fn is_percentage(actual: Proportion, percentage: Int) -> Bool {
   actual.part.value() * hundred_percent == percentage * actual.whole.value()
 }
 
@@ -148,8 +150,8 @@ pub spec fn Content.is_blend(
   b: Content,
   b_weight: Int,
 ) -> Bool {
-  both = a.share(kind).times(a_weight).plus(b.share(kind).times(b_weight))
-  @share(kind).times(a_weight + b_weight).equals(both)
+  both = a.proportion(kind).times(a_weight).plus(b.proportion(kind).times(b_weight))
+  @proportion(kind).times(a_weight + b_weight).equals(both)
 }
 
 proof fn mixed_parts_blend(mixer: Mixer, blended: Content, a: Content, b: Content) {
@@ -163,11 +165,11 @@ proof fn mixed_parts_blend(mixer: Mixer, blended: Content, a: Content, b: Conten
   require mixer.gives(blended.surely_recycled, a.surely_recycled, b.surely_recycled)
   require mixer.gives(blended.possibly_recycled, a.possibly_recycled, b.possibly_recycled)
   claim every kind: Kind { blended.is_blend(kind, a, mixer.a.weight, b, mixer.b.weight) } by {
-    mixing_keeps_weight(mixer, a.share(kind), b.share(kind), blended.share(kind))
+    mixing_keeps_weight(mixer, a.proportion(kind), b.proportion(kind), blended.proportion(kind))
   }
 }
 
-fn blend_fibers(a: Content, b: Content, mixer: Mixer) -> Map<Text, Share> {
+fn blend_fibers(a: Content, b: Content, mixer: Mixer) -> Map<Text, Proportion> {
   proved require a.unknown.whole == mixer.a.whole and b.unknown.whole == mixer.b.whole
   claim every name: Text {
     result.has(name) == (a.fibers.has(name) or b.fibers.has(name))
@@ -182,7 +184,7 @@ fn blend_fibers(a: Content, b: Content, mixer: Mixer) -> Map<Text, Share> {
     == mixer.mixed_part(parts_in(SpecMap.of(a.fibers)), parts_in(SpecMap.of(b.fibers)))
 
   names = Set.of(a.fibers.keys() + b.fibers.keys()).keys()
-  var fibers = Map<Text, Share>()
+  var fibers = Map<Text, Proportion>()
   for done, fiber in names {
     invariant every name: Text { fibers.has(name) == names[..done].has(name) }
     invariant every name, known in fibers { is_mixed(known, name, a, b, mixer) }
@@ -193,7 +195,7 @@ fn blend_fibers(a: Content, b: Content, mixer: Mixer) -> Map<Text, Share> {
     prove a.parts_named(names[..done + 1]) == a.parts_named(names[..done]) + a.part_of(fiber)
     prove b.parts_named(names[..done + 1]) == b.parts_named(names[..done]) + b.part_of(fiber)
     spec before = parts_in(SpecMap.of(fibers))
-    mixed = mixer.mix(a.share_of(fiber), b.share_of(fiber))
+    mixed = mixer.mix(a.proportion_of(fiber), b.proportion_of(fiber))
     prove is_mixed(mixed, fiber, a, b, mixer)
     fibers[fiber] = mixed
     prove parts_in(SpecMap.of(fibers))
@@ -205,7 +207,7 @@ fn blend_fibers(a: Content, b: Content, mixer: Mixer) -> Map<Text, Share> {
   fibers
 }
 
-spec fn is_mixed(known: Share, name: Text, a: Content, b: Content, mixer: Mixer) -> Bool {
+spec fn is_mixed(known: Proportion, name: Text, a: Content, b: Content, mixer: Mixer) -> Bool {
   known.whole == mixer.whole
     and known.part.value() >= 1
     and known.part.value() == mixer.mixed_part(a.part_of(name), b.part_of(name))
@@ -217,7 +219,7 @@ pub spec fn Content.parts_named(self, names: [Text]) -> Int {
   names.sum(name => part_in(SpecMap.of(@fibers), name))
 }
 
-pub spec fn part_in(fibers: SpecMap<Text, Share>, name: Text) -> Int {
+pub spec fn part_in(fibers: SpecMap<Text, Proportion>, name: Text) -> Int {
   if fibers.get(name) is some(known) { known.part.value() } else { 0 }
 }
 
@@ -228,7 +230,7 @@ pub spec fn is_distinct(names: [Text]) -> Bool {
 }
 
 // Looking up each fiber once, in any order, finds all of their parts.
-pub proof fn names_cover_fibers(fibers: SpecMap<Text, Share>, names: [Text]) {
+pub proof fn names_cover_fibers(fibers: SpecMap<Text, Proportion>, names: [Text]) {
   require is_distinct(names),
     every name: Text {
       if fibers.has(name) { names.has(name) }
@@ -243,15 +245,15 @@ pub proof fn names_cover_fibers(fibers: SpecMap<Text, Share>, names: [Text]) {
   }
 }
 
-pub fn Content.share_of(self, fiber: Str) -> Share {
+pub fn Content.proportion_of(self, fiber: Str) -> Proportion {
   claim result.whole == @unknown.whole and result.part.value() == @part_of(fiber)
   claim result.is_zero() == not @fibers.has(fiber)
 
   @fibers.get(fiber) else @unknown.emptied()
 }
 
-// The share that some of the fibers make up together.
-pub fn Content.share_of_all(self, names: [Text]) -> Share {
+// The proportion that some of the fibers make up together.
+pub fn Content.proportion_of_all(self, names: [Text]) -> Proportion {
   proved require is_distinct(names)
   claim result.whole == @unknown.whole and result.part.value() == @parts_named(names)
 
@@ -261,14 +263,14 @@ pub fn Content.share_of_all(self, names: [Text]) -> Share {
       and together.part.value() == @parts_named(names[..done])
 
     proof names_fit_in_fibers(SpecMap.of(@fibers), names[..done + 1])
-    together = together.plus(@share_of(name))
+    together = together.plus(@proportion_of(name))
   }
 
   together
 }
 
 // Looking up some of the fibers, once each, finds no more than all of their parts.
-proof fn names_fit_in_fibers(fibers: SpecMap<Text, Share>, names: [Text]) {
+proof fn names_fit_in_fibers(fibers: SpecMap<Text, Proportion>, names: [Text]) {
   require is_distinct(names)
   claim names.sum(name => part_in(fibers, name)) <= parts_in(fibers)
   decreases names.size

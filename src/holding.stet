@@ -60,7 +60,7 @@ pub fn Holding.shrink_to(edit self, weight: Weight) {
   @weight = @weight.apportion(weight)
 }
 
-// Removes some of the weight, with its share of the money and the time.
+// Removes some of the weight, with its part of the money and the time.
 pub fn Holding.remove(edit self, weight: Weight) -> Holding {
   require weight <= @weight.total
   claim result.weight.total == weight and @weight.total == old @weight.total - weight
@@ -74,9 +74,9 @@ pub fn Holding.remove(edit self, weight: Weight) -> Holding {
 
   whole = @weight.total
   Holding {
-    weight: @weight.remove_share(weight, whole),
-    cents: @cents.remove_share(weight, whole),
-    seconds: @seconds.remove_share(weight, whole),
+    weight: @weight.remove_part(weight, whole),
+    cents: @cents.remove_part(weight, whole),
+    seconds: @seconds.remove_part(weight, whole),
   }
 }
 

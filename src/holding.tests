@@ -11,7 +11,7 @@ test "the last piece takes the last cent" {
   expect totals(holding) == (0, 0, 0)
 }
 
-test "shared work is charged by weight, and stays after a loss" {
+test "work on a mixture is charged by weight, and stays after a loss" {
   var holding = Holding.from_source("shop", 300)
   holding.add(Holding.from_source("mill", 100))
   holding.charge(Effort { cents: 200, seconds: 3600 })

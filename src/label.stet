@@ -1,7 +1,7 @@
 // Rounds a lot's exact content to the figures that go on a ball band.
 import ./content { Content, Spellings, is_distinct, names_cover_fibers }
 import ./parts { is_near }
-import ./share { Share, is_rounded_down, is_rounded_up }
+import ./proportion { Proportion, is_rounded_down, is_rounded_up }
 
 // `name` is a key, and isn't for printing. `low` and `high` are in tenths of a percent. They're
 // rounded outward, so the truth is between them.
@@ -67,8 +67,8 @@ pub spec fn Label.describes(self, lot: Content) -> Bool {
     and if @grouping is some(grouping) { grouping.describes(lot, 100 - @unknown) }
 }
 
-// Whether the figures add up to `total`, each fiber's is within a point of its share, and the one
-// for other fibers is within a point of all the known fiber that's left.
+// Whether the figures add up to `total`, each fiber's is within a point of its proportion, and the
+// one for other fibers is within a point of all the known fiber that's left.
 pub spec fn Grouping.describes(self, lot: Content, total: Int) -> Bool {
   whole = lot.unknown.whole.value()
   names = @named.map(fiber => fiber.name)
@@ -90,7 +90,7 @@ pub spec fn Grouping.follows_from(self, fibers: [Fiber], limit: Int, lot: Conten
     }
 }
 
-// Whether the fibers' figures add up to within a point of their true share together.
+// Whether the fibers' figures add up to within a point of their true proportion together.
 pub spec fn is_true_sum(fibers: [Fiber], lot: Content) -> Bool {
   whole = lot.unknown.whole.value()
   percent = fibers.sum(fiber => fiber.percent)
@@ -107,7 +107,7 @@ pub spec fn Fiber.is_within_a_point(self, lot: Content) -> Bool {
   (@percent - 1) * whole < 100 * lot.part_of(@name) < (@percent + 1) * whole
 }
 
-// The range runs from the known share to that plus all that's unknown, and no more than the
+// The range runs from the known proportion to that plus all that's unknown, and no more than the
 // rounding further.
 pub spec fn Fiber.has_true_range(self, lot: Content) -> Bool {
   whole = lot.unknown.whole.value()
@@ -122,13 +122,13 @@ fn round_fibers(lot: Content, total: Int) -> List<Fiber> {
   claim lists_each_fiber(result.map(fiber => fiber.name), lot)
   claim every fiber in result { fiber.is_within_a_point(lot) and fiber.has_true_range(lot) }
 
-  names = names_by_share(lot)
+  names = names_by_proportion(lot)
   proof names_cover_fibers(SpecMap.of(lot.fibers), names)
-  percents = round_shares(names, shares_of(names, lot), lot.unknown, total)
+  percents = round_proportions(names, proportions_of(names, lot), lot.unknown, total)
   with_figures(names, percents, lot)
 }
 
-fn shares_of(names: [Text], lot: Content) -> List<Share> {
+fn proportions_of(names: [Text], lot: Content) -> List<Proportion> {
   claim result.size == names.size
   claim every at in 0..names.size {
     result[at].whole == lot.unknown.whole and result[at].part.value() == lot.part_of(names[at])
@@ -136,7 +136,7 @@ fn shares_of(names: [Text], lot: Content) -> List<Share> {
 
   claim result.sum(known => known.part.value()) == lot.parts_named(names)
 
-  names.map(name => lot.share_of(name))
+  names.map(name => lot.proportion_of(name))
 }
 
 fn with_figures(names: [Text], percents: [Int], lot: Content) -> List<Fiber> {
@@ -150,7 +150,7 @@ fn with_figures(names: [Text], percents: [Int], lot: Content) -> List<Fiber> {
   for done, name in names {
     invariant fibers.size == done
 
-    known = lot.share_of(name)
+    known = lot.proportion_of(name)
     high = known.plus(lot.unknown).round_up(1000)
     fibers.push(Fiber { name, percent: percents[done], low: known.round_down(1000), high })
   }
@@ -158,26 +158,33 @@ fn with_figures(names: [Text], percents: [Int], lot: Content) -> List<Fiber> {
   fibers
 }
 
-// Rounds each share down to a whole percent, and then rounds up the nearest ones until they reach
-// `total`. A tie goes to the larger, and then by name.
-fn round_shares(names: [Text], shares: [Share], unknown: Share, total: Int) -> List<Int> {
+// Rounds each proportion down to a whole percent, and then rounds up the nearest ones until they
+// reach `total`. A tie goes to the larger, and then by name.
+fn round_proportions(
+  names: [Text],
+  proportions: [Proportion],
+  unknown: Proportion,
+  total: Int,
+) -> List<Int> {
   spec whole = unknown.whole.value()
-  proved require names.size == shares.size and is_rounded_up(100 - total, unknown, 100)
-  proved require every known in shares { known.whole == unknown.whole }
-  proved require shares.sum(known => known.part.value()) + unknown.part.value() == whole
-  claim result.size == shares.size and result.sum() == total
-  claim every at in 0..shares.size { is_near(result[at], 100, shares[at].part.value(), whole) }
+  proved require names.size == proportions.size and is_rounded_up(100 - total, unknown, 100)
+  proved require every known in proportions { known.whole == unknown.whole }
+  proved require proportions.sum(known => known.part.value()) + unknown.part.value() == whole
+  claim result.size == proportions.size and result.sum() == total
+  claim every at in 0..proportions.size {
+    is_near(result[at], 100, proportions[at].part.value(), whole)
+  }
 
   var percents = List<Int>(), between_percents = List<(Int, Size)>()
-  for done, known in shares {
+  for done, known in proportions {
     invariant percents.size == done
     invariant every each in between_percents {
-      each.1 < done and percents[each.1] * whole < 100 * shares[each.1].part.value()
+      each.1 < done and percents[each.1] * whole < 100 * proportions[each.1].part.value()
     }
 
     invariant has_distinct_indexes(between_percents)
     invariant percents.sum() * whole
-      <= 100 * shares[..done].sum(each => each.part.value())
+      <= 100 * proportions[..done].sum(each => each.part.value())
       <= (percents.sum() + between_percents.size) * whole
 
     percent = known.round_down(100)
@@ -190,17 +197,17 @@ fn round_shares(names: [Text], shares: [Share], unknown: Share, total: Int) -> L
 
   missing = total - percents.sum()
 
-  // The shares and the unknown make up the whole, so there are always enough to round up.
+  // The proportions and the unknown make up the whole, so there are always enough to round up.
   prove 0 <= missing <= between_percents.size
 
   between_percents.sort_by(
     ((steps, at)) => (-(steps % (ranking_scale / 100)), -steps, names[at][..])
   )
   for done, (_, index) in between_percents[..missing] {
-    invariant percents.size == shares.size and percents.sum() == total - missing + done
+    invariant percents.size == proportions.size and percents.sum() == total - missing + done
     invariant every at in done..between_percents.size {
       short = between_percents[at].1
-      short < percents.size and percents[short] * whole < 100 * shares[short].part.value()
+      short < percents.size and percents[short] * whole < 100 * proportions[short].part.value()
     }
 
     percents[index] += 1
@@ -215,7 +222,7 @@ spec fn has_distinct_indexes(items: [(Int, Size)]) -> Bool {
   }
 }
 
-fn names_by_share(lot: Content) -> List<Text> {
+fn names_by_proportion(lot: Content) -> List<Text> {
   claim lists_each_fiber(result, lot)
 
   lot.fibers
@@ -237,7 +244,7 @@ fn group(fibers: [Fiber], limit: GroupLimit, lot: Content) -> Grouping? {
   if small.size < 2 { return none }
   named = fibers.filter(fiber => fiber.percent >= limit)
   others = small.sum(fiber => fiber.percent)
-  together = lot.share_of_all(small.map(fiber => fiber.name))
+  together = lot.proportion_of_all(small.map(fiber => fiber.name))
   proof names_cover_fibers(SpecMap.of(lot.fibers), fibers.map(fiber => fiber.name))
   proof grouping_loses_nothing(fibers, limit, lot)
   prove is_distinct(named.map(fiber => fiber.name))
@@ -251,15 +258,19 @@ fn group(fibers: [Fiber], limit: GroupLimit, lot: Content) -> Grouping? {
 }
 
 // Rounds the named fibers along with the group, which counts as one more.
-fn round_again(names: [Text], together: Share, lot: Content, total: Int) -> Grouping {
+fn round_again(names: [Text], together: Proportion, lot: Content, total: Int) -> Grouping {
   proved require is_distinct(names) and is_rounded_up(100 - total, lot.unknown, 100)
   proved require together.whole == lot.unknown.whole
   proved require lot.parts_named(names) + together.part.value() + lot.unknown.part.value()
     == lot.unknown.whole.value()
   claim result.describes(lot, total) and result.named.map(fiber => fiber.name) == names
 
-  percents =
-    round_shares(names + [group_name], shares_of(names, lot) + [together], lot.unknown, total)
+  percents = round_proportions(
+    names + [group_name],
+    proportions_of(names, lot) + [together],
+    lot.unknown,
+    total,
+  )
   Grouping { named: with_figures(names, percents[..names.size], lot), others: percents[names.size] }
 }
 

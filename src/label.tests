@@ -120,7 +120,7 @@ test "in a tie, the group is ranked by its size and its name as a fiber is, but 
     fibers: Map.of_pairs([("wool", 9350 - weight), (name, weight), ("a", 325), ("b", 325)]),
   })
 
-  grouping = round_again(["wool", name], lot.share_of_all(["a", "b"]), lot, 100)
+  grouping = round_again(["wool", name], lot.proportion_of_all(["a", "b"]), lot, 100)
   expect Label { ..Label(lot), grouping }.line() == line
 }
 

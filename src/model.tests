@@ -63,26 +63,26 @@ pub data Origins { weight: BySource, cents: BySource = Map(), seconds: BySource 
 
 // Divides an amount in the proportions of `like`. It's the running total that's rounded.
 fn divided(amount: Int, like: BySource) -> BySource {
-  var shares = Map<Text, Int>(), counted = 0
-  if amount == 0 { return shares }
+  var parts = Map<Text, Int>(), counted = 0
+  if amount == 0 { return parts }
   for source, own in like {
     counted += own
-    share = nearest(amount * counted, like.values().sum()) - shares.values().sum()
-    if share > 0 { shares[source] = share }
+    part = nearest(amount * counted, like.values().sum()) - parts.values().sum()
+    if part > 0 { parts[source] = part }
   }
 
-  shares
+  parts
 }
 
 fn taken_from(edit all: BySource, amount: Int) -> BySource {
-  shares = divided(amount, all)
-  for source, share in shares { all[source] -= share }
-  shares
+  parts = divided(amount, all)
+  for source, part in parts { all[source] -= part }
+  parts
 }
 
 fn joined(take all: BySource, more: BySource) -> BySource {
-  for source, share in more {
-    if share > 0 { all.get_or_insert(source, 0) += share }
+  for source, part in more {
+    if part > 0 { all.get_or_insert(source, 0) += part }
   }
 
   all
@@ -135,12 +135,12 @@ fn Pile.plus(self, other: Pile) -> Pile {
   }
 }
 
-// Returns the share of some parts together, in steps of `1 / scale`, rounded down and rounded up.
+// Returns the sum of some parts, in steps of `1 / scale`, rounded down and rounded up.
 fn Pile.bounds(self, names: [Str], scale: Int) -> (Int, Int) {
   var part = nat(0)
   for name in names { part = part.add(@part(name)) }
   division = divide(part.mul(nat(scale)), @whole)
-  down = Int(division.quotient.to_u64() else panic("it's a share"))
+  down = Int(division.quotient.to_u64() else panic("it's a proportion"))
   (down, if division.remainder.is_zero() { down } else { down + 1 })
 }
 
@@ -150,7 +150,7 @@ fn Pile.fibers(self) -> List<Text> {
   fiber_names.filter(name => @parts.has(name)).sorted_by(name => -@billionths(name))
 }
 
-// Hands out one point at a time, to the fiber that's the furthest below its share.
+// Hands out one point at a time, to the fiber that's the furthest below its proportion.
 fn Pile.percents(self, fibers: [Text]) -> Map<Text, Int> {
   names = fibers.sorted().sorted_by(name => -@billionths(name))
   var percents = Map.of(names, name => (name, @bounds([name], 100).0))
@@ -199,8 +199,8 @@ fn Pile.content_lines(self, group_under: Int) -> List<Text> {
 
   if @parts.has("unknown") and ranges.size > 0 { lines.push("Fiber ranges {ranges.join(", ")}") }
   (least, most) = (@bounds(["surely"], 100).0, @bounds(["possibly"], 100).1)
-  share = if least == most { "{least}%" } else { "at least {least}% (at most {most}%)" }
-  lines + ["Recycled {share}"]
+  figure = if least == most { "{least}%" } else { "at least {least}% (at most {most}%)" }
+  lines + ["Recycled {figure}"]
 }
 
 // `drawn` is what came off the shelf, and `piece` is that with the sale's fees and hours.

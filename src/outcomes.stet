@@ -28,7 +28,7 @@ spec fn Books.has_labeled(self, output: Output, mixture: Content) -> Bool {
   yarn.skeins == skeins and yarn.weight == output.weight and yarn.label.describes(mixture)
 }
 
-// Whether a lot or a yarn that a batch made has its weight's share of the pot's money and time.
+// Whether a lot or a yarn that a batch made has its weight's part of the pot's money and time.
 spec fn Books.has_costed(self, output: Output, pot: Supply, roundings: Int) -> Bool {
   :stock(name, form) = output.destination else return true
   if form is :bin { return true }
@@ -97,7 +97,7 @@ spec fn has_added(
   mixture: Content,
   more: Int,
 ) -> Bool {
-  shelf.weight_of(key, kind).equals(start.plus(mixture.share(kind).times(more)))
+  shelf.weight_of(key, kind).equals(start.plus(mixture.proportion(kind).times(more)))
 }
 
 // Whether `mixture` is the blend of all that the batch used, each yarn that it made has that
@@ -115,7 +115,7 @@ spec fn Books.has_worked(self, before: Stock, batch: Batch, mixture: Content) ->
           @stock,
           key,
           kind,
-          before.share(key, kind).times(before.left_after(batch.draws, key).weight),
+          before.proportion(key, kind).times(before.left_after(batch.draws, key).weight),
           mixture,
           weight_made(batch.outputs, key),
         )
@@ -135,7 +135,7 @@ spec fn has_stocked(shelf: Stock, before: Stock, outputs: [Output], mixture: Con
     }
 }
 
-// These two keep the proof of `share_out` quick.
+// These two keep the proof of `divide_pot` quick.
 proof fn line_is_ignored(shelf: Stock, before: Stock, a: Output, b: Output, mixture: Content) {
   require a.weight == b.weight, a.destination == b.destination
   require has_stocked(shelf, before, [a], mixture)
@@ -175,7 +175,7 @@ proof fn stocking_adds_up(
       third.weight_of(key, kind),
       second.weight_of(key, kind),
       first.weight_of(key, kind),
-      mixture.share(kind),
+      mixture.proportion(kind),
       weight_made(earlier, key),
       weight_made([output], key),
     )

@@ -23,7 +23,7 @@ test "a source with no sales is judged only when none of it is left" {
   expect Payback { ..waiting, in_stock: 0 }.verdict(1000) == :all_wasted
 }
 
-test "sources share a sale by weight, and each bears its own cost and unraveling" {
+test "a sale is divided by weight, and each source bears its own cost and unraveling" {
   played = books_of("""
     2026-01-01 buy 300g Sweater
       from Thrift

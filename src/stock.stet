@@ -18,7 +18,7 @@ pub spec fn Material.supply(self) -> Supply { supply_in(@holding) }
 
 // How much of the weight is of one kind.
 pub spec fn Material.weight_of(self, kind: Kind) -> Fraction {
-  @content.share(kind).times(@holding.weight.total)
+  @content.proportion(kind).times(@holding.weight.total)
 }
 
 pub fn Material.mix_in(edit self, other: Material) {
@@ -104,28 +104,28 @@ pub spec fn Stock.weight_asked(self, draws: [Draw], key: Text) -> Int {
   @weight_asked(draws[..draws.size - 1], key) + asked
 }
 
-pub spec fn Stock.share(self, key: Text, kind: Kind) -> Fraction {
+pub spec fn Stock.proportion(self, key: Text, kind: Kind) -> Fraction {
   claim result.top >= 0 and result.bottom >= 1
 
   lot = @lots.get(key) else return Fraction { top: 0, bottom: 1 }
-  lot.material.content.share(kind)
+  lot.material.content.proportion(kind)
 }
 
 pub spec fn Stock.weight_of(self, key: Text, kind: Kind) -> Fraction {
-  @share(key, kind).times(@supply(key).weight)
+  @proportion(key, kind).times(@supply(key).weight)
 }
 
-// How much of one kind some lines take: each line's weight times its lot's share, added up.
+// How much of one kind some lines take: each line's weight times its lot's proportion, added up.
 pub spec fn Stock.weight_used_of(self, draws: [Draw], kind: Kind) -> Fraction {
   last = draws.last() else return Fraction { top: 0, bottom: 1 }
-  taken = @share(last.name.key, kind).times(@asked_by(draws, draws.size - 1).weight)
+  taken = @proportion(last.name.key, kind).times(@asked_by(draws, draws.size - 1).weight)
   @weight_used_of(draws[..draws.size - 1], kind).plus(taken)
 }
 
 // Whether `mixture` has the content of all that some lines take.
 pub spec fn Stock.blends_to(self, draws: [Draw], mixture: Content) -> Bool {
   every kind: Kind {
-    mixture.share(kind).times(@used(draws).weight).equals(@weight_used_of(draws, kind))
+    mixture.proportion(kind).times(@used(draws).weight).equals(@weight_used_of(draws, kind))
   }
 }
 

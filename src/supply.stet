@@ -74,8 +74,8 @@ pub spec fn Supply.is_fair_part(self, pot: Supply, roundings: Int) -> Bool {
     and is_close(@seconds, pot.seconds, @weight, pot.weight, roundings)
 }
 
-pub spec fn is_close(share: Int, amount: Int, part: Int, whole: Int, roundings: Int) -> Bool {
-  -roundings * whole <= 2 * (share * whole - amount * part) <= roundings * whole
+pub spec fn is_close(piece: Int, amount: Int, part: Int, whole: Int, roundings: Int) -> Bool {
+  -roundings * whole <= 2 * (piece * whole - amount * part) <= roundings * whole
 }
 
 // Cutting a piece from a fair part leaves two fair parts, each rounded once more.
@@ -113,7 +113,7 @@ pub proof fn cutting_is_fair(pot: Supply, left: Supply, piece: Supply, roundings
 }
 
 proof fn errors_add_up(
-  share: Int,
+  piece: Int,
   part: Int,
   left: Int,
   rest: Int,
@@ -122,13 +122,13 @@ proof fn errors_add_up(
   n: Int,
 ) {
   require whole >= 1, rest >= 1, 0 <= part <= rest, n >= 0
-  require is_close(left, amount, rest, whole, n), is_close(share, left, part, rest, 1)
-  claim is_close(share, amount, part, whole, n + 1)
+  require is_close(left, amount, rest, whole, n), is_close(piece, left, part, rest, 1)
+  claim is_close(piece, amount, part, whole, n + 1)
 
   // The new error is the latest rounding, plus only a part of the earlier error.
   earlier = 2 * (left * whole - amount * rest)
-  latest = 2 * (share * rest - left * part)
-  total = 2 * (share * whole - amount * part)
+  latest = 2 * (piece * rest - left * part)
+  total = 2 * (piece * whole - amount * part)
   prove total * rest == latest * whole + earlier * part
   prove -rest * whole <= latest * whole <= rest * whole
   prove -n * whole * part <= earlier * part <= n * whole * part

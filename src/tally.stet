@@ -40,22 +40,22 @@ pub fn Tally.apportion(self, amount: Amount) -> Tally {
   require @total >= 1
   claim result.total == amount
 
-  // Rounding the running total, and not each share, makes the shares add up.
-  var shares = Tally(), counted = 0
+  // Rounding the running total, and not each piece, makes the pieces add up.
+  var pieces = Tally(), counted = 0
   for source, own in @by_source {
     invariant counted + sum_of(_rest) == @total
-    invariant if counted == @total { shares.total == amount }
+    invariant if counted == @total { pieces.total == amount }
 
     counted += own
     due = amount.mul_div(counted, @total, :half_up) else panic("a part is at most the whole")
-    shares.credit(source, due - shares.total)
+    pieces.credit(source, due - pieces.total)
   }
 
-  shares
+  pieces
 }
 
 // Removes `part / whole` of the amount, to the nearest unit, and returns it.
-pub fn Tally.remove_share(edit self, part: Weight, whole: Weight) -> Tally {
+pub fn Tally.remove_part(edit self, part: Weight, whole: Weight) -> Tally {
   require part <= whole
   claim result.total + @total == old @total
   claim is_nearest(result.total, old @total, part, whole)
@@ -64,20 +64,20 @@ pub fn Tally.remove_share(edit self, part: Weight, whole: Weight) -> Tally {
   if @total == 0 { return Tally() }
   amount = @total.mul_div(part, whole, :half_up) else panic("a part is at most the whole")
   removed = @apportion(amount)
-  for source, share in removed.by_source {
+  for source, piece in removed.by_source {
     invariant @total - sum_of(_rest) == old @total - removed.total
 
-    edit own = @by_source.get(source) else panic("a share comes from this tally")
-    own -= share
-    @total -= share
+    edit own = @by_source.get(source) else panic("a piece comes from this tally")
+    own -= piece
+    @total -= piece
   }
 
   removed
 }
 
-// Whether `share` is within half a unit of `amount * part / whole`.
-pub spec fn is_nearest(share: Int, amount: Int, part: Int, whole: Int) -> Bool {
-  -whole <= 2 * (share * whole - amount * part) <= whole
+// Whether `piece` is within half a unit of `amount * part / whole`.
+pub spec fn is_nearest(piece: Int, amount: Int, part: Int, whole: Int) -> Bool {
+  -whole <= 2 * (piece * whole - amount * part) <= whole
 }
 
 // `amount * part / whole`, to the nearest unit, and a half up.

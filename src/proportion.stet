@@ -1,5 +1,6 @@
-// A share of a lot's weight, as an exact fraction. A rounded one would drift from blend to blend: a
-// yarn that's just half recycled would come out as 49%, or a trace of unknown fiber would vanish.
+// A proportion of a lot's weight, as an exact fraction. A rounded one would drift from blend to
+// blend: a yarn that's just half recycled would come out as 49%, or a trace of unknown fiber would
+// vanish.
 import big { Nat }
 import ./fraction { Fraction }
 import ./units { Amount, Weight }
@@ -7,33 +8,33 @@ import ./units { Amount, Weight }
 // How many steps there are from nothing to the whole, such as 100 for whole percents.
 pub type Scale = Int where 1 <= it <= 1_000_000_000
 
-pub type Share { pub readonly part: Nat, pub readonly whole: Nat }
+pub type Proportion { pub readonly part: Nat, pub readonly whole: Nat }
   claim @whole.value() >= 1 and @part.value() <= @whole.value()
 
-pub fn Share.new(steps: Int, scale: Scale) -> Share {
+pub fn Proportion.new(steps: Int, scale: Scale) -> Proportion {
   require 0 <= steps <= scale
   claim result.part.value() == steps and result.whole.value() == scale
 
-  Share { part: nat(steps), whole: nat(scale) }
+  Proportion { part: nat(steps), whole: nat(scale) }
 }
 
-// Returns none of this share's whole.
-pub fn Share.emptied(self) -> Share {
+// Returns none of this proportion's whole.
+pub fn Proportion.emptied(self) -> Proportion {
   claim result.part.value() == 0 and result.whole == @whole
 
-  Share { part: nat(0), whole: @whole }
+  Proportion { part: nat(0), whole: @whole }
 }
 
-pub fn Share.is_zero(self) -> Bool { @part.is_zero() }
+pub fn Proportion.is_zero(self) -> Bool { @part.is_zero() }
 
-pub fn Share.plus(self, other: Share) -> Share {
+pub fn Proportion.plus(self, other: Proportion) -> Proportion {
   proved require other.whole == @whole and @part.value() + other.part.value() <= @whole.value()
   claim result.whole == @whole and result.part.value() == @part.value() + other.part.value()
 
-  Share { part: @part.add(other.part), whole: copy @whole }
+  Proportion { part: @part.add(other.part), whole: copy @whole }
 }
 
-// Mixes the shares of two lots so that they all come out over one whole. Each lot's parts are
+// Mixes the proportions of two lots so that they all come out over one whole. Each lot's parts are
 // multiplied by its factor.
 pub type Mixer { pub readonly a: Side, pub readonly b: Side, pub readonly whole: Nat }
   claim @a.scaled_whole() >= 1 and @b.scaled_whole() >= 1
@@ -58,17 +59,17 @@ pub fn Mixer.new(a_whole: Nat, a_weight: Weight, b_whole: Nat, b_weight: Weight)
   Mixer { a, b, whole: a_whole.mul(a.factor).add(b_whole.mul(b.factor)) }
 }
 
-pub fn Mixer.mix(self, a: Share, b: Share) -> Share {
+pub fn Mixer.mix(self, a: Proportion, b: Proportion) -> Proportion {
   proved require a.whole == @a.whole and b.whole == @b.whole
   claim result.whole == @whole
   claim @gives(result, a, b)
   claim is_mix(result, a, @a.weight, b, @b.weight)
   claim result.is_zero() == (a.is_zero() and b.is_zero())
 
-  Share { part: a.part.mul(@a.factor).add(b.part.mul(@b.factor)), whole: @whole }
+  Proportion { part: a.part.mul(@a.factor).add(b.part.mul(@b.factor)), whole: @whole }
 }
 
-pub spec fn Mixer.gives(self, mixed: Share, a: Share, b: Share) -> Bool {
+pub spec fn Mixer.gives(self, mixed: Proportion, a: Proportion, b: Proportion) -> Bool {
   mixed.part.value() == @mixed_part(a.part.value(), b.part.value())
 }
 
@@ -76,7 +77,13 @@ pub spec fn Mixer.mixed_part(self, a_part: Int, b_part: Int) -> Int {
   a_part * @a.factor.value() + b_part * @b.factor.value()
 }
 
-pub proof fn mixing_keeps_order(mixer: Mixer, a: Share, b: Share, more_a: Share, more_b: Share) {
+pub proof fn mixing_keeps_order(
+  mixer: Mixer,
+  a: Proportion,
+  b: Proportion,
+  more_a: Proportion,
+  more_b: Proportion,
+) {
   require a.part.value() <= more_a.part.value(), b.part.value() <= more_b.part.value()
   claim mixer.mixed_part(a.part.value(), b.part.value())
     <= mixer.mixed_part(more_a.part.value(), more_b.part.value())
@@ -84,9 +91,9 @@ pub proof fn mixing_keeps_order(mixer: Mixer, a: Share, b: Share, more_a: Share,
 
 pub proof fn mixing_keeps_limit(
   mixer: Mixer,
-  mixed: Share,
-  a: Share,
-  b: Share,
+  mixed: Proportion,
+  a: Proportion,
+  b: Proportion,
   steps: Int,
   scale: Int,
 ) {
@@ -106,21 +113,27 @@ pub proof fn mixing_keeps_weight(mixer: Mixer, a: Fraction, b: Fraction, mixed: 
 }
 
 // Whether `mixed` of the two weights together is exactly `a` of one plus `b` of the other.
-pub spec fn is_mix(mixed: Share, a: Share, a_weight: Int, b: Share, b_weight: Int) -> Bool {
+pub spec fn is_mix(
+  mixed: Proportion,
+  a: Proportion,
+  a_weight: Int,
+  b: Proportion,
+  b_weight: Int,
+) -> Bool {
   from_a = a_weight * a.part.value() * b.whole.value()
   from_b = b_weight * b.part.value() * a.whole.value()
   mixed.part.value() * (a_weight + b_weight) * a.whole.value() * b.whole.value()
     == (from_a + from_b) * mixed.whole.value()
 }
 
-pub fn Share.round_down(self, scale: Scale) -> Int {
+pub fn Proportion.round_down(self, scale: Scale) -> Int {
   claim 0 <= result <= scale
   claim is_rounded_down(result, self, scale)
 
-  Int(@divide_into(scale).quotient.to_u64() else panic("a share is at most the whole"))
+  Int(@divide_into(scale).quotient.to_u64() else panic("a proportion is at most the whole"))
 }
 
-pub fn Share.round_up(self, scale: Scale) -> Int {
+pub fn Proportion.round_up(self, scale: Scale) -> Int {
   claim 0 <= result <= scale
   claim is_rounded_up(result, self, scale)
 
@@ -128,26 +141,30 @@ pub fn Share.round_up(self, scale: Scale) -> Int {
 }
 
 // Whether rounding one way or the other gives this many steps.
-pub fn Share.may_round_to(self, steps: Int, scale: Scale) -> Bool {
+pub fn Proportion.may_round_to(self, steps: Int, scale: Scale) -> Bool {
   claim result
     == ((steps - 1) * @whole.value() < scale * @part.value() < (steps + 1) * @whole.value())
 
   @round_down(scale) <= steps <= @round_up(scale)
 }
 
-pub spec fn Share.is_at_most(self, steps: Int, scale: Int) -> Bool {
+pub spec fn Proportion.is_at_most(self, steps: Int, scale: Int) -> Bool {
   @part.value() * scale <= steps * @whole.value()
 }
 
-pub spec fn is_rounded_down(steps: Int, share: Share, scale: Int) -> Bool {
-  steps * share.whole.value() <= share.part.value() * scale < (steps + 1) * share.whole.value()
+pub spec fn is_rounded_down(steps: Int, proportion: Proportion, scale: Int) -> Bool {
+  steps * proportion.whole.value()
+    <= proportion.part.value() * scale
+    < (steps + 1) * proportion.whole.value()
 }
 
-pub spec fn is_rounded_up(steps: Int, share: Share, scale: Int) -> Bool {
-  (steps - 1) * share.whole.value() < share.part.value() * scale <= steps * share.whole.value()
+pub spec fn is_rounded_up(steps: Int, proportion: Proportion, scale: Int) -> Bool {
+  (steps - 1) * proportion.whole.value()
+    < proportion.part.value() * scale
+    <= steps * proportion.whole.value()
 }
 
-fn Share.divide_into(self, scale: Scale) -> big.NatDivision {
+fn Proportion.divide_into(self, scale: Scale) -> big.NatDivision {
   @part.mul(nat(scale)).div_rem(@whole) else panic("the whole isn't zero")
 }
 

@@ -1,26 +1,0 @@
-fn mix(a: Share, a_weight: Weight, b: Share, b_weight: Weight) -> Share {
-  Mixer(a.whole, a_weight, b.whole, b_weight).mix(a, b)
-}
-
-test "thirds that come back to a half are exactly a half" {
-  third = mix(Share(1, 1), 100, Share(0, 1), 200)
-  expect (third.round_down(100), third.round_up(100)) == (33, 34)
-  half = mix(third, 300, Share(1, 1), 100)
-  expect (half.round_down(100), half.round_up(100)) == (50, 50)
-}
-
-test "a trace outlasts any dilution" {
-  var share = Share(1, 1)
-  for _ in 0..200 { share = mix(share, 1, Share(0, 1), Int.max_value()) }
-  expect (share.round_down(100), share.round_up(100)) == (0, 1)
-}
-
-test "scraps that go round a thousand times leave a fraction of modest length" {
-  var bin = Share(1, 3)
-  for turn in 0..1000 {
-    blend = mix(bin, 20, Share(turn % 100, 100), 300 + turn)
-    bin = mix(bin, 50, blend, 21)
-  }
-
-  expect bin.whole.bit_length() < 20_000
-}
