@@ -1,4 +1,5 @@
-import ./content { Description, PercentRange, blend }
+import ./content { Description, PercentRange, Spellings, blend }
+import ./label_text
 import ./units { Weight }
 
 type Parts = List<(Str, Weight)>
@@ -25,9 +26,9 @@ fn pure(name: Str) -> Content {
 
 fn Label.plain_spellings(self) -> Spellings { Map.of(@fibers, fiber => (fiber.name, fiber.name)) }
 
-fn Label.line(self) -> Text { @fiber_text(@plain_spellings()) }
+fn Label.line(self) -> Text { label_text.fibers(self, @plain_spellings()) }
 
-fn Label.ranges(self) -> Text? { @range_text(@plain_spellings()) }
+fn Label.ranges(self) -> Text? { label_text.ranges(self, @plain_spellings()) }
 
 test "three equal fibers still add up to 100" {
   thirds = label_of([("wool", 1), ("silk", 1), ("alpaca", 1)])
@@ -38,8 +39,8 @@ test "three equal fibers still add up to 100" {
 test "a fiber may be rounded up, but the recycled share never is" {
   nearly_all = label_of([("wool", 999), ("silk", 1)])
   expect nearly_all.line() == "100% wool, <1% silk"
-  expect nearly_all.recycled_text() == "at least 99% (at most 100%)"
-  expect label_of([("wool", 1), ("silk", 1)]).recycled_text() == "50%"
+  expect label_text.recycled(nearly_all) == "at least 99% (at most 100%)"
+  expect label_text.recycled(label_of([("wool", 1), ("silk", 1)])) == "50%"
 }
 
 test "unknown fiber is rounded up, and widens every range" {
@@ -52,7 +53,7 @@ test "a lot with no label at all claims nothing" {
   unlabeled = label_of([("?", 1)])
   expect unlabeled.line() == "100% unknown fiber"
   expect unlabeled.ranges() is none
-  expect unlabeled.recycled_text() == "at least 0% (at most 100%)"
+  expect label_text.recycled(unlabeled) == "at least 0% (at most 100%)"
 }
 
 test "the figures below the limit come off the label, and their sum ends it" {

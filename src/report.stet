@@ -4,6 +4,7 @@ import ./books { Books }
 import ./content { Spellings }
 import ./holding { Effort }
 import ./label { Label }
+import ./label_text
 import ./payback { paybacks }
 import ./pricing { cost_per_skein, true_cost }
 import ./sales { Sale }
@@ -30,11 +31,14 @@ fn section(title: Str, body: Str) -> Text {
 fn yarn_text(yarn: Yarn, hourly_rate: Cents?, spellings: Spellings) -> Text {
   var rows: List<List<Text>> = [
     ["  Cost per skein", skein_cost_text(yarn, hourly_rate)],
-    ["  Label", yarn.label.fiber_text(spellings)],
+    ["  Label", label_text.fibers(yarn.label, spellings)],
   ]
 
-  if yarn.label.range_text(spellings) is some(ranges) { rows.push(["  Fiber ranges", ranges]) }
-  rows.push(["  Recycled", yarn.label.recycled_text()])
+  if label_text.ranges(yarn.label, spellings) is some(ranges) {
+    rows.push(["  Fiber ranges", ranges])
+  }
+
+  rows.push(["  Recycled", label_text.recycled(yarn.label)])
   if yarn.sale.skeins > 0 { rows.push(["  Sold", sale_text(yarn.sale, hourly_rate)]) }
   size = "{yarn.skeins.with_noun("skein", "skeins")}, {weight_text(yarn.weight)} in all"
   "{yarn.name.text} ({yarn.date}): {size}\n{unicode.format_table(rows, [])}"
@@ -102,7 +106,7 @@ fn stock_text(played: Books) -> Text {
       money_text(held.cents.total),
       hours_text(held.seconds.total),
       "{figures.recycled}%",
-      figures.fiber_text(played.spellings),
+      label_text.fibers(figures, played.spellings),
     ])
   }
 
