@@ -7,25 +7,25 @@ pub spec fn Label.describes(self, lot: Content) -> Bool {
     and is_rounded_up(@recycled_at_most, lot.possibly_recycled, 100)
     and is_rounded_up(@unknown, lot.unknown, 100)
     and @fibers.sum(fiber => fiber.percent) + @unknown == 100
-    and lists_each_fiber(@fibers.map(fiber => fiber.name), lot)
+    and lists_each_fiber(@fibers.map(fiber => fiber.key), lot)
     and every fiber in @fibers { fiber.is_within_a_point(lot) and fiber.has_true_range(lot) }
     and if @grouping is some(grouping) { grouping.describes(lot, 100 - @unknown) }
 }
 
-pub spec fn lists_each_fiber(names: [Text], lot: Content) -> Bool {
-  is_distinct(names) and every name: Text { names.has(name) == lot.fibers.has(name) }
+pub spec fn lists_each_fiber(keys: [Text], lot: Content) -> Bool {
+  is_distinct(keys) and every key: Text { keys.has(key) == lot.fibers.has(key) }
 }
 
 pub spec fn Fiber.is_within_a_point(self, lot: Content) -> Bool {
   whole = lot.unknown.whole.value()
-  (@percent - 1) * whole < 100 * lot.part_of(@name) < (@percent + 1) * whole
+  (@percent - 1) * whole < 100 * lot.part_of(@key) < (@percent + 1) * whole
 }
 
 // The range runs from the known proportion to that plus all that's unknown, and no more than the
 // rounding further.
 pub spec fn Fiber.has_true_range(self, lot: Content) -> Bool {
   whole = lot.unknown.whole.value()
-  known = lot.part_of(@name)
+  known = lot.part_of(@key)
   @low * whole <= 1000 * known < (@low + 1) * whole
     and (@high - 1) * whole < 1000 * (known + lot.unknown.part.value()) <= @high * whole
 }
@@ -34,10 +34,10 @@ pub spec fn Fiber.has_true_range(self, lot: Content) -> Bool {
 // one for other fibers is within a point of all the known fiber that's left.
 pub spec fn Grouping.describes(self, lot: Content, total: Int) -> Bool {
   whole = lot.unknown.whole.value()
-  names = @named.map(fiber => fiber.name)
-  left = whole - lot.unknown.part.value() - lot.parts_named(names)
+  keys = @named.map(fiber => fiber.key)
+  left = whole - lot.unknown.part.value() - lot.parts_of(keys)
   @named.sum(fiber => fiber.percent) + @others == total
-    and is_distinct(names)
+    and is_distinct(keys)
     and (@others - 1) * whole < 100 * left < (@others + 1) * whole
     and every fiber in @named { fiber.is_within_a_point(lot) }
 }
@@ -47,7 +47,7 @@ pub spec fn Grouping.describes(self, lot: Content, total: Int) -> Bool {
 pub spec fn Grouping.follows_from(self, fibers: [Fiber], limit: Int, lot: Content) -> Bool {
   small = fibers.filter(fiber => fiber.percent < limit)
   staying = fibers.filter(fiber => fiber.percent >= limit)
-  @named.map(fiber => fiber.name) == staying.map(fiber => fiber.name)
+  @named.map(fiber => fiber.key) == staying.map(fiber => fiber.key)
     and if is_true_sum(small, lot) {
       @named == staying and @others == small.sum(fiber => fiber.percent)
     }
@@ -57,7 +57,7 @@ pub spec fn Grouping.follows_from(self, fibers: [Fiber], limit: Int, lot: Conten
 pub spec fn is_true_sum(fibers: [Fiber], lot: Content) -> Bool {
   whole = lot.unknown.whole.value()
   percent = fibers.sum(fiber => fiber.percent)
-  known = lot.parts_named(fibers.map(fiber => fiber.name))
+  known = lot.parts_of(fibers.map(fiber => fiber.key))
   (percent - 1) * whole < 100 * known < (percent + 1) * whole
 }
 
@@ -72,9 +72,8 @@ proof fn grouping_loses_nothing(fibers: [Fiber], limit: Int, lot: Content) {
   spec named = fibers.filter(fiber => fiber.percent >= limit)
   claim small.sum(fiber => fiber.percent) + named.sum(fiber => fiber.percent)
     == fibers.sum(fiber => fiber.percent)
-  claim lot.parts_named(small.map(fiber => fiber.name))
-      + lot.parts_named(named.map(fiber => fiber.name))
-    == lot.parts_named(fibers.map(fiber => fiber.name))
+  claim lot.parts_of(small.map(fiber => fiber.key)) + lot.parts_of(named.map(fiber => fiber.key))
+    == lot.parts_of(fibers.map(fiber => fiber.key))
 
   decreases fibers.size
 

@@ -47,7 +47,7 @@ pub spec fn Content.proportion(self, kind: Kind) -> Fraction {
   claim result.top >= 0 and result.bottom >= 1
 
   top = match kind {
-    :fiber(name) => @part_of(name)
+    :fiber(key) => @part_of(key)
     :unknown => @unknown.part.value()
     :surely_recycled => @surely_recycled.part.value()
     :possibly_recycled => @possibly_recycled.part.value()
@@ -69,15 +69,15 @@ pub fn Content.new(description: Description) -> Content {
   for fiber, percentage in description.fibers {
     invariant parts_in(SpecMap.of(fibers)) + _rest.entry_list().sum(entry => entry.value)
       == description.fibers.values().sum()
-    invariant every name, known in fibers {
-      not _rest.has(name)
+    invariant every key, known in fibers {
+      not _rest.has(key)
         and known.whole.value() == hundred_percent
         and known.part.value() >= 1
-        and description.fibers.get(name) == known.part.value()
+        and description.fibers.get(key) == known.part.value()
     }
 
-    invariant every name: Text {
-      _rest.has(name) or part_in(SpecMap.of(fibers), name) == (description.fibers.get(name) else 0)
+    invariant every key: Text {
+      _rest.has(key) or part_in(SpecMap.of(fibers), key) == (description.fibers.get(key) else 0)
     }
 
     if percentage > 0 { fibers[fiber] = Proportion(percentage, hundred_percent) }
@@ -157,8 +157,8 @@ pub spec fn Content.is_blend(
 proof fn mixed_parts_blend(mixer: Mixer, blended: Content, a: Content, b: Content) {
   require mixer.a.whole == a.unknown.whole, mixer.b.whole == b.unknown.whole
   require blended.unknown.whole == mixer.whole
-  require every name: Text {
-    blended.part_of(name) == mixer.mixed_part(a.part_of(name), b.part_of(name))
+  require every key: Text {
+    blended.part_of(key) == mixer.mixed_part(a.part_of(key), b.part_of(key))
   }
 
   require mixer.gives(blended.unknown, a.unknown, b.unknown)
@@ -171,29 +171,27 @@ proof fn mixed_parts_blend(mixer: Mixer, blended: Content, a: Content, b: Conten
 
 fn blend_fibers(a: Content, b: Content, mixer: Mixer) -> Map<Text, Proportion> {
   proved require a.unknown.whole == mixer.a.whole and b.unknown.whole == mixer.b.whole
-  claim every name: Text {
-    result.has(name) == (a.fibers.has(name) or b.fibers.has(name))
-  }
+  claim every key: Text { result.has(key) == (a.fibers.has(key) or b.fibers.has(key)) }
 
-  claim every name, known in result { is_mixed(known, name, a, b, mixer) }
-  claim every name: Text {
-    part_in(SpecMap.of(result), name) == mixer.mixed_part(a.part_of(name), b.part_of(name))
+  claim every key, known in result { is_mixed(known, key, a, b, mixer) }
+  claim every key: Text {
+    part_in(SpecMap.of(result), key) == mixer.mixed_part(a.part_of(key), b.part_of(key))
   }
 
   claim parts_in(SpecMap.of(result))
     == mixer.mixed_part(parts_in(SpecMap.of(a.fibers)), parts_in(SpecMap.of(b.fibers)))
 
-  names = Set.of(a.fibers.keys() + b.fibers.keys()).keys()
+  keys = Set.of(a.fibers.keys() + b.fibers.keys()).keys()
   var fibers = Map<Text, Proportion>()
-  for done, fiber in names {
-    invariant every name: Text { fibers.has(name) == names[..done].has(name) }
-    invariant every name, known in fibers { is_mixed(known, name, a, b, mixer) }
+  for done, fiber in keys {
+    invariant every key: Text { fibers.has(key) == keys[..done].has(key) }
+    invariant every key, known in fibers { is_mixed(known, key, a, b, mixer) }
     invariant parts_in(SpecMap.of(fibers))
-      == mixer.mixed_part(a.parts_named(names[..done]), b.parts_named(names[..done]))
+      == mixer.mixed_part(a.parts_of(keys[..done]), b.parts_of(keys[..done]))
 
     prove not fibers.has(fiber)
-    prove a.parts_named(names[..done + 1]) == a.parts_named(names[..done]) + a.part_of(fiber)
-    prove b.parts_named(names[..done + 1]) == b.parts_named(names[..done]) + b.part_of(fiber)
+    prove a.parts_of(keys[..done + 1]) == a.parts_of(keys[..done]) + a.part_of(fiber)
+    prove b.parts_of(keys[..done + 1]) == b.parts_of(keys[..done]) + b.part_of(fiber)
     spec before = parts_in(SpecMap.of(fibers))
     mixed = mixer.mix(a.proportion_of(fiber), b.proportion_of(fiber))
     prove is_mixed(mixed, fiber, a, b, mixer)
@@ -202,46 +200,46 @@ fn blend_fibers(a: Content, b: Content, mixer: Mixer) -> Map<Text, Proportion> {
       == before + mixer.mixed_part(a.part_of(fiber), b.part_of(fiber))
   }
 
-  proof names_cover_fibers(SpecMap.of(a.fibers), names)
-  proof names_cover_fibers(SpecMap.of(b.fibers), names)
+  proof keys_cover_fibers(SpecMap.of(a.fibers), keys)
+  proof keys_cover_fibers(SpecMap.of(b.fibers), keys)
   fibers
 }
 
-spec fn is_mixed(known: Proportion, name: Text, a: Content, b: Content, mixer: Mixer) -> Bool {
+spec fn is_mixed(known: Proportion, key: Text, a: Content, b: Content, mixer: Mixer) -> Bool {
   known.whole == mixer.whole
     and known.part.value() >= 1
-    and known.part.value() == mixer.mixed_part(a.part_of(name), b.part_of(name))
+    and known.part.value() == mixer.mixed_part(a.part_of(key), b.part_of(key))
 }
 
-pub spec fn Content.part_of(self, name: Text) -> Int { part_in(SpecMap.of(@fibers), name) }
+pub spec fn Content.part_of(self, key: Text) -> Int { part_in(SpecMap.of(@fibers), key) }
 
-pub spec fn Content.parts_named(self, names: [Text]) -> Int {
-  names.sum(name => part_in(SpecMap.of(@fibers), name))
+pub spec fn Content.parts_of(self, keys: [Text]) -> Int {
+  keys.sum(key => part_in(SpecMap.of(@fibers), key))
 }
 
-pub spec fn part_in(fibers: SpecMap<Text, Proportion>, name: Text) -> Int {
-  if fibers.get(name) is some(known) { known.part.value() } else { 0 }
+pub spec fn part_in(fibers: SpecMap<Text, Proportion>, key: Text) -> Int {
+  if fibers.get(key) is some(known) { known.part.value() } else { 0 }
 }
 
-pub spec fn is_distinct(names: [Text]) -> Bool {
-  every j in 0..names.size {
-    every i in 0..j { names[i] != names[j] }
+pub spec fn is_distinct(keys: [Text]) -> Bool {
+  every j in 0..keys.size {
+    every i in 0..j { keys[i] != keys[j] }
   }
 }
 
 // Looking up each fiber once, in any order, finds all of their parts.
-pub proof fn names_cover_fibers(fibers: SpecMap<Text, Proportion>, names: [Text]) {
-  require is_distinct(names),
-    every name: Text {
-      if fibers.has(name) { names.has(name) }
+pub proof fn keys_cover_fibers(fibers: SpecMap<Text, Proportion>, keys: [Text]) {
+  require is_distinct(keys),
+    every key: Text {
+      if fibers.has(key) { keys.has(key) }
     }
 
-  claim names.sum(name => part_in(fibers, name)) == parts_in(fibers)
-  decreases names.size
+  claim keys.sum(key => part_in(fibers, key)) == parts_in(fibers)
+  decreases keys.size
 
-  if names.last() is some(last) {
-    others = names[..names.size - 1]
-    names_cover_fibers(fibers.without(last), others)
+  if keys.last() is some(last) {
+    others = keys[..keys.size - 1]
+    keys_cover_fibers(fibers.without(last), others)
   }
 }
 
@@ -253,29 +251,28 @@ pub fn Content.proportion_of(self, fiber: Str) -> Proportion {
 }
 
 // The proportion that some of the fibers make up together.
-pub fn Content.proportion_of_all(self, names: [Text]) -> Proportion {
-  proved require is_distinct(names)
-  claim result.whole == @unknown.whole and result.part.value() == @parts_named(names)
+pub fn Content.proportion_of_all(self, keys: [Text]) -> Proportion {
+  proved require is_distinct(keys)
+  claim result.whole == @unknown.whole and result.part.value() == @parts_of(keys)
 
   var together = @unknown.emptied()
-  for done, name in names {
-    invariant together.whole == @unknown.whole
-      and together.part.value() == @parts_named(names[..done])
+  for done, key in keys {
+    invariant together.whole == @unknown.whole and together.part.value() == @parts_of(keys[..done])
 
-    proof names_fit_in_fibers(SpecMap.of(@fibers), names[..done + 1])
-    together = together.plus(@proportion_of(name))
+    proof keys_fit_in_fibers(SpecMap.of(@fibers), keys[..done + 1])
+    together = together.plus(@proportion_of(key))
   }
 
   together
 }
 
 // Looking up some of the fibers, once each, finds no more than all of their parts.
-proof fn names_fit_in_fibers(fibers: SpecMap<Text, Proportion>, names: [Text]) {
-  require is_distinct(names)
-  claim names.sum(name => part_in(fibers, name)) <= parts_in(fibers)
-  decreases names.size
+proof fn keys_fit_in_fibers(fibers: SpecMap<Text, Proportion>, keys: [Text]) {
+  require is_distinct(keys)
+  claim keys.sum(key => part_in(fibers, key)) <= parts_in(fibers)
+  decreases keys.size
 
-  if names.last() is some(last) {
-    names_fit_in_fibers(fibers.without(last), names[..names.size - 1])
+  if keys.last() is some(last) {
+    keys_fit_in_fibers(fibers.without(last), keys[..keys.size - 1])
   }
 }

@@ -13,7 +13,7 @@ pub const group_name = "other fibers"
 
 // Returns none if fewer than two figures are below the limit, since grouping would save nothing.
 fn group(fibers: [Fiber], limit: GroupLimit, lot: Content) -> Grouping? {
-  proved require lists_each_fiber(fibers.map(fiber => fiber.name), lot)
+  proved require lists_each_fiber(fibers.map(fiber => fiber.key), lot)
   proved require every fiber in fibers { fiber.is_within_a_point(lot) }
   proved require is_rounded_up(100 - fibers.sum(fiber => fiber.percent), lot.unknown, 100)
   claim (result is not none) == (fibers.filter(fiber => fiber.percent < limit).size >= 2)
@@ -24,32 +24,32 @@ fn group(fibers: [Fiber], limit: GroupLimit, lot: Content) -> Grouping? {
   if small.size < 2 { return none }
   named = fibers.filter(fiber => fiber.percent >= limit)
   others = small.sum(fiber => fiber.percent)
-  together = lot.proportion_of_all(small.map(fiber => fiber.name))
-  proof names_cover_fibers(SpecMap.of(lot.fibers), fibers.map(fiber => fiber.name))
+  together = lot.proportion_of_all(small.map(fiber => fiber.key))
+  proof keys_cover_fibers(SpecMap.of(lot.fibers), fibers.map(fiber => fiber.key))
   proof grouping_loses_nothing(fibers, limit, lot)
-  prove is_distinct(named.map(fiber => fiber.name))
+  prove is_distinct(named.map(fiber => fiber.key))
   prove every fiber in named { fiber.is_within_a_point(lot) }
   is_sum_true = together.may_round_to(others, 100)
   prove is_sum_true == is_true_sum(small, lot)
   if is_sum_true { return Grouping { named, others } }
 
   // The roundings of the small figures have added up to a point or more.
-  round_again(named.map(fiber => fiber.name), together, lot, fibers.sum(fiber => fiber.percent))
+  round_again(named.map(fiber => fiber.key), together, lot, fibers.sum(fiber => fiber.percent))
 }
 
 // Rounds the named fibers along with the group, which counts as one more.
-fn round_again(names: [Text], together: Proportion, lot: Content, total: Int) -> Grouping {
-  proved require is_distinct(names) and is_rounded_up(100 - total, lot.unknown, 100)
+fn round_again(keys: [Text], together: Proportion, lot: Content, total: Int) -> Grouping {
+  proved require is_distinct(keys) and is_rounded_up(100 - total, lot.unknown, 100)
   proved require together.whole == lot.unknown.whole
-  proved require lot.parts_named(names) + together.part.value() + lot.unknown.part.value()
+  proved require lot.parts_of(keys) + together.part.value() + lot.unknown.part.value()
     == lot.unknown.whole.value()
-  claim result.describes(lot, total) and result.named.map(fiber => fiber.name) == names
+  claim result.describes(lot, total) and result.named.map(fiber => fiber.key) == keys
 
   percents = round_proportions(
-    names + [group_name],
-    proportions_of(names, lot) + [together],
+    keys + [group_name],
+    proportions_of(keys, lot) + [together],
     lot.unknown,
     total,
   )
-  Grouping { named: with_figures(names, percents[..names.size], lot), others: percents[names.size] }
+  Grouping { named: with_figures(keys, percents[..keys.size], lot), others: percents[keys.size] }
 }

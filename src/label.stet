@@ -1,13 +1,13 @@
 // Rounds a lot's exact content to the figures that go on a ball band.
 part rounding, grouping, accuracy
 
-import ./content { Content, is_distinct, names_cover_fibers }
+import ./content { Content, is_distinct, keys_cover_fibers }
 import ./parts { is_near }
 import ./proportion { Proportion, is_rounded_down, is_rounded_up }
 
-// `name` is a key, and isn't for printing. `low` and `high` are in tenths of a percent. They're
-// rounded outward, so the truth is between them.
-pub data Fiber { name: Text, percent: Int, low: Int, high: Int }
+// `low` and `high` are in tenths of a percent. They're rounded outward, so the truth is between
+// them.
+pub data Fiber { key: Text, percent: Int, low: Int, high: Int }
 
 // The fibers come largest first, and one whose percent is 0 is a trace. With `unknown`, they add up
 // to 100. `grouping` is none if the label names them all.

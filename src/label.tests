@@ -24,7 +24,7 @@ fn pure(name: Str) -> Content {
   })
 }
 
-fn Label.plain_spellings(self) -> Spellings { Map.of(@fibers, fiber => (fiber.name, fiber.name)) }
+fn Label.plain_spellings(self) -> Spellings { Map.of(@fibers, fiber => (fiber.key, fiber.key)) }
 
 fn Label.line(self) -> Text { label_text.fibers(self, @plain_spellings()) }
 
@@ -141,9 +141,9 @@ test "a label adds up to 100, and each figure is within a point" (
   unknown = parts.sum(part => if part.0 == "?" { part.1 } else { 0 })
   expect found.fibers.sum(fiber => fiber.percent) + found.unknown == 100
   expect found.fibers.map(fiber => -fiber.percent).is_sorted()
-  expect parts.all(part => part.0 == "?" or found.fibers.any(fiber => fiber.name == part.0))
+  expect parts.all(part => part.0 == "?" or found.fibers.any(fiber => fiber.key == part.0))
   for fiber in found.fibers {
-    weight = parts.sum(part => if part.0 == fiber.name { part.1 } else { 0 })
+    weight = parts.sum(part => if part.0 == fiber.key { part.1 } else { 0 })
     expect (fiber.percent * total - 100 * weight).abs() < total
     expect fiber.low == 1000 * weight / total
     expect fiber.high == (1000 * (weight + unknown)).ceil_div(total)

@@ -4,7 +4,7 @@ import ./label { Label, group_name }
 
 pub fn fibers(figures: Label, spellings: Spellings) -> Text {
   named = if figures.grouping is some(grouping) { grouping.named } else { figures.fibers }
-  var parts = named.map(fiber => figure_text(fiber.percent, spellings[fiber.name]))
+  var parts = named.map(fiber => figure_text(fiber.percent, spellings[fiber.key]))
   if figures.unknown > 0 { parts.push(figure_text(figures.unknown, "unknown fiber")) }
   if figures.grouping is some(grouping) { parts.push(figure_text(grouping.others, group_name)) }
   parts.join(", ")
@@ -18,7 +18,7 @@ fn figure_text(percent: Int, name: Str) -> Text {
 pub fn ranges(figures: Label, spellings: Spellings) -> Text? {
   if figures.unknown == 0 or figures.fibers.is_empty() { return none }
   figures.fibers
-    .map(fiber => "{spellings[fiber.name]} {tenths_text(fiber.low)}-{tenths_text(fiber.high)}%")
+    .map(fiber => "{spellings[fiber.key]} {tenths_text(fiber.low)}-{tenths_text(fiber.high)}%")
     .join(", ")
 }
 

@@ -7,49 +7,49 @@ const ranking_scale = 1_000_000_000
 fn round_fibers(lot: Content, total: Int) -> List<Fiber> {
   proved require is_rounded_up(100 - total, lot.unknown, 100)
   claim result.sum(fiber => fiber.percent) == total
-  claim lists_each_fiber(result.map(fiber => fiber.name), lot)
+  claim lists_each_fiber(result.map(fiber => fiber.key), lot)
   claim every fiber in result { fiber.is_within_a_point(lot) and fiber.has_true_range(lot) }
 
-  names = names_by_proportion(lot)
-  proof names_cover_fibers(SpecMap.of(lot.fibers), names)
-  percents = round_proportions(names, proportions_of(names, lot), lot.unknown, total)
-  with_figures(names, percents, lot)
+  keys = keys_by_proportion(lot)
+  proof keys_cover_fibers(SpecMap.of(lot.fibers), keys)
+  percents = round_proportions(keys, proportions_of(keys, lot), lot.unknown, total)
+  with_figures(keys, percents, lot)
 }
 
-fn names_by_proportion(lot: Content) -> List<Text> {
+fn keys_by_proportion(lot: Content) -> List<Text> {
   claim lists_each_fiber(result, lot)
 
   lot.fibers
-    .map((name, known) => (-known.round_down(ranking_scale), name))
+    .map((key, known) => (-known.round_down(ranking_scale), key))
     .sorted()
-    .map(((_, name)) => name)
+    .map(((_, key)) => key)
 }
 
-fn proportions_of(names: [Text], lot: Content) -> List<Proportion> {
-  claim result.size == names.size
-  claim every at in 0..names.size {
-    result[at].whole == lot.unknown.whole and result[at].part.value() == lot.part_of(names[at])
+fn proportions_of(keys: [Text], lot: Content) -> List<Proportion> {
+  claim result.size == keys.size
+  claim every at in 0..keys.size {
+    result[at].whole == lot.unknown.whole and result[at].part.value() == lot.part_of(keys[at])
   }
 
-  claim result.sum(known => known.part.value()) == lot.parts_named(names)
+  claim result.sum(known => known.part.value()) == lot.parts_of(keys)
 
-  names.map(name => lot.proportion_of(name))
+  keys.map(key => lot.proportion_of(key))
 }
 
-fn with_figures(names: [Text], percents: [Int], lot: Content) -> List<Fiber> {
-  proved require names.size == percents.size
-  claim result.map(fiber => fiber.name) == names
+fn with_figures(keys: [Text], percents: [Int], lot: Content) -> List<Fiber> {
+  proved require keys.size == percents.size
+  claim result.map(fiber => fiber.key) == keys
   claim result.sum(fiber => fiber.percent) == percents.sum()
-  claim every at in 0..names.size { result[at].percent == percents[at] }
+  claim every at in 0..keys.size { result[at].percent == percents[at] }
   claim every fiber in result { fiber.has_true_range(lot) }
 
   var fibers = List<Fiber>()
-  for done, name in names {
+  for done, key in keys {
     invariant fibers.size == done
 
-    known = lot.proportion_of(name)
+    known = lot.proportion_of(key)
     high = known.plus(lot.unknown).round_up(1000)
-    fibers.push(Fiber { name, percent: percents[done], low: known.round_down(1000), high })
+    fibers.push(Fiber { key, percent: percents[done], low: known.round_down(1000), high })
   }
 
   fibers
@@ -58,13 +58,13 @@ fn with_figures(names: [Text], percents: [Int], lot: Content) -> List<Fiber> {
 // Rounds each proportion down to a whole percent, and then rounds up the nearest ones until they
 // reach `total`. A tie goes to the larger, and then by name.
 fn round_proportions(
-  names: [Text],
+  keys: [Text],
   proportions: [Proportion],
   unknown: Proportion,
   total: Int,
 ) -> List<Int> {
   spec whole = unknown.whole.value()
-  proved require names.size == proportions.size and is_rounded_up(100 - total, unknown, 100)
+  proved require keys.size == proportions.size and is_rounded_up(100 - total, unknown, 100)
   proved require every known in proportions { known.whole == unknown.whole }
   proved require proportions.sum(known => known.part.value()) + unknown.part.value() == whole
   claim result.size == proportions.size and result.sum() == total
@@ -98,7 +98,7 @@ fn round_proportions(
   prove 0 <= missing <= between_percents.size
 
   between_percents.sort_by(
-    ((steps, at)) => (-(steps % (ranking_scale / 100)), -steps, names[at][..])
+    ((steps, at)) => (-(steps % (ranking_scale / 100)), -steps, keys[at][..])
   )
   for done, (_, index) in between_percents[..missing] {
     invariant percents.size == proportions.size and percents.sum() == total - missing + done
