@@ -8,17 +8,21 @@ pub spec fn Label.describes(self, lot: Content) -> Bool {
     and is_rounded_up(@unknown, lot.unknown, 100)
     and @fibers.sum(fiber => fiber.percent) + @unknown == 100
     and lists_each_fiber(@fibers.map(fiber => fiber.key), lot)
-    and every fiber in @fibers { fiber.is_within_a_point(lot) and fiber.has_true_range(lot) }
+    and every fiber in @fibers { fiber.has_true_percent(lot) and fiber.has_true_range(lot) }
     and if @grouping is some(grouping) { grouping.describes(lot, 100 - @unknown) }
 }
 
 pub spec fn lists_each_fiber(keys: [Text], lot: Content) -> Bool {
-  is_distinct(keys) and every key: Text { keys.has(key) == lot.fibers.has(key) }
+  keys.all_distinct(key => key) and every key: Text { keys.has(key) == lot.fibers.has(key) }
 }
 
-pub spec fn Fiber.is_within_a_point(self, lot: Content) -> Bool {
-  whole = lot.unknown.whole.value()
-  (@percent - 1) * whole < 100 * lot.part_of(@key) < (@percent + 1) * whole
+// Whether a figure is less than a point from the truth, for this many parts of the lot's whole.
+pub spec fn is_within_a_point(percent: Int, known: Int, lot: Content) -> Bool {
+  is_near(percent, 100, known, lot.unknown.whole.value())
+}
+
+pub spec fn Fiber.has_true_percent(self, lot: Content) -> Bool {
+  is_within_a_point(@percent, lot.part_of(@key), lot)
 }
 
 // The range runs from the known proportion to that plus all that's unknown, and no more than the
@@ -33,13 +37,12 @@ pub spec fn Fiber.has_true_range(self, lot: Content) -> Bool {
 // Whether the figures add up to `total`, each fiber's is within a point of its proportion, and the
 // one for other fibers is within a point of all the known fiber that's left.
 pub spec fn Grouping.describes(self, lot: Content, total: Int) -> Bool {
-  whole = lot.unknown.whole.value()
   keys = @named.map(fiber => fiber.key)
-  left = whole - lot.unknown.part.value() - lot.parts_of(keys)
+  left = lot.unknown.whole.value() - lot.unknown.part.value() - lot.parts_of(keys)
   @named.sum(fiber => fiber.percent) + @others == total
-    and is_distinct(keys)
-    and (@others - 1) * whole < 100 * left < (@others + 1) * whole
-    and every fiber in @named { fiber.is_within_a_point(lot) }
+    and keys.all_distinct(key => key)
+    and is_within_a_point(@others, left, lot)
+    and every fiber in @named { fiber.has_true_percent(lot) }
 }
 
 // Whether just the fibers below the limit have come off, and the rest are in their places. If the
@@ -55,16 +58,9 @@ pub spec fn Grouping.follows_from(self, fibers: [Fiber], limit: Int, lot: Conten
 
 // Whether the fibers' figures add up to within a point of their true proportion together.
 pub spec fn is_true_sum(fibers: [Fiber], lot: Content) -> Bool {
-  whole = lot.unknown.whole.value()
   percent = fibers.sum(fiber => fiber.percent)
   known = lot.parts_of(fibers.map(fiber => fiber.key))
-  (percent - 1) * whole < 100 * known < (percent + 1) * whole
-}
-
-spec fn has_distinct_indexes(items: [(Int, Size)]) -> Bool {
-  every j in 0..items.size {
-    every i in 0..j { items[i].1 != items[j].1 }
-  }
+  is_within_a_point(percent, known, lot)
 }
 
 proof fn grouping_loses_nothing(fibers: [Fiber], limit: Int, lot: Content) {

@@ -221,15 +221,9 @@ pub spec fn part_in(fibers: SpecMap<Text, Proportion>, key: Text) -> Int {
   if fibers.get(key) is some(known) { known.part.value() } else { 0 }
 }
 
-pub spec fn is_distinct(keys: [Text]) -> Bool {
-  every j in 0..keys.size {
-    every i in 0..j { keys[i] != keys[j] }
-  }
-}
-
 // Looking up each fiber once, in any order, finds all of their parts.
 pub proof fn keys_cover_fibers(fibers: SpecMap<Text, Proportion>, keys: [Text]) {
-  require is_distinct(keys),
+  require keys.all_distinct(key => key),
     every key: Text {
       if fibers.has(key) { keys.has(key) }
     }
@@ -252,7 +246,7 @@ pub fn Content.proportion_of(self, fiber: Str) -> Proportion {
 
 // The proportion that some of the fibers make up together.
 pub fn Content.proportion_of_all(self, keys: [Text]) -> Proportion {
-  proved require is_distinct(keys)
+  proved require keys.all_distinct(key => key)
   claim result.whole == @unknown.whole and result.part.value() == @parts_of(keys)
 
   var together = @unknown.emptied()
@@ -268,7 +262,7 @@ pub fn Content.proportion_of_all(self, keys: [Text]) -> Proportion {
 
 // Looking up some of the fibers, once each, finds no more than all of their parts.
 proof fn keys_fit_in_fibers(fibers: SpecMap<Text, Proportion>, keys: [Text]) {
-  require is_distinct(keys)
+  require keys.all_distinct(key => key)
   claim keys.sum(key => part_in(fibers, key)) <= parts_in(fibers)
   decreases keys.size
 

@@ -14,7 +14,7 @@ pub const group_name = "other fibers"
 // Returns none if fewer than two figures are below the limit, since grouping would save nothing.
 fn group(fibers: [Fiber], limit: GroupLimit, lot: Content) -> Grouping? {
   proved require lists_each_fiber(fibers.map(fiber => fiber.key), lot)
-  proved require every fiber in fibers { fiber.is_within_a_point(lot) }
+  proved require every fiber in fibers { fiber.has_true_percent(lot) }
   proved require is_rounded_up(100 - fibers.sum(fiber => fiber.percent), lot.unknown, 100)
   claim (result is not none) == (fibers.filter(fiber => fiber.percent < limit).size >= 2)
   claim if result is some(grouping) { grouping.describes(lot, fibers.sum(fiber => fiber.percent)) }
@@ -27,8 +27,8 @@ fn group(fibers: [Fiber], limit: GroupLimit, lot: Content) -> Grouping? {
   together = lot.proportion_of_all(small.map(fiber => fiber.key))
   proof keys_cover_fibers(SpecMap.of(lot.fibers), fibers.map(fiber => fiber.key))
   proof grouping_loses_nothing(fibers, limit, lot)
-  prove is_distinct(named.map(fiber => fiber.key))
-  prove every fiber in named { fiber.is_within_a_point(lot) }
+  prove named.map(fiber => fiber.key).all_distinct(key => key)
+  prove every fiber in named { fiber.has_true_percent(lot) }
   is_sum_true = together.may_round_to(others, 100)
   prove is_sum_true == is_true_sum(small, lot)
   if is_sum_true { return Grouping { named, others } }
@@ -39,7 +39,7 @@ fn group(fibers: [Fiber], limit: GroupLimit, lot: Content) -> Grouping? {
 
 // Rounds the named fibers along with the group, which counts as one more.
 fn round_again(keys: [Text], together: Proportion, lot: Content, total: Int) -> Grouping {
-  proved require is_distinct(keys) and is_rounded_up(100 - total, lot.unknown, 100)
+  proved require keys.all_distinct(key => key) and is_rounded_up(100 - total, lot.unknown, 100)
   proved require together.whole == lot.unknown.whole
   proved require lot.parts_of(keys) + together.part.value() + lot.unknown.part.value()
     == lot.unknown.whole.value()

@@ -1,7 +1,7 @@
 // Rounds a lot's exact content to the figures that go on a ball band.
 part rounding, grouping, accuracy
 
-import ./content { Content, is_distinct, keys_cover_fibers }
+import ./content { Content, keys_cover_fibers }
 import ./parts { is_near }
 import ./proportion { Proportion, is_rounded_down, is_rounded_up }
 

@@ -41,7 +41,7 @@ fn divide_by_weight(amount: Amount, weights: [Amount]) -> List<Amount> {
       parts[each] * whole == amount * weights[each] or any loss in losses { loss.1 == each }
     }
 
-    invariant has_distinct_positions(losses)
+    invariant losses.all_distinct(loss => loss.1)
     invariant parts.sum() * whole
       <= amount * weights[..at].sum()
       <= (parts.sum() + losses.size) * whole
@@ -53,7 +53,7 @@ fn divide_by_weight(amount: Amount, weights: [Amount]) -> List<Amount> {
 
   // The greatest loss comes first, and of equal ones the earliest.
   losses.sort()
-  prove has_distinct_positions(losses)
+  prove losses.all_distinct(loss => loss.1)
   spec rounded_down = parts
   left_over = amount - parts.sum()
   for done, (_, at) in losses[..left_over] {
@@ -101,11 +101,5 @@ pub spec fn favors_losers(parts: [Amount], amount: Int, weights: [Amount]) -> Bo
         spared > lost or (spared == lost and up < down)
       }
     }
-  }
-}
-
-spec fn has_distinct_positions(losses: [(i128, Size)]) -> Bool {
-  every j in 0..losses.size {
-    every i in 0..j { losses[i].1 != losses[j].1 }
   }
 }

@@ -1,14 +1,14 @@
 // Rounds a lot's fibers to whole percents that add up.
 part of label
 
-// Shares that agree to this many steps count as tied, and then go by name.
+// Proportions that agree to this many steps count as tied, and then go by name.
 const ranking_scale = 1_000_000_000
 
 fn round_fibers(lot: Content, total: Int) -> List<Fiber> {
   proved require is_rounded_up(100 - total, lot.unknown, 100)
   claim result.sum(fiber => fiber.percent) == total
   claim lists_each_fiber(result.map(fiber => fiber.key), lot)
-  claim every fiber in result { fiber.is_within_a_point(lot) and fiber.has_true_range(lot) }
+  claim every fiber in result { fiber.has_true_percent(lot) and fiber.has_true_range(lot) }
 
   keys = keys_by_proportion(lot)
   proof keys_cover_fibers(SpecMap.of(lot.fibers), keys)
@@ -19,10 +19,11 @@ fn round_fibers(lot: Content, total: Int) -> List<Fiber> {
 fn keys_by_proportion(lot: Content) -> List<Text> {
   claim lists_each_fiber(result, lot)
 
-  lot.fibers
-    .map((key, known) => (-known.round_down(ranking_scale), key))
-    .sorted()
-    .map(((_, key)) => key)
+  var ranked = lot.fibers.map((key, known) => (-known.round_down(ranking_scale), key))
+  prove ranked.all_distinct(each => each.1)
+  ranked.sort()
+  prove ranked.all_distinct(each => each.1)
+  ranked.map(((_, key)) => key)
 }
 
 fn proportions_of(keys: [Text], lot: Content) -> List<Proportion> {
@@ -79,7 +80,7 @@ fn round_proportions(
       each.1 < done and percents[each.1] * whole < 100 * proportions[each.1].part.value()
     }
 
-    invariant has_distinct_indexes(between_percents)
+    invariant between_percents.all_distinct(each => each.1)
     invariant percents.sum() * whole
       <= 100 * proportions[..done].sum(each => each.part.value())
       <= (percents.sum() + between_percents.size) * whole
