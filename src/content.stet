@@ -9,6 +9,7 @@ import ./units { Weight }
 pub const hundred_percent = 10_000
 pub type Percentage = Int where 0 <= it <= hundred_percent
 pub data PercentRange { low: Percentage, high: Percentage } where low <= high
+pub const any_percentage = PercentRange { low: 0, high: hundred_percent }
 
 // Fibers are matched and ordered by the keys of their names, and a key can misspell a name, as
 // "weisses" does "weißes". This has what to print for each key.
@@ -18,7 +19,7 @@ pub type Spellings = Map<Text, Text>
 pub data Description {
   fibers: Map<Text, Percentage> = Map(),
   spellings: Spellings = Map(),
-  recycled: PercentRange = PercentRange { low: 0, high: hundred_percent },
+  recycled: PercentRange = any_percentage,
 }
 
 // A fiber makes up at least its proportion, and at most that plus all that's unknown.

@@ -2,12 +2,14 @@
 // details on the lines below it, as far as a blank line.
 import time
 import unicode
-import ./content { Description }
-import ./entry { Activity, Batch, Draw, Entry, Event, Form, Mention, Output, Purchase, Scope }
+import ./content { Description, any_percentage }
+import ./entry {
+  Activity, Batch, Destination, Draw, Entry, Event, Mention, Output, Purchase, Scope,
+}
 import ./holding { Effort }
 import ./label { GroupLimit }
-import ./phrases { Mistake, first_word }
-import ./units { Amount, Cents }
+import ./phrases { KnownFibers, Mistake, first_word }
+import ./units { Amount, Cents, Weight }
 
 pub data Notebook {
   entries: List<Entry> = [],
@@ -20,25 +22,44 @@ pub data Unreadable { line: Int, message: Text }
 // A line without its comment, and with its words one space apart.
 data Line { number: Int, keyword: Text, rest: Text, is_after_blank: Bool }
 
+// A line that belongs to no entry, and is given at most once. Each case is named for its keyword.
+table Preference | subject: Str {
+  rate           | "the hourly rate"
+  group          | "a group line"
+}
+
 // Adds one file's entries.
 pub fn Notebook.add_file(edit self, file: Size, text: Str) {
   lines = meaningful_lines(text)
   var at = 0
   while at < lines.size {
     first = lines[at]
-    details = lines[at + 1..].find_where(starts_something) else (lines.size - at - 1)
-    if first.keyword == "rate" {
-      if @hourly_rate is not none { fail first.problem("the hourly rate has already been given") }
-      @hourly_rate = first.parse(phrases.money)
-      at += 1
-    } else if first.keyword == "group" {
-      if @group_limit is not none { fail first.problem("a group line has already been given") }
-      @group_limit = first.parse(phrases.group_limit)
+    if Preference.from_name(first.keyword) is some(preference) {
+      @set(preference, first)
       at += 1
     } else {
+      details = lines[at + 1..].find_where(starts_something) else (lines.size - at - 1)
       @entries.push(read_entry(file, first, lines[at + 1..][..details]))
       at += 1 + details
     }
+  }
+}
+
+fn Notebook.set(edit self, preference: Preference, line: Line) {
+  if @has(preference) {
+    fail line.problem("{preference.subject} has already been given")
+  }
+
+  match preference {
+    :rate => @hourly_rate = line.parse(phrases.money)
+    :group => @group_limit = line.parse(phrases.group_limit)
+  }
+}
+
+fn Notebook.has(self, preference: Preference) -> Bool {
+  match preference {
+    :rate => @hourly_rate is not none
+    :group => @group_limit is not none
   }
 }
 
@@ -78,7 +99,7 @@ fn without_invisibles(text: Str) -> Text {
 }
 
 fn starts_something(line: Line) -> Bool {
-  line.keyword is "rate" | "group" or line.keyword[0].is_digit()
+  Preference.from_name(line.keyword) is not none or line.keyword[0].is_digit()
 }
 
 fn Line.problem(self, message: Str) -> Unreadable { Unreadable { line: @number, message } }
@@ -133,13 +154,10 @@ fn read_purchase(heading: Line, details: [Line]) -> Purchase {
     fail heading.problem("this needs a paid line, which is \"paid 0\" for a gift")
   }
 
-  var source = name, description = Description {}
-  if at_most_one("from", details) is some(line) { source = line.parse(phrases.name) }
-  if at_most_one("fiber", details) is some(line) { description = line.parse(phrases.fibers) }
-  if at_most_one("recycled", details) is some(line) {
-    description.recycled = line.parse(phrases.recycled)
-  }
-
+  source = parse_detail("from", details, phrases.name) else name
+  fibers = parse_detail("fiber", details, phrases.fibers) else KnownFibers {}
+  recycled = parse_detail("recycled", details, phrases.recycled) else any_percentage
+  description = Description { fibers: fibers.percentages, spellings: fibers.spellings, recycled }
   Purchase { name, source, weight, description }
 }
 
@@ -163,9 +181,9 @@ fn read_batch(heading: Line, details: [Line]) -> Batch {
         )
       }
       "use" => draws.push(read_draw(line))
-      "make" | "scrap" | "waste" => {
-        outputs.push(read_output(line) catch mistake { fail line.problem(mistake.message) })
-      }
+      "make" => outputs.push(read_output(line, phrases.product))
+      "scrap" => outputs.push(read_output(line, phrases.scraps))
+      "waste" => outputs.push(read_output(line, phrases.waste))
       else => {}
     }
   }
@@ -195,7 +213,7 @@ fn read_share(heading: Line, date: time.Date, details: [Line]) -> Scope {
     if scope.first_day > date { fail line.problem("this is later than the share's own date") }
   }
 
-  if at_most_one("from", details) is some(line) { scope.source = line.parse(phrases.name) }
+  scope.source = parse_detail("from", details, phrases.name)
   for line in details {
     if line.keyword != "for" { continue }
     name = line.parse(phrases.lot_name)
@@ -210,20 +228,9 @@ fn read_draw(line: Line) -> Draw {
   Draw { line: line.number, name, quantity }
 }
 
-fn read_output(line: Line) -> Output {
-  if line.keyword == "waste" {
-    return Output { line: line.number, weight: phrases.weight(line.rest), destination: :waste }
-  }
-
-  (lot, form): (Str, Form) = match line.rest.cut_last(',') {
-    _ if line.keyword == "scrap" => (line.rest, :bin)
-    (lot, some(count)) => (lot.trim(), :yarn(phrases.skeins(count.trim())))
-    (lot, none) => (lot, :loose)
-  }
-
-  (weight, name) = phrases.weight_and_name(lot)
-  if line.keyword == "make" and phrases.ends_in_skeins(name) { fail Mistake.count_in_name }
-  Output { line: line.number, weight, destination: :stock(name, form) }
+fn read_output(line: Line, parser: fn(Str) -> (Weight, Destination) fails Mistake) -> Output {
+  (weight, destination) = line.parse(parser)
+  Output { line: line.number, weight, destination }
 }
 
 // Any entry may also have paid and hours lines.
@@ -245,6 +252,12 @@ fn at_most_one(keyword: Str, details: [Line]) -> Line? {
   }
 
   found.first()
+}
+
+// Returns none if the entry has no such line.
+fn parse_detail<T: Owned>(keyword: Str, details: [Line], parser: fn(Str) -> T fails Mistake) -> T? {
+  line = try at_most_one(keyword, details)
+  line.parse(parser)
 }
 
 fn add_up(keyword: Str, details: [Line], parser: fn(Str) -> Amount fails Mistake) -> Amount {

@@ -1,8 +1,8 @@
 // Reads the phrases that follow a line's first word. Their words are one space apart by now.
 import time
 import unicode
-import ./content { Description, PercentRange, Percentage, hundred_percent }
-import ./entry { Name, Quantity, Skeins }
+import ./content { PercentRange, Percentage, Spellings, any_percentage, hundred_percent }
+import ./entry { Destination, Form, Name, Quantity, Skeins }
 import ./label { GroupLimit }
 import ./units { Cents, Seconds, Weight, parse_hours, parse_hundredths, parse_money, parse_weight }
 
@@ -70,8 +70,26 @@ pub fn quantity_and_name(text: Str) -> (Quantity, Name) {
   (:skeins(count), lot_name(after_unit))
 }
 
+// Reads what a batch makes: "420g Grey strands", or for a yarn "400g Slate, 4 skeins".
+pub fn product(text: Str) -> (Weight, Destination) {
+  (before_comma, after_comma) = text.cut_last(',')
+  form: Form = if after_comma is some(count) { :yarn(skeins(count.trim())) } else { :loose }
+  (grams, lot) = weight_and_name(before_comma.trim())
+  if ends_in_skeins(lot) { fail Mistake.count_in_name }
+  (grams, :stock(lot, form))
+}
+
+// Reads "40g Scrap bin".
+pub fn scraps(text: Str) -> (Weight, Destination) {
+  (grams, bin) = weight_and_name(text)
+  (grams, :stock(bin, :bin))
+}
+
+// Reads "20g".
+pub fn waste(text: Str) -> (Weight, Destination) { (weight(text), :waste) }
+
 // Reads "3 skeins".
-pub fn skeins(text: Str) -> Skeins {
+fn skeins(text: Str) -> Skeins {
   (amount, unit) = first_word(text)
   parse_skeins(amount, unit) else fail Mistake.bad_skeins
 }
@@ -84,18 +102,20 @@ fn parse_skeins(amount: Str, unit: Str) -> Skeins? {
 fn is_skein_word(word: Str) -> Bool { word is "skein" | "skeins" }
 
 // Whether a name ends as "Slate 2 skeins" does. The number may be one that no count could be.
-pub fn ends_in_skeins(lot: Name) -> Bool {
+fn ends_in_skeins(lot: Name) -> Bool {
   [.., amount, unit] = lot.key.words().list() else return false
   amount.bytes.all(byte => byte.is_digit()) and is_skein_word(unit)
 }
 
-// Reads "60% wool, 40% unknown", and describes the fibers that are known.
-pub fn fibers(text: Str) -> Description {
+pub data KnownFibers { percentages: Map<Text, Percentage> = Map(), spellings: Spellings = Map() }
+
+// Reads "60% wool, 40% unknown".
+pub fn fibers(text: Str) -> KnownFibers {
   // Content.new needs this, and would panic without it.
-  claim if succeeds { result.fibers.values().sum() <= hundred_percent }
+  claim if succeeds { result.percentages.values().sum() <= hundred_percent }
 
   var known = Map<Text, Percentage>(), spellings = Map<Text, Text>(), total = 0
-  if is_lone_fiber(text) and is_unknown(unicode.name_key(text)) { return Description {} }
+  if is_lone_fiber(text) and is_unknown(unicode.name_key(text)) { return KnownFibers {} }
   for part in text.split(',') {
     invariant known.values().sum() <= total <= hundred_percent
 
@@ -115,7 +135,7 @@ pub fn fibers(text: Str) -> Description {
   }
 
   if total < hundred_percent { fail Mistake.fiber_total }
-  Description { fibers: known, spellings }
+  KnownFibers { percentages: known, spellings }
 }
 
 // Whether the text is one fiber with no percentage, as in "fiber unknown".
@@ -134,7 +154,7 @@ pub fn recycled(text: Str) -> PercentRange {
   match text {
     "yes" => PercentRange { low: hundred_percent, high: hundred_percent }
     "no" => PercentRange { low: 0, high: 0 }
-    "unknown" => PercentRange { low: 0, high: hundred_percent }
+    "unknown" => any_percentage
     else => parse_range(text) else fail Mistake.bad_recycled
   }
 }

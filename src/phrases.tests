@@ -10,9 +10,9 @@ test "a quantity comes before a name, which may have several words" {
 }
 
 test "fibers are named in lower case, and unknown ones are left out" {
-  expect fibers("50% Wool, 12.5% silk,7.5% wool, 25% unknown, 5% other fibers").fibers
+  expect fibers("50% Wool, 12.5% silk,7.5% wool, 25% unknown, 5% other fibers").percentages
     == Map.of_pairs([("wool", 5750), ("silk", 1250)])
-  expect fibers(each("unknown", "?", "100% Unknown fiber")).fibers.is_empty()
+  expect fibers(each("unknown", "?", "100% Unknown fiber")).percentages.is_empty()
 }
 
 test "a slip in the fibers isn't taken for a fact" {
@@ -68,13 +68,14 @@ test "a fiber that's in doubt is unknown, whatever is written around it" (
   after: List<Remark>,
 ) {
   fiber = "{remarks_text(before)}{doubt.written}{remarks_text(after)}"
-  expect fibers("60% wool, 40% {fiber}").fibers == Map.of_pairs([("wool", 6000)])
-  expect fibers("40% {fiber}, 60% wool").fibers == Map.of_pairs([("wool", 6000)])
-  expect fibers(fiber).fibers.is_empty()
+  expect fibers("60% wool, 40% {fiber}").percentages == Map.of_pairs([("wool", 6000)])
+  expect fibers("40% {fiber}, 60% wool").percentages == Map.of_pairs([("wool", 6000)])
+  expect fibers(fiber).percentages.is_empty()
 }
 
 test "a fiber with no letters has no name, so it's unknown" {
-  expect fibers("60% wool, 40% {each("-", "...", "—")}").fibers == Map.of_pairs([("wool", 6000)])
+  expect fibers("60% wool, 40% {each("-", "...", "—")}").percentages
+    == Map.of_pairs([("wool", 6000)])
 }
 
 test "a fiber that's in no doubt keeps its name" {
@@ -89,7 +90,7 @@ test "a fiber that's in no doubt keeps its name" {
     "labeled silk",
     "mysteryland alpaca",
   )
-  expect fibers("60% {name}, 40% unknown").fibers == Map.of_pairs([(name, 6000)])
+  expect fibers("60% {name}, 40% unknown").percentages == Map.of_pairs([(name, 6000)])
 }
 
 test "a doubt about one fiber doesn't excuse a slip in the rest" {
@@ -118,10 +119,10 @@ test "full stops at the end of a fiber's name are dropped, and no others" (
 ) {
   stops = spaced_stops.map(is_spaced => if is_spaced { " ." } else { "." }).join("")
   for name in ["nylon", "nylon 6.6", "st. kilda wool", ".silk", "wool (fine)", "羊毛"] {
-    expect fibers("60% {name}{stops}, 40% {name}").fibers == Map.of_pairs([(name, 10_000)])
-    expect fibers("60% {name}, 40% {name}{stops}").fibers == Map.of_pairs([(name, 10_000)])
+    expect fibers("60% {name}{stops}, 40% {name}").percentages == Map.of_pairs([(name, 10_000)])
+    expect fibers("60% {name}, 40% {name}{stops}").percentages == Map.of_pairs([(name, 10_000)])
   }
 
   // With nothing before them, they still stand for a fiber that has no name.
-  expect fibers("60% wool, 40% .{stops}").fibers == Map.of_pairs([("wool", 6000)])
+  expect fibers("60% wool, 40% .{stops}").percentages == Map.of_pairs([("wool", 6000)])
 }
