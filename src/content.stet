@@ -1,7 +1,7 @@
 // What a lot is made of, as far as the records show.
 import ./fraction { Fraction }
 import ./proportion {
-  Mixer, Proportion, is_mix, mixing_keeps_limit, mixing_keeps_order, mixing_keeps_weight,
+  Mixer, Proportion, mixing_keeps_limit, mixing_keeps_order, mixing_keeps_weight,
 }
 import ./units { Weight }
 
@@ -105,9 +105,6 @@ spec fn is_percentage(actual: Proportion, percentage: Int) -> Bool {
 }
 
 pub fn blend(a: Content, a_weight: Weight, b: Content, b_weight: Weight) -> Content {
-  claim is_mix(result.unknown, a.unknown, a_weight, b.unknown, b_weight)
-  claim is_mix(result.surely_recycled, a.surely_recycled, a_weight, b.surely_recycled, b_weight)
-
   claim every kind: Kind { result.is_blend(kind, a, a_weight, b, b_weight) }
 
   // No amount of known fiber hides the unknown, and new fiber never becomes recycled.

@@ -1,5 +1,5 @@
 // Some weight of fiber, with the money and the time that have gone into it.
-import ./tally { Tally, is_nearest, nearest }
+import ./tally { Tally, nearest }
 import ./units { Cents, Seconds, Weight }
 
 pub data Holding { weight: Tally = Tally(), cents: Tally = Tally(), seconds: Tally = Tally() }
@@ -65,9 +65,7 @@ pub fn Holding.remove(edit self, weight: Weight) -> Holding {
   require weight <= @weight.total
   claim result.weight.total == weight and @weight.total == old @weight.total - weight
   claim result.cents.total + @cents.total == old @cents.total
-  claim is_nearest(result.cents.total, old @cents.total, weight, old @weight.total)
   claim result.seconds.total + @seconds.total == old @seconds.total
-  claim is_nearest(result.seconds.total, old @seconds.total, weight, old @weight.total)
   claim result.cents.total == nearest(old @cents.total, weight, old @weight.total)
   claim result.seconds.total == nearest(old @seconds.total, weight, old @weight.total)
   claim if @weight.total == 0 { @cents.total == 0 and @seconds.total == 0 }

@@ -58,7 +58,6 @@ pub fn Tally.apportion(self, amount: Amount) -> Tally {
 pub fn Tally.remove_part(edit self, part: Weight, whole: Weight) -> Tally {
   require part <= whole
   claim result.total + @total == old @total
-  claim is_nearest(result.total, old @total, part, whole)
   claim result.total == nearest(old @total, part, whole)
 
   if @total == 0 { return Tally() }
@@ -82,6 +81,8 @@ pub spec fn is_nearest(piece: Int, amount: Int, part: Int, whole: Int) -> Bool {
 
 // `amount * part / whole`, to the nearest unit, and a half up.
 pub spec fn nearest(amount: Int, part: Int, whole: Int) -> Int {
+  claim if amount >= 0 and part >= 0 and whole >= 1 { is_nearest(result, amount, part, whole) }
+
   (2 * amount * part + whole) / max(2 * whole, 1)
 }
 
