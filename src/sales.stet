@@ -54,6 +54,7 @@ pub fn Sales.record(
   claim @supply().weight == (old self).supply().weight + lot.material.weight()
   claim @supply().cents == (old self).supply().cents + lot.material.cents() + effort.cents
   claim @supply().seconds == (old self).supply().seconds + lot.material.seconds() + effort.seconds
+  claim if (old self).agrees_with(old yarns) { @agrees_with(yarns) }
 
   held = lot.material.holding
   sale = Sale { received: price, making: held.effort(), selling: effort }
