@@ -300,6 +300,7 @@ fn Books.work(edit self, next: Entry, batch: Batch, effort: Effort) {
     )
   }
 
+  // The mixture that the claim speaks of is the pot's.
   prove @has_worked(old @stock, batch, mixture)
 }
 

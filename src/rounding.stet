@@ -46,8 +46,6 @@ fn with_figures(keys: [Text], percents: [Int], lot: Content) -> List<Fiber> {
 
   var fibers = List<Fiber>()
   for done, key in keys {
-    invariant fibers.size == done
-
     known = lot.proportion_of(key)
     high = known.plus(lot.unknown).round_up(1000)
     fibers.push(Fiber { key, percent: percents[done], low: known.round_down(1000), high })
@@ -75,7 +73,6 @@ fn round_proportions(
 
   var percents = List<Int>(), between_percents = List<(Int, Size)>()
   for done, known in proportions {
-    invariant percents.size == done
     invariant every each in between_percents {
       each.1 < done and percents[each.1] * whole < 100 * proportions[each.1].part.value()
     }

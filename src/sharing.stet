@@ -210,6 +210,8 @@ fn hand_out(edit efforts: List<Effort>, entries: [Entry], share: Entry, covered:
   for done, at in covered {
     invariant efforts.sum(each => each.cents)
       == (old efforts).sum(each => each.cents) + cents[..done].sum()
+
+    // The time adds up just as the money does.
     invariant efforts.sum(each => each.seconds)
       == (old efforts).sum(each => each.seconds) + seconds[..done].sum()
     invariant every rank in 0..done {
