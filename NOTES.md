@@ -24,10 +24,7 @@
 ## Other rules
 
 ### Reading the notes
-- Money has two decimal places and one currency. Weights are in grams, down to 0.001g.
-- A comment is a line that starts with #, or whatever follows a # that stands by itself.
-- Names of lots, sources and fibers ignore case. A lot's name can't have a comma.
-- With no `from` line, a purchase's name is its source, so such purchases of one name are one source.
+- With no `from` line, a purchase's name is its source, so those of one name are one source.
 - A batch's remark can't have a digit of any script. `spin #2` has a remark, and `spin # 2` a
   comment.
 - A count at the end of a `make` line's name is a mistake in capitals too, as in "Slate 2 Skeins",
@@ -41,7 +38,7 @@
 ### Lots and labels
 - A lot's name is free again once it's used up. A yarn's never is, so each batch has its own label.
 - Only `scrap` adds to a lot that's already there, and only to one that `scrap` began.
-- Yarn is taken in whole skeins, which weigh the same. To use part of one, put the skein in a batch.
+- A yarn's skeins all weigh the same. To use part of one, put the skein in a batch.
 - A lot is evenly mixed. A handful from a scrap bin, and the fluff lost in a batch, have the content
   of the whole, and the lowest supported recycled share rests on that.
 - Fiber is recycled only as far as its purchase's `recycled` line says. That goes for mill ends too,
@@ -55,19 +52,15 @@
 - If all of a label's figures are grouped, it reads "100% other fibers".
 
 ### Costs and sources
-- Her time is part of the true cost, at one hourly rate for all of the notes, and is kept apart from
-  the cents that have to add up. Without a rate, time is shown but isn't priced.
 - The only weight that's written off is what's noted as waste, or discarded.
 - Scraps and waste take the same cost and time per gram as the rest of their batch.
-- The cost per skein is the cost of making it. A sale's fees and hours, its own or from a share,
-  count only toward whether it sold above cost, and toward its sources.
+- A sale's fees and hours, its own or from a share, count toward whether it sold above cost, and
+  toward its sources, but never toward the cost per skein.
 - An entry's money and time are divided among its sources by weight, as a sale's price is. Which one
   gets an odd cent depends on the order that they were mixed in. A yarn's sales go by the weights
   that it was made with.
 - A share is divided by its entries' own figures, and never by their parts of another share.
 - A share that covers nothing, and has no `from` line, counts against no source.
-- A source is judged on the money and the time in what was sold or written off. What's still in
-  stock counts neither way.
 
 ### Printing the report
 - Names print without their default ignorable characters, even a joiner in an emoji or in Persian.
